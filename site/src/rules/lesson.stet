@@ -1,0 +1,102 @@
+// One class, from the first introduction to the report. A lesson only ever moves forward.
+import ./child { Child }
+import ./lineup { Lineup, Place }
+import ./roster { ClassId, Pupil, enroll }
+import ./schedule { ClassSize, Condition, Orientation, slot_at }
+
+pub type Stage = meeting(seat: Int) | levitating | calling | answered | reporting
+
+pub data Call { seat: Int, name: Text, orientation: Orientation, lineup: Lineup }
+
+pub fn Call.condition(self) -> Condition {
+  Condition { orientation: @orientation, disguise: @lineup.disguise }
+}
+
+pub data Answer { call: Call, place: Place }
+
+pub fn Answer.picked(self) -> Child { @call.lineup.members[@place] }
+
+pub fn Answer.is_right(self) -> Bool { @picked() == @call.lineup.pupil }
+
+// The call is the one that the schedule has for this turn, and its lineup is built round the very
+// child who was introduced by that name.
+spec fn is_faithful(call: Call, turn: Int, size: ClassSize, pupils: [Pupil]) -> Bool {
+  0 <= turn < size.calls()
+    and call.seat == slot_at(size, turn).seat
+    and call.condition() == slot_at(size, turn).condition
+    and call.seat < pupils.size
+    and call.name == pupils[call.seat].name
+    and call.lineup.pupil == pupils[call.seat].child
+}
+
+pub type Lesson {
+  pub readonly id: ClassId,
+  pub readonly pupils: List<Pupil>,
+  pub readonly stage: Stage,
+  pub readonly answers: List<Answer>,
+}
+  claim @pupils.size == @id.size.pupils
+  claim every turn, answer in @answers { is_faithful(answer.call, turn, @id.size, @pupils) }
+  claim match @stage {
+    :meeting(seat) => 0 <= seat < @pupils.size and @answers.is_empty()
+    :levitating => @answers.is_empty()
+    :calling => @answers.size < @id.size.calls()
+    :answered => 1 <= @answers.size <= @id.size.calls()
+    :reporting => @answers.size == @id.size.calls()
+  }
+
+pub fn Lesson.new(id: ClassId) -> Lesson {
+  claim result.id == id and result.stage == :meeting(0)
+
+  Lesson { id, pupils: enroll(id), stage: :meeting(0), answers: [] }
+}
+
+// The call that's being asked, or has just been answered, counting from 0.
+pub fn Lesson.turn(self) -> Int {
+  if @stage is :answered | :reporting { @answers.size - 1 } else { @answers.size }
+}
+
+pub fn Lesson.call(self) -> Call {
+  claim is_faithful(result, @turn(), @id.size, @pupils)
+
+  slot = slot_at(@id.size, @turn())
+  pupil = @pupils[slot.seat]
+  Call {
+    seat: slot.seat,
+    name: pupil.name,
+    orientation: slot.condition.orientation,
+    lineup: pupil.lineup(slot.condition.disguise),
+  }
+}
+
+// Answers the call. It does nothing unless a call is waiting, so an answer can't be taken back.
+pub fn Lesson.point_at(edit self, place: Place) {
+  claim @pupils == old @pupils
+  claim if old @stage == :calling {
+    @stage == :answered and @answers == old @answers + [Answer { call: old @call(), place }]
+  } else {
+    identical(self, old self)
+  }
+
+  if @stage != :calling { return }
+  @answers.push(Answer { call: @call(), place })
+  @stage = :answered
+}
+
+// Goes on to whatever is next. A call can't be skipped.
+pub fn Lesson.move_on(edit self) {
+  claim @pupils == old @pupils and @answers == old @answers
+
+  // There's one look at each pupil: none is left out, and none comes back.
+  claim if @stage is :meeting(seat) { old @stage == :meeting(seat - 1) }
+  claim (@stage == :levitating) == (old @stage == :meeting(@pupils.size - 1))
+  claim if old @stage is :meeting(_) { @stage is :meeting(_) | :levitating }
+
+  @stage = match @stage {
+    :meeting(seat) if seat + 1 < @pupils.size => :meeting(seat + 1)
+    :meeting(_) => :levitating
+    :levitating | :calling => :calling
+    :answered if @answers.size < @id.size.calls() => :calling
+    :answered | :reporting => :reporting
+  }
+}
