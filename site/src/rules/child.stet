@@ -20,7 +20,7 @@ pub table Nose | phrase: Str {
 pub table Mouth | phrase: Str {
   smile         | "a thin smile"
   grin          | "a wide grin"
-  full          | "full lips"
+  rosebud       | "a rosebud mouth"
   toothy        | "two front teeth"
   smirk         | "a lopsided smirk"
   open          | "a small open mouth"
