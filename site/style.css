@@ -2,5 +2,37 @@
 
 @palette { color: #b5402f; gray: warm }
 
-.drawing { color: #2c1c22 }
-.figure { display: inline-block; width: 155px }
+:root {
+  --font-size: 16px;
+  --font-heading: "Iowan Old Style", "Palatino Linotype", Palatino, Georgia, "Liberation Serif", serif;
+  --ink: #2c1c22;
+  --paper: #fff8e7;
+  --slate: #27443e;
+  --chalk: #f6f3e6;
+  --gold: #f7d774;
+  --right: #2c7a4b;
+  --wrong: #b5402f;
+  --floorboards: repeating-linear-gradient(#a9743f 0 2.4rem, #8c5c30 2.4rem 2.52rem, #b17c46 2.52rem 4.9rem, #8c5c30 4.9rem 5.02rem);
+}
+
+h1, h2, h3, p { margin: 0 }
+h1, h2, h3 { color: inherit; font-family: var(--font-heading); font-weight: bold; letter-spacing: 0 }
+h2 { font-size: 1.5rem }
+
+button.primary {
+  min-height: 2.9rem;
+  padding-inline: 1.5rem;
+  border: 2px solid var(--ink);
+  font-size: 1.05rem;
+  font-weight: bold;
+  box-shadow: 0 3px 0 var(--ink);
+}
+
+.drawing { color: var(--ink) }
+.figure { display: block; width: 100%; overflow: visible }
+
+@keyframes sway { from { rotate: -1.5deg } to { rotate: 1.5deg } }
+
+@media (prefers-reduced-motion: reduce) {
+  * { animation: none !important; transition: none !important }
+}

@@ -1,11 +1,8 @@
-import ./art/figure { Figure }
-import ./rules/roster { ClassId, enroll }
+import ./screens/classroom { Classroom }
 
 view Page() {
-  <main class="light">
-    <h1>"Roll Call on the Ceiling"</h1>
-    for pupil in enroll(ClassId { number: 1, size: :large }) key pupil.name {
-      <Figure child={pupil.child}/>
-    }
-  </main>
+  <div class="school light">
+    <header class="ceiling"><span class="name">"Roll Call on the Ceiling"</span></header>
+    <main><Classroom/></main>
+  </div>
 }

@@ -1,6 +1,30 @@
-import test_tabs { css, open_tab }
+import test_tabs { css, open_tab, wait }
 
-test "the page draws a class" with test_tabs {
+with test_tabs
+
+test "the class is as large as the one that was chosen" {
+  (choice, pupils, calls) = each(("4 pupils", 4, 16), ("6 pupils", 6, 24), ("8 pupils", 8, 32))
   tab = open_tab("/")
-  expect tab.count(css(".face")) == 8 and tab.count(css(".eye")) == 16
+  tab.click(choice)
+  expect tab.is_visible("{pupils} faces to learn, then {calls} calls")
+  tab.click("Meet the class")
+
+  var names = Set<Text>()
+  for number in 1..=pupils {
+    expect tab.is_visible("Pupil {number} of {pupils}") and tab.count(css(".face")) == 1
+    names.add(tab.texts(css("h1"))[0])
+    wait(1s)
+    tab.click(if number < pupils { "Next pupil" } else { "Begin the lesson" })
+  }
+
+  expect names.size == pupils
+}
+
+test "a double click doesn't use up the look at a pupil" {
+  tab = open_tab("/")
+  tab.click("Meet the class")
+  wait(1s)
+  tab.double_click("Next pupil")
+  wait(1s)
+  expect tab.is_visible("Pupil 2 of 4")
 }

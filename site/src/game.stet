@@ -1,0 +1,29 @@
+// The lesson that's being played, and the only ways to change it.
+import ./rules/lesson { Lesson }
+import ./rules/roster { ClassId, last_class_number }
+import ./rules/schedule { ClassSize }
+
+pub var lesson: Lesson? = none
+
+// Nothing in a lesson can be undone, so presses are ignored while someone is still coming in.
+// Otherwise a double click would use up the only look at a pupil.
+action settle() {
+  restart if running
+
+  await sleep(500ms)
+}
+
+pub fn begin_new_class(size: ClassSize) {
+  begin(ClassId { number: 1 + Random.below(last_class_number), size })
+}
+
+pub fn begin(id: ClassId) {
+  @lesson = Lesson(id)
+  settle()
+}
+
+pub fn move_on() {
+  if settle.running { return }
+  if edit @lesson is some(lesson) { lesson.move_on() }
+  settle()
+}

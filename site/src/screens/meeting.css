@@ -1,0 +1,27 @@
+.meeting { display: flex; justify-content: center; align-items: end; gap: 4cqw; height: 100% }
+.pupil { width: min(62cqh, 36cqw); animation: step-in 0.5s ease-out }
+
+.nameplate {
+  align-self: center;
+  display: grid;
+  place-content: center;
+  width: min(90cqh, 44cqw);
+  min-height: 52cqh;
+  margin-bottom: 10cqh;
+  font-family: var(--font-heading);
+  font-size: min(5cqh, 2.4cqw);
+  text-align: center;
+}
+
+h1 { font-size: 3.6em; line-height: 1.2; animation: chalk-in 0.7s linear }
+p { font-style: italic; color: var(--gold) }
+
+@keyframes step-in { from { translate: -12cqw 0; rotate: -5deg; opacity: 0 } }
+@keyframes chalk-in { from { clip-path: inset(0 100% 0 0) } to { clip-path: inset(0) } }
+
+@media (orientation: portrait) {
+  .meeting { flex-direction: column-reverse; justify-content: space-between; align-items: center; gap: 0 }
+  .pupil { width: min(48cqh, 80cqw) }
+  .nameplate { width: 88cqw; min-height: 0; margin: 3cqh 0 0; padding-block: 1cqh; font-size: min(3.2cqh, 4.2cqw) }
+  h1 { font-size: 3em }
+}

@@ -1,0 +1,25 @@
+import ../art/figure { Figure }
+import ../game
+import ../rules/roster { Pupil }
+import ./furniture { Blackboard, Prompt }
+
+pub view MeetingScene(pupil: Pupil) {
+  <div class="meeting">
+    <div class="pupil"><Figure child={pupil.child}/></div>
+    <Blackboard class="nameplate">
+      <h1>{pupil.name}</h1>
+      <p>{pupil.note}</p>
+    </Blackboard>
+  </div>
+}
+
+pub view MeetingPrompt(seat: Int, pupils: Int) {
+  <Prompt
+    heading="Pupil {seat + 1} of {pupils}"
+    advice="This is your one look. Note the nose and the mouth, and where the eyes and the mouth sit."
+  >
+    <button class="primary" autofocus on.click={game.move_on()}>
+      if seat + 1 < pupils { "Next pupil" } else { "Begin the lesson" }
+    </button>
+  </Prompt>
+}

@@ -1,0 +1,44 @@
+.title {
+  position: absolute;
+  inset: 9% 29.5% 14%;
+  display: grid;
+  align-content: space-evenly;
+  text-align: center;
+  font-size: min(5cqh, 1.9cqw);
+}
+
+.title p { font-family: var(--font-heading); font-style: italic; opacity: 0.85 }
+h1 { font-size: 3.6em; line-height: 1 }
+h1 span { display: block }
+.small-words { margin-block: 0.2em; font-size: 0.42em; font-style: italic; font-weight: normal }
+.topsy { color: var(--gold); animation: topple 9s ease-in-out 2s infinite }
+
+.extra { position: absolute; width: min(40cqh, 16cqw) }
+.extra-0, .extra-2, .extra-3 { top: 0; transform-origin: top; animation: sway 2.8s ease-in-out infinite alternate }
+.extra:not(.extra-1) :global(.figure) { rotate: 180deg }
+.extra-0 { left: 0 }
+.extra-1 { left: 13%; bottom: 0; width: min(36cqh, 14.5cqw) }
+.extra-2 { right: 13%; animation-delay: -1s }
+.extra-3 { right: 0; width: min(34cqh, 13.5cqw); animation-delay: -2s }
+
+.welcome { display: grid; grid-template-columns: 1fr auto; gap: 0.9rem 2.5rem; align-items: center }
+.letter { display: grid; gap: 0.3rem }
+.letter h2 { font-style: italic }
+.choices { display: grid; gap: 0.55rem; text-align: center }
+.segmented { width: 100% }
+.segmented button { flex: 1 }
+
+@keyframes topple { 0%, 10% { rotate: 0deg } 25%, 50% { rotate: 180deg } 65%, 100% { rotate: 360deg } }
+
+@media (orientation: portrait) {
+  .title { inset: 42% 5% 5%; padding-block: 0.3rem; font-size: min(3.3cqh, 4cqw) }
+  .extra { width: min(27cqh, 32cqw) }
+  .extra-0 { left: 3% }
+  .extra-1 { display: none }
+  .extra-2 { inset-inline: 0; margin-inline: auto }
+  .extra-3 { right: 3% }
+}
+
+@media (width < 44rem) {
+  .welcome { grid-template-columns: 1fr }
+}

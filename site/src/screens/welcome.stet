@@ -1,0 +1,50 @@
+import ../art/figure { Figure }
+import ../game
+import ../rules/roster { ClassId, enroll }
+import ../rules/schedule { ClassSize }
+import ./furniture { Blackboard }
+
+const poster_class = ClassId { number: 12, size: :small }
+
+pub view WelcomeScene() {
+  <Blackboard class="title">
+    <p>"Today’s lesson: levitation"</p>
+    <h1>
+      "Roll Call " <span class="small-words">"on the "</span> <span class="topsy">"Ceiling"</span>
+    </h1>
+    <p>"Would you know a face upside down?"</p>
+  </Blackboard>
+  for seat, pupil in enroll(poster_class) key seat {
+    <div class="extra extra-{seat}"><Figure child={pupil.child}/></div>
+  }
+}
+
+pub view WelcomeNote() {
+  var size = ClassSize.small
+
+  <div class="welcome">
+    <div class="letter">
+      <h2>"Dear Substitute,"</h2>
+      <p>
+        "You get "
+        <strong>"one look"</strong>
+        " at each pupil, so make it count. Look-alikes are "
+        "visiting today, with the very same hair and clothes. Some have a "
+        <strong>"different nose or mouth"</strong>
+        ". Others have the " <strong>"same features, spaced differently"</strong>
+        ". And don’t let anyone read page 12 aloud."
+      </p>
+    </div>
+    <div class="choices">
+      <div class="segmented" role="group" aria-label="Class size">
+        for choice in ClassSize.all {
+          <button aria-pressed={choice == @size} on.click={@size = choice}>
+            "{choice.pupils} pupils"
+          </button>
+        }
+      </div>
+      <button class="primary" on.click={game.begin_new_class(@size)}>"Meet the class"</button>
+      <small>"{@size.pupils} faces to learn, then {@size.calls()} calls"</small>
+    </div>
+  </div>
+}
