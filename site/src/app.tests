@@ -18,6 +18,9 @@ test "the class is as large as the one that was chosen" {
   }
 
   expect names.size == pupils
+
+  // They all float up, and that isn't a second look at anyone.
+  expect tab.count(css(".figure")) == pupils and tab.count(css(".face")) == 0
 }
 
 test "a double click doesn't use up the look at a pupil" {

@@ -9,12 +9,15 @@ const cream = "#fff6e0"
 // A wider head looks younger.
 const plump = "scale(1.12 1)"
 
-pub view Figure(child: Child) {
-  <svg class="figure" viewBox="-120 -130 240 346" aria-hidden="true"><Drawing child={child}/></svg>
+// A child who `is_reading` has a book where their face would be.
+pub view Figure(child: Child, is_reading: Bool = false) {
+  <svg class="figure" viewBox="-120 -130 240 346" aria-hidden="true">
+    <Drawing child={child} is_reading={is_reading}/>
+  </svg>
 }
 
 // The face is at the origin, and the soles are 215 below it.
-pub view Drawing(child: Child) {
+pub view Drawing(child: Child, is_reading: Bool = false) {
   <g
     class="drawing"
     fill="none"
@@ -26,8 +29,8 @@ pub view Drawing(child: Child) {
     <g transform={plump}><BackHair hair={child.hair}/></g>
     <Body clothes={child.clothes} skin={skin_paint(child.head.skin)}/>
     <BareHead head={child.head}/>
-    <Face child={child}/>
     <g transform={plump}><FrontHair hair={child.hair}/></g>
+    if is_reading { <Spellbook/> } else { <Face child={child}/> }
   </g>
 }
 
@@ -99,4 +102,13 @@ view Neck(neckwear: Neckwear, color: Literal) {
     }
     :collar => <path d="M0 92 C-4 122 -42 114 -30 82 Z M0 92 C4 122 42 114 30 82 Z" fill={cream}/>
   }
+}
+
+view Spellbook() {
+  <path d="M-70 -46 Q-30 -62 0 -40 Q30 -62 70 -46 V0 H-70 Z" fill={cream}/>
+  <path d="M-78 -44 L0 -32 L78 -44 V70 L0 82 L-78 70 Z M0 -32 V82" fill="#4b3287"/>
+  <g fill="#f7d774" stroke="none">
+    <path d="M39 -10 l17 22 h-10 v28 h-14 v-28 h-10 Z"/>
+    <path d="M-39 -4 q2 20 20 22 q-18 2 -20 22 q-2 -20 -20 -22 q18 -2 20 -22 Z"/>
+  </g>
 }

@@ -3,11 +3,14 @@ import ../art/room { Room }
 import ../game
 import ../rules/lesson { Lesson }
 import ./furniture { Paper }
+import ./levitation { LevitationPrompt, LevitationScene }
 import ./meeting { MeetingPrompt, MeetingScene }
 import ./welcome { WelcomeNote, WelcomeScene }
 
 pub view Classroom() {
-  <Room>
+  live is_enchanted = game.lesson is some(lesson) and lesson.stage is not :meeting(_)
+
+  <Room is_enchanted={@is_enchanted} is_floating={@is_enchanted}>
     if game.lesson is some(lesson) { <Scene lesson={lesson}/> } else { <WelcomeScene/> }
   </Room>
   <div class="floor">
@@ -18,9 +21,15 @@ pub view Classroom() {
 }
 
 view Scene(lesson: Lesson) {
-  if lesson.stage is :meeting(seat) { <MeetingScene key={seat} pupil={lesson.pupils[seat]}/> }
+  match lesson.stage {
+    :meeting(seat) => <MeetingScene key={seat} pupil={lesson.pupils[seat]}/>
+    else => <LevitationScene pupils={lesson.pupils}/>
+  }
 }
 
 view Notes(lesson: Lesson) {
-  if lesson.stage is :meeting(seat) { <MeetingPrompt seat={seat} pupils={lesson.pupils.size}/> }
+  match lesson.stage {
+    :meeting(seat) => <MeetingPrompt seat={seat} pupils={lesson.pupils.size}/>
+    else => <LevitationPrompt/>
+  }
 }
