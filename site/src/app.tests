@@ -31,3 +31,13 @@ test "a double click doesn't use up the look at a pupil" {
   wait(1s)
   expect tab.is_visible("Pupil 2 of 4")
 }
+
+test "Enter moves on by one pupil, however long it's held" {
+  tab = open_tab("/")
+  tab.click("Meet the class")
+  wait(1s)
+  tab.key_down("enter")
+  wait(1s)
+  tab.key_repeat("enter")
+  expect tab.is_visible("Pupil 2 of 4")
+}

@@ -1,5 +1,6 @@
 // The lesson that's being played, and the only ways to change it.
 import ./rules/lesson { Lesson }
+import ./rules/lineup { Place }
 import ./rules/roster { ClassId, last_class_number }
 import ./rules/schedule { ClassSize }
 
@@ -26,4 +27,16 @@ pub fn move_on() {
   if settle.running { return }
   if edit @lesson is some(lesson) { lesson.move_on() }
   settle()
+}
+
+pub fn point_at(place: Place) {
+  if settle.running { return }
+  if edit @lesson is some(lesson) { lesson.point_at(place) }
+}
+
+task call_next_name {
+  run while @lesson?.stage == :answered
+
+  await sleep(1200ms)
+  move_on()
 }

@@ -73,13 +73,15 @@ view Body(clothes: Clothes, skin: Paint) {
       <g transform="scale({side} 1)">
         <path d="M9 176 h17 v26 h-17 Z" fill={cream}/>
         <path d="M8 200 h19 q14 3 13 14 h-32 Z" fill="#54382c"/>
-        <g class="arm">
-          <circle cx="62" cy="158" r="10" fill={skin.base}/>
-          <path d="M26 90 Q54 98 74 146 L49 158 L28 122 Z" fill={cloth.shade}/>
-        </g>
+        <circle cx="62" cy="158" r="10" fill={skin.base}/>
+        <path d="M26 90 Q54 98 74 146 L49 158 L28 122 Z" fill={cloth.shade}/>
       </g>
     }
-    <path d="M-28 84 H28 Q42 120 47 178 Q0 190 -47 178 Q-42 120 -28 84 Z" fill={cloth.base}/>
+    <path
+      class="robe"
+      d="M-28 84 H28 Q42 120 47 178 Q0 190 -47 178 Q-42 120 -28 84 Z"
+      fill={cloth.base}
+    />
     <path d="M0 110 V182 M16 152 h17 M-16 152 h-17" stroke={cloth.shade}/>
     <Neck neckwear={clothes.neckwear} color={cloth.shade}/>
   </g>

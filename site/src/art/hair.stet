@@ -24,10 +24,10 @@ table in_front(cut: Haircut) -> Literal {
 pub view BackHair(hair: Hair) {
   outline = behind(hair.cut) else return
 
-  <path class="hair" d={outline} fill={hair_paint(hair.color).shade}/>
+  <path d={outline} fill={hair_paint(hair.color).shade}/>
 }
 
 pub view FrontHair(hair: Hair) {
-  <path class="hair" d={in_front(hair.cut)} fill={hair_paint(hair.color).base}/>
+  <path class="fringe" d={in_front(hair.cut)} fill={hair_paint(hair.color).base}/>
   <path d="M18 -90 Q36 -88 48 -77" stroke="white" stroke-width="5" opacity="0.25"/>
 }

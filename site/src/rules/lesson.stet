@@ -69,6 +69,11 @@ pub fn Lesson.call(self) -> Call {
   }
 }
 
+// The answer that has just been given, until the lesson moves on.
+pub fn Lesson.fresh_answer(self) -> Answer? {
+  if @stage == :answered { @answers.last() } else { none }
+}
+
 // Answers the call. It does nothing unless a call is waiting, so an answer can't be taken back.
 pub fn Lesson.point_at(edit self, place: Place) {
   claim @pupils == old @pupils

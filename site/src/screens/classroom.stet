@@ -5,12 +5,14 @@ import ../rules/lesson { Lesson }
 import ./furniture { Paper }
 import ./levitation { LevitationPrompt, LevitationScene }
 import ./meeting { MeetingPrompt, MeetingScene }
+import ./roll_call { RollCallPrompt, RollCallScene }
 import ./welcome { WelcomeNote, WelcomeScene }
 
 pub view Classroom() {
   live is_enchanted = game.lesson is some(lesson) and lesson.stage is not :meeting(_)
+  live is_floating = game.lesson is some(lesson) and is_spell_holding(lesson)
 
-  <Room is_enchanted={@is_enchanted} is_floating={@is_enchanted}>
+  <Room is_enchanted={@is_enchanted} is_floating={@is_floating}>
     if game.lesson is some(lesson) { <Scene lesson={lesson}/> } else { <WelcomeScene/> }
   </Room>
   <div class="floor">
@@ -20,16 +22,26 @@ pub view Classroom() {
   </div>
 }
 
+fn is_spell_holding(lesson: Lesson) -> Bool {
+  match lesson.stage {
+    :meeting(_) | :reporting => false
+    :levitating => true
+    :calling | :answered => lesson.call().orientation == :inverted
+  }
+}
+
 view Scene(lesson: Lesson) {
   match lesson.stage {
     :meeting(seat) => <MeetingScene key={seat} pupil={lesson.pupils[seat]}/>
-    else => <LevitationScene pupils={lesson.pupils}/>
+    :levitating => <LevitationScene pupils={lesson.pupils}/>
+    else => <RollCallScene key={lesson.turn()} lesson={lesson}/>
   }
 }
 
 view Notes(lesson: Lesson) {
   match lesson.stage {
     :meeting(seat) => <MeetingPrompt seat={seat} pupils={lesson.pupils.size}/>
-    else => <LevitationPrompt/>
+    :levitating => <LevitationPrompt/>
+    else => <RollCallPrompt lesson={lesson}/>
   }
 }

@@ -23,5 +23,5 @@
 .prompt h2 { font-size: clamp(1.4rem, 3.2vw, 2.2rem) }
 
 @media (width < 44rem) {
-  .prompt { grid-template-columns: 1fr; align-content: space-between; min-height: 8rem }
+  .prompt { grid-template-columns: 1fr; min-height: 0 }
 }

@@ -1,0 +1,80 @@
+import test_tabs { css, open_tab, wait }
+import ../teacher { Teacher, learn_class, member }
+
+with test_tabs
+
+fn start() -> Teacher {
+  tab = open_tab("/")
+  tab.click("Meet the class")
+  learn_class(tab)
+}
+
+test "every lineup draws the pupil as introduced, once, among visitors of one kind" {
+  teacher = start()
+  var calls = Set<(Text, Int, Bool)>()
+  for number in 1..=16 {
+    expect teacher.tab.is_visible("Call {number} of 16")
+    (pupil, lineup) = (teacher.pupil_called(), teacher.lineup())
+    other_features = lineup.count(seen => seen.features != pupil.features)
+    other_spacing = lineup.count(seen => seen.spacing != pupil.spacing)
+    expect lineup.count(seen => seen == pupil) == 1
+    expect lineup.all(seen => seen.outfit == pupil.outfit)
+    expect (other_features, other_spacing) is (3, 0) | (0, 3)
+    calls.add((teacher.name_called(), other_features, teacher.tab.count(css(".inverted")) == 1))
+    teacher.pick(0)
+  }
+
+  expect calls.size == 16
+}
+
+test "a lineup on the ceiling really is upside down, and one on the floor isn't" {
+  teacher = start()
+  for is_inverted in [true, false] {
+    nose = teacher.tab.bounding_box(css("{member(0)} .nose"))
+    mouth = teacher.tab.bounding_box(css("{member(0)} .mouth"))
+    expect (mouth.y < nose.y) == is_inverted
+    teacher.pick(0)
+  }
+}
+
+test "the pupil answers, and a visitor protests" {
+  teacher = start()
+  (tab, first) = (teacher.tab, teacher.name_called())
+  tab.click(css(member(teacher.find(0))))
+  expect tab.is_visible("That’s {first}.") and tab.texts(css(".picked")) == ["Here!"]
+
+  wait(2s)
+  second = teacher.name_called()
+  tab.click(css(member(teacher.find(1))))
+  expect tab.is_visible("That isn’t {second}.") and tab.texts(css(".picked")) == ["Just visiting!"]
+  expect tab.count(css(".member .right")) == 0
+  expect tab.count(css(".tick.right:first-child")) == 1 and tab.count(css(".tick.wrong")) == 1
+}
+
+test "a number key picks the face with that number" {
+  place = each(0..4)
+  tab = start().tab
+  tab.press("{place + 1}")
+  expect tab.count(css("{member(place)}.picked")) == 1
+}
+
+test "second thoughts change nothing, even if they land on the next lineup" {
+  tab = start().tab
+  tab.click(css(member(0)))
+  wait(1s)
+  tab.click(css(member(1)))
+  expect tab.count(css("{member(0)}.picked")) == 1
+  wait(400ms)
+  tab.click(css(member(1)))
+  wait(5s)
+  expect tab.is_visible("Call 2 of 16") and tab.count(css(".picked")) == 0
+}
+
+test "a key that's held down answers only one call" {
+  tab = start().tab
+  tab.key_down("2")
+  wait(3s)
+  tab.key_repeat("2")
+  wait(3s)
+  expect tab.is_visible("Call 2 of 16")
+}

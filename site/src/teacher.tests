@@ -1,0 +1,72 @@
+// Helpers for page tests. A Teacher plays as a person does, by remembering what was drawn, and
+// knows nothing of the game's state.
+import test_tabs { BrowserTab, css, wait }
+
+// A child as they're drawn: the shapes of the nose and the mouth, where the parts are, and the
+// rest.
+pub data Sighting { features: List<Text>, spacing: List<Text>, outfit: List<Text> }
+
+pub fn look_at(tab: BrowserTab, within: Str) -> Sighting {
+  Sighting {
+    features: read_all(tab, within, [
+      (".nose > :first-child", "d"),
+      (".mouth > :first-child", "d"),
+    ]),
+    spacing: read_all(tab, within, [(".eye:first-child", "transform"), (".mouth", "transform")]),
+    outfit: read_all(tab, within, [(".fringe", "d"), (".fringe", "fill"), (".robe", "fill")]),
+  }
+}
+
+fn read_all(tab: BrowserTab, within: Str, parts: [(Str, Str)]) -> List<Text> {
+  parts.map(((part, name)) => tab.attribute(css("{within} {part}"), name) else panic("it's drawn"))
+}
+
+pub fn member(place: Int) -> Text { ".member:nth-child({place + 1})" }
+
+pub data Teacher { tab: BrowserTab, memory: Map<Text, Sighting> }
+
+// Starts at the first introduction, and stops at the first call.
+pub fn learn_class(tab: BrowserTab) -> Teacher {
+  var memory = Map<Text, Sighting>()
+  while tab.count(css(".pupil")) == 1 {
+    memory[tab.texts(css("h1"))[0]] = look_at(tab, ".pupil")
+    wait(1s)
+    tab.click(css("button.primary"))
+  }
+
+  wait(1s)
+  tab.click("Call the roll")
+  wait(1s)
+  Teacher { tab, memory }
+}
+
+pub fn Teacher.name_called(self) -> Text {
+  @tab.texts(css("h2"))[0].replace("Which one is ", "").replace("?", "")
+}
+
+pub fn Teacher.pupil_called(self) -> Sighting {
+  @memory.get(@name_called()) else panic("only pupils are called")
+}
+
+pub fn Teacher.lineup(self) -> List<Sighting> {
+  List.filled_by(4, place => look_at(@tab, member(place)))
+}
+
+// Finds the first member who differs from the pupil in just this many ways.
+pub fn Teacher.find(self, differences: Int) -> Int {
+  pupil = @pupil_called()
+  found = @lineup().find_where(seen => {
+    [0, 1].count(
+      part => seen.features[part] != pupil.features[part]
+        or seen.spacing[part] != pupil.spacing[part]
+    ) == differences
+  })
+
+  found else panic("a lineup has such a member")
+}
+
+// Answers the call, and waits for the next.
+pub fn Teacher.pick(self, place: Int) {
+  @tab.click(css(member(place)))
+  wait(2s)
+}
