@@ -13,7 +13,7 @@
 }
 
 @keyframes levitate {
-  0% { translate: 0 calc(100cqh - 100%); rotate: 0deg }
+  0% { translate: 0 calc(100cqh - 100% - var(--sag, 0px)); rotate: 0deg }
   25% { rotate: 0deg }
   80%, 100% { translate: 0 0 }
   90% { translate: 0 3cqh }
@@ -22,4 +22,11 @@
 @keyframes incant {
   0% { translate: 0 -66cqh; scale: 0.3; opacity: 0 }
   12%, 30% { translate: 0 -66cqh; scale: 1; opacity: 1 }
+}
+
+/* A narrow room has no space for one row, so every other pupil hangs lower. */
+@media (orientation: portrait) {
+  .class { padding-inline: 8cqw }
+  .reader { margin-inline: -6cqw }
+  .reader:nth-child(even) { --sag: 34cqh; margin-top: var(--sag) }
 }
