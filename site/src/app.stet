@@ -2,6 +2,7 @@ import widgets/shortcuts { Command }
 import ./game
 import ./rules/lineup { lineup_size }
 import ./screens/classroom { Classroom }
+import ./screens/report { Report }
 
 const picks = List.filled_by(lineup_size, place => Command {
   id: place,
@@ -23,6 +24,12 @@ view Page() {
 
   <div class="school light" on.keydown={hear(event)}>
     <header class="ceiling"><span class="name">"Roll Call on the Ceiling"</span></header>
-    <main><Classroom/></main>
+    <main>
+      if game.lesson is some(lesson) and lesson.stage == :reporting {
+        <Report lesson={lesson}/>
+      } else {
+        <Classroom/>
+      }
+    </main>
   </div>
 }

@@ -70,3 +70,14 @@ pub fn Teacher.pick(self, place: Int) {
   @tab.click(css(member(place)))
   wait(2s)
 }
+
+// Plays a class of four, from the main button of the welcome or of a report. The script has a digit
+// for each call, which is how many parts of the picked face differ, so 0 is a right answer.
+pub fn teach_class(tab: BrowserTab, script: Str) {
+  tab.click(css("button.primary"))
+  learn_class(tab).answer(script)
+}
+
+pub fn Teacher.answer(self, script: Str) {
+  for digit in script.replace(" ", "").bytes { @pick(@find(digit - '0')) }
+}

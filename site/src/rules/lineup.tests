@@ -1,18 +1,9 @@
 import random
+import ./playing { count_differences }
 
 fn lineup_for(pupil: Child, disguise: Disguise, seed: Int) -> Lineup {
   var rng = random.new(seed)
   Lineup(pupil, disguise, edit rng)
-}
-
-fn count_differences(a: Child, b: Child) -> Int {
-  [
-    a.features.nose != b.features.nose,
-    a.features.mouth != b.features.mouth,
-    a.spacing.eye_gap != b.spacing.eye_gap,
-    a.spacing.eye_drop != b.spacing.eye_drop,
-    a.spacing.mouth_drop != b.spacing.mouth_drop,
-  ].count(differs => differs)
 }
 
 test "no member is more typical than another" (pupil: Child, disguise: Disguise, seed: Int) {

@@ -1,7 +1,8 @@
 // Helpers for the tests that play through a lesson.
+import ./child { Child }
 import ./lesson { Call, Lesson }
 import ./lineup { Place }
-import ./roster { ClassId }
+import ./roster { ClassId, ClassNumber }
 
 pub fn start_calling(id: ClassId) -> Lesson {
   var lesson = Lesson(id)
@@ -11,4 +12,29 @@ pub fn start_calling(id: ClassId) -> Lesson {
 
 pub fn place_of_pupil(call: Call) -> Place {
   call.lineup.members.find(call.lineup.pupil) else panic("a lineup has its pupil")
+}
+
+// Plays a class of four. The script has a digit for each call, which is how many parts of the
+// picked face differ from the pupil's, so 0 is a right answer. Spaces are ignored.
+pub fn play(script: Str, number: ClassNumber = 1) -> Lesson {
+  var lesson = start_calling(ClassId { number, size: :small })
+  for digit in script.replace(" ", "").bytes {
+    lineup = lesson.call().lineup
+    place =
+      lineup.members.find_where(member => count_differences(member, lineup.pupil) == digit - '0')
+    lesson.point_at(place else panic("a lineup has such a member"))
+    lesson.move_on()
+  }
+
+  lesson
+}
+
+pub fn count_differences(a: Child, b: Child) -> Int {
+  [
+    a.features.nose != b.features.nose,
+    a.features.mouth != b.features.mouth,
+    a.spacing.eye_gap != b.spacing.eye_gap,
+    a.spacing.eye_drop != b.spacing.eye_drop,
+    a.spacing.mouth_drop != b.spacing.mouth_drop,
+  ].count(differs => differs)
 }

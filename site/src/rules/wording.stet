@@ -1,5 +1,17 @@
-// Puts faces into words.
+// Puts faces and calls into words.
 import ./child { Child }
+import ./lineup { Disguise }
+import ./schedule { Orientation }
+
+pub table disguise_label(disguise: Disguise) -> Str {
+  :features => "Different nose or mouth"
+  :spacing  => "Different spacing"
+}
+
+pub table orientation_label(orientation: Orientation) -> Str {
+  :upright  => "upright"
+  :inverted => "upside down"
+}
 
 // This is a face for someone who can't see it. A notch and its opposite are never in the same half
 // of the range, so no two members of a lineup sound alike.

@@ -1,0 +1,22 @@
+.report {
+  display: grid;
+  flex: 1;
+  grid-template-columns: repeat(2, minmax(0, 36rem));
+  place-content: start center;
+  gap: 1.5rem;
+  padding: 1.25rem clamp(0.7rem, 2vw, 1.5rem) 3rem;
+  color: var(--ink);
+  background: linear-gradient(#8fb5a9, #b7d3c5 4rem);
+}
+
+header { display: flex; flex-wrap: wrap; grid-column: 1 / -1; justify-content: space-between; align-items: center; gap: 0.75rem }
+hgroup p { color: inherit; font: italic 1.1rem var(--font-heading) }
+h1 { font-size: clamp(1.6rem, 4vw, 2.5rem); outline: none; scroll-margin-top: 8rem }
+
+.marks, .results { display: grid; align-content: start; gap: 0.6rem }
+.finding { color: var(--gold); font: italic 1.3rem / 1.25 var(--font-heading) }
+.aside { font-size: 0.9rem; opacity: 0.85 }
+
+@media (width < 58rem) {
+  .report { grid-template-columns: minmax(0, 42rem) }
+}

@@ -1,0 +1,34 @@
+import test_tabs { css, open_tab }
+import ../teacher { teach_class }
+
+with test_tabs
+
+// By initials, the calls go: IF UF IS US, US IS UF IF, UF IF US IS, IS US IF UF.
+test "the chart compares upright with upside down for both kinds of visitor" {
+  tab = open_tab("/")
+  teach_class(tab, "1021 1200 0001 1000")
+  expect tab.texts(css("h1")) == ["You got 9 of 16 calls right."]
+  expect tab.texts(css(".by-features text"))
+    == ["Different nose or mouth", "upright", "100%", "4 of 4", "upside down", "75%", "3 of 4"]
+  expect tab.texts(css(".by-spacing text"))
+    == ["Different spacing", "upright", "50%", "2 of 4", "upside down", "0%", "0 of 4"]
+  expect tab.texts(css(".finding")) == ["Turning over hurt your eye for spacing most."]
+
+  bars = [
+    ".by-features .upright",
+    ".by-features .inverted",
+    ".by-spacing .upright",
+    ".by-spacing .inverted",
+  ]
+  expect bars.filter_map(bar => tab.attribute(css("{bar} rect"), "height"))
+    == ["200", "150", "100", "0"]
+  expect bars.filter_map(bar => tab.attribute(css("{bar} rect"), "y")) == ["30", "80", "130", "230"]
+  expect tab.attribute(css(".guessing"), "d") == "M8 180 H432"
+}
+
+test "another class starts afresh" {
+  tab = open_tab("/")
+  teach_class(tab, "0000 0000 0000 0000")
+  teach_class(tab, "1111 1111 1111 1111")
+  expect tab.texts(css("h1")) == ["You got 0 of 16 calls right."]
+}
