@@ -1,6 +1,7 @@
 // Puts faces and calls into words.
 import ./child { Child }
 import ./lineup { Disguise }
+import ./mistakes { Difference }
 import ./schedule { Orientation }
 
 pub table disguise_label(disguise: Disguise) -> Str {
@@ -21,4 +22,19 @@ pub fn describe(child: Child) -> Text {
   eyes = if spacing.eye_drop < 3 { "high" } else { "low" }
   mouth = if spacing.mouth_drop < 3 { "near the nose" } else { "near the chin" }
   "{eyes}, {gap} eyes, {features.nose.phrase}, and {features.mouth.phrase} {mouth}"
+}
+
+// Says how a visitor differs from the pupil who has this name.
+pub fn explain(difference: Difference, visitor: Child, pupil: Child, name: Str) -> Text {
+  (seen, real) = (visitor.spacing, pupil.spacing)
+  match difference {
+    :nose => "{name} has {pupil.features.nose.phrase}, not {visitor.features.nose.phrase}."
+    :mouth => "{name} has {pupil.features.mouth.phrase}, not {visitor.features.mouth.phrase}."
+    :eye_gap if real.eye_gap > seen.eye_gap => "{name}’s eyes are further apart."
+    :eye_gap => "{name}’s eyes are closer together."
+    :eye_drop if real.eye_drop > seen.eye_drop => "{name}’s eyes sit lower."
+    :eye_drop => "{name}’s eyes sit higher."
+    :mouth_drop if real.mouth_drop > seen.mouth_drop => "{name}’s mouth sits lower."
+    :mouth_drop => "{name}’s mouth sits higher."
+  }
 }
