@@ -73,9 +73,12 @@ pub fn Teacher.pick(self, place: Int) {
 
 // Plays a class of four, from the main button of the welcome or of a report. The script has a digit
 // for each call, which is how many parts of the picked face differ, so 0 is a right answer.
-pub fn teach_class(tab: BrowserTab, script: Str) {
+// Returns the pupils' names, in the order that they were met.
+pub fn teach_class(tab: BrowserTab, script: Str) -> List<Text> {
   tab.click(css("button.primary"))
-  learn_class(tab).answer(script)
+  teacher = learn_class(tab)
+  teacher.answer(script)
+  teacher.memory.keys()
 }
 
 pub fn Teacher.answer(self, script: Str) {

@@ -4,6 +4,7 @@ text { fill: currentColor }
 .axis, .guessing { stroke: var(--chalk); stroke-linecap: round }
 .axis { stroke-width: 3 }
 .guessing { stroke-width: 1.5; stroke-dasharray: 4 7; opacity: 0.6 }
+.full-marks { fill: var(--chalk); opacity: 0.06 }
 .faint { font-size: 14px; opacity: 0.8 }
 .disguise { font: bold 19px var(--font-heading) }
 .percent { font: bold 24px var(--font-heading); stroke: var(--slate); stroke-width: 5; paint-order: stroke }

@@ -39,6 +39,7 @@ view Bar(orientation: Orientation, tally: Tally) {
   height = tally.percent() * units_per_percent
 
   <g class="bar {orientation.name}" transform="translate({90 * Int(orientation) - 45} 0)">
+    <path class="full-marks" d="M-33 {baseline} v{-100 * units_per_percent} h66 V{baseline}"/>
     <rect x="-33" y={baseline - height} width="66" height={height} rx="3"/>
     <text y={baseline + 22}>{wording.orientation_label(orientation)}</text>
     <text class="percent" y={baseline - height - 8}>"{tally.percent()}%"</text>

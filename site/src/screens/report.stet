@@ -1,8 +1,11 @@
+import widgets/tabs
 import ../game
-import ../rules/lesson { Lesson }
+import ../rules/lesson { Answer, Lesson }
 import ../rules/marks { Finding, Marks, mark }
+import ../rules/mistakes { worst_mistakes }
 import ./chart { Chart }
-import ./furniture { Blackboard }
+import ./furniture { Blackboard, Paper }
+import ./turntable { Turntable }
 
 table remark(finding: Finding) -> Str {
   :flawless          => "Not one slip, either way up. Are you part bat?"
@@ -14,6 +17,7 @@ table remark(finding: Finding) -> Str {
 
 pub view Report(lesson: Lesson) {
   live right = lesson.answers.count(answer => answer.is_right())
+  live mistakes = worst_mistakes(lesson.answers)
 
   <div class="report">
     <header>
@@ -31,6 +35,10 @@ pub view Report(lesson: Lesson) {
       <h2>"How often you knew them"</h2>
       <Results marks={mark(lesson.answers)}/>
     </Blackboard>
+    <Paper class="mistakes">
+      <h2>"Your worst mistakes, turned over"</h2>
+      if @mistakes.is_empty() { <GoldStar/> } else { <WorstMistakes mistakes={@mistakes}/> }
+    </Paper>
   </div>
 }
 
@@ -42,5 +50,31 @@ view Results(marks: Marks) {
       "In experiments, turning a face over usually hurts spacing more than features. "
       "Each bar here is {marks.features.upright.asked} calls, so allow for luck."
     </p>
+  </div>
+}
+
+view WorstMistakes(mistakes: [Answer]) {
+  var rank = 0
+
+  <tabs.Tabs
+    id="mistakes"
+    aria-label="Worst mistakes"
+    items={List.filled_by(mistakes.size, index => index)}
+    selected={@rank}
+    on.select={@rank = value}
+  >
+    view label(index) { "{index + 1}. {mistakes[index].call.name}" }
+  </tabs.Tabs>
+  <tabs.Panel id="mistakes">
+    <Turntable key={@rank} id="worst" mistake={mistakes[@rank]}/>
+  </tabs.Panel>
+}
+
+view GoldStar() {
+  <div class="star">
+    <svg viewBox="-55 -55 110 105" role="img" aria-label="A gold star">
+      <path d="M0 -50 L14 -19 L48 -15 L23 8 L29 41 L0 24 L-29 41 L-23 8 L-48 -15 L-14 -19 Z"/>
+    </svg>
+    <p>"Nobody fooled you on the ceiling."</p>
   </div>
 }

@@ -6,7 +6,7 @@ with test_tabs
 // By initials, the calls go: IF UF IS US, US IS UF IF, UF IF US IS, IS US IF UF.
 test "the chart compares upright with upside down for both kinds of visitor" {
   tab = open_tab("/")
-  teach_class(tab, "1021 1200 0001 1000")
+  _ = teach_class(tab, "1021 1200 0001 1000")
   expect tab.texts(css("h1")) == ["You got 9 of 16 calls right."]
   expect tab.texts(css(".by-features text"))
     == ["Different nose or mouth", "upright", "100%", "4 of 4", "upside down", "75%", "3 of 4"]
@@ -28,7 +28,7 @@ test "the chart compares upright with upside down for both kinds of visitor" {
 
 test "another class starts afresh" {
   tab = open_tab("/")
-  teach_class(tab, "0000 0000 0000 0000")
-  teach_class(tab, "1111 1111 1111 1111")
+  _ = teach_class(tab, "0000 0000 0000 0000")
+  _ = teach_class(tab, "1111 1111 1111 1111")
   expect tab.texts(css("h1")) == ["You got 0 of 16 calls right."]
 }
