@@ -11,6 +11,8 @@
 }
 
 .paper {
+  --background: var(--paper);
+  --popover: var(--paper);
   padding: clamp(0.8rem, 2vw, 1.4rem) clamp(0.9rem, 2.6vw, 2rem);
   border-radius: 0.5rem;
   color: var(--ink);

@@ -17,6 +17,7 @@ h1 { font-size: clamp(1.6rem, 4vw, 2.5rem); outline: none; scroll-margin-top: 8r
 .finding { color: var(--gold); font: italic 1.3rem / 1.25 var(--font-heading) }
 .aside { font-size: 0.9rem; opacity: 0.85 }
 
+.register { display: grid; grid-column: 1 / -1; gap: 0.4rem }
 .mistakes { display: flex; flex-direction: column }
 .star { display: grid; flex: 1; place-content: center; justify-items: center; gap: 1rem; padding: 1rem; font: italic 1.3rem var(--font-heading) }
 .star svg { width: 11rem; rotate: -8deg; fill: var(--gold); stroke: var(--ink); stroke-width: 2; stroke-linejoin: round }

@@ -5,6 +5,7 @@ import ../rules/marks { Finding, Marks, mark }
 import ../rules/mistakes { worst_mistakes }
 import ./chart { Chart }
 import ./furniture { Blackboard, Paper }
+import ./register { Register }
 import ./turntable { Turntable }
 
 table remark(finding: Finding) -> Str {
@@ -38,6 +39,13 @@ pub view Report(lesson: Lesson) {
     <Paper class="mistakes">
       <h2>"Your worst mistakes, turned over"</h2>
       if @mistakes.is_empty() { <GoldStar/> } else { <WorstMistakes mistakes={@mistakes}/> }
+    </Paper>
+    <Paper class="register">
+      <h2>"The register"</h2>
+      if @right < lesson.answers.size {
+        <p class="aside">"Open any miss to see who you picked."</p>
+      }
+      <Register lesson={lesson}/>
     </Paper>
   </div>
 }
