@@ -1,10 +1,16 @@
 // The lesson that's being played, and the only ways to change it.
+import storage
+import ./rules/career { Career, Taught }
 import ./rules/lesson { Lesson }
 import ./rules/lineup { Place }
+import ./rules/marks { mark }
 import ./rules/roster { ClassId, last_class_number }
 import ./rules/schedule { ClassSize }
 
 pub var lesson: Lesson? = none
+
+live saved = storage.slot("career", Career {})
+pub live career = @saved.value
 
 // Nothing in a lesson can be undone, so presses are ignored while someone is still coming in.
 // Otherwise a double click would use up the only look at a pupil.
@@ -39,4 +45,10 @@ task call_next_name {
 
   await sleep(1200ms)
   move_on()
+  if @lesson is some(lesson) and lesson.stage == :reporting { record(lesson) }
+}
+
+fn record(finished: Lesson) {
+  class = Taught { id: finished.id, marks: mark(finished.answers) }
+  @saved.change(it => it.add(class))
 }

@@ -1,9 +1,11 @@
 // The figures in the closing report.
+import json { Json }
 import ./lesson { Answer }
 import ./lineup { Disguise }
 import ./schedule { Condition, Orientation }
 
 pub data Tally { right: Int, asked: Int } where 0 <= right <= asked
+pub Tally is Json
 
 pub fn Tally.percent(self) -> Int {
   claim 0 <= result <= 100
@@ -13,8 +15,14 @@ pub fn Tally.percent(self) -> Int {
 }
 
 pub data Comparison { upright: Tally, inverted: Tally }
+pub Comparison is Json
 
 pub data Marks { features: Comparison, spacing: Comparison }
+pub Marks is Json
+
+pub fn Marks.tallies(self) -> List<Tally> {
+  [@features.upright, @features.inverted, @spacing.upright, @spacing.inverted]
+}
 
 pub fn Marks.tally(self, orientation: Orientation, disguise: Disguise) -> Tally {
   comparison = if disguise == :features { @features } else { @spacing }
@@ -47,8 +55,7 @@ pub type Finding = flawless | unharmed | spacing_suffered | features_suffered | 
 
 // Says what being upside down did. Every tally has the same number of calls, so counts compare.
 pub fn Marks.finding(self) -> Finding {
-  tallies = [@features.upright, @features.inverted, @spacing.upright, @spacing.inverted]
-  if tallies.all(tally => tally.right == tally.asked) { return :flawless }
+  if @tallies().all(tally => tally.right == tally.asked) { return :flawless }
 
   features_lost = @features.upright.right - @features.inverted.right
   spacing_lost = @spacing.upright.right - @spacing.inverted.right

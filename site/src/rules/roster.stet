@@ -1,4 +1,5 @@
 // Makes up a class. The same number always gives the same pupils and the same visitors.
+import json { Json }
 import random { Rng }
 import ./child {
   Brows, Child, Cloth, Clothes, Eyes, Features, Hair, HairColor, Haircut, Head, Iris, Jaw, Mouth,
@@ -13,6 +14,7 @@ pub const last_class_number = 99_999
 pub type ClassNumber = Int where 1 <= it <= last_class_number
 
 pub data ClassId { number: ClassNumber, size: ClassSize }
+pub ClassId is Json
 
 // A pupil has the same visitors on the ceiling as on the floor, so that being upside down is the
 // only thing that can make one call harder than the other.

@@ -1,5 +1,6 @@
 // The order of the roll call. The register is read four times over, so that each pupil is called
 // once under each condition, and the report compares the same children every time.
+import json { Json }
 import ./lineup { Disguise }
 
 pub type Orientation = upright | inverted
@@ -12,7 +13,9 @@ pub table ClassSize | pupils: Size {
   large             | 8
 }
 
-pub const readings = 4
+pub ClassSize is Json
+
+const readings = 4
 
 pub fn ClassSize.calls(self) -> Int { @pupils * readings }
 

@@ -1,7 +1,7 @@
 // The surfaces that the screens write on.
 
 pub view Blackboard(children: view(), ...section) {
-  <section class="blackboard" ...>children()</section>
+  <section class="blackboard dark" ...>children()</section>
 }
 
 pub view Paper(children: view(), ...section) {<section class="paper" ...>children()</section>}

@@ -34,7 +34,11 @@ pub view Report(lesson: Lesson) {
     </header>
     <Blackboard class="marks">
       <h2>"How often you knew them"</h2>
-      <Results marks={mark(lesson.answers)}/>
+      if game.career.classes.size > 1 {
+        <ResultsSoFar latest={mark(lesson.answers)}/>
+      } else {
+        <Results marks={mark(lesson.answers)}/>
+      }
     </Blackboard>
     <Paper class="mistakes">
       <h2>"Your worst mistakes, turned over"</h2>
@@ -48,6 +52,27 @@ pub view Report(lesson: Lesson) {
       <Register lesson={lesson}/>
     </Paper>
   </div>
+}
+
+type Span = this_class | all_classes
+
+view ResultsSoFar(latest: Marks) {
+  var span = Span.this_class
+
+  <tabs.Tabs
+    id="span"
+    aria-label="Classes"
+    items={Span.all}
+    selected={@span}
+    on.select={@span = value}
+  >
+    view label(choice) {
+      if choice == :this_class { "This class" } else { "All {game.career.classes.size} classes" }
+    }
+  </tabs.Tabs>
+  <tabs.Panel id="span">
+    <Results key={@span} marks={if @span == :this_class { latest } else { game.career.marks() }}/>
+  </tabs.Panel>
 }
 
 view Results(marks: Marks) {

@@ -1,4 +1,4 @@
-import test_tabs { css, open_tab }
+import test_tabs { css, open_tab, role }
 import ../teacher { teach_class }
 
 with test_tabs
@@ -26,9 +26,26 @@ test "the chart compares upright with upside down for both kinds of visitor" {
   expect tab.attribute(css(".guessing"), "d") == "M8 180 H432"
 }
 
-test "another class starts afresh" {
+test "another class starts afresh, and the marks add up across a reload" {
+  set_time_limit(120s)
   tab = open_tab("/")
   _ = teach_class(tab, "0000 0000 0000 0000")
+  expect tab.count(role(:tab)) == 0
   _ = teach_class(tab, "1111 1111 1111 1111")
   expect tab.texts(css("h1")) == ["You got 0 of 16 calls right."]
+
+  tab.reload()
+  _ = teach_class(tab, "1021 1200 0001 1000")
+  expect tab.texts(css(".count")) == ["4 of 4", "3 of 4", "2 of 4", "0 of 4"]
+  tab.click("All 3 classes")
+  expect tab.texts(css(".count")) == ["8 of 12", "7 of 12", "6 of 12", "4 of 12"]
+  expect tab.texts(css(".percent")) == ["67%", "58%", "50%", "33%"]
+}
+
+test "the report comes even if the storage is damaged and full" {
+  tab = open_tab("/")
+  tab.store(:local, "career", "chalk dust")
+  tab.set_storage_full(true)
+  _ = teach_class(tab, "0000 0000 0000 0000")
+  expect tab.texts(css("h1")) == ["You got 16 of 16 calls right."]
 }
