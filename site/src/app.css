@@ -13,3 +13,5 @@ main { display: flex; flex: 1; flex-direction: column }
 }
 
 .name { font-family: var(--font-heading); font-size: 1.1rem; font-style: italic }
+.ghost { color: inherit }
+.ghost:hover { background: #ffffff22 }

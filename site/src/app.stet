@@ -1,3 +1,6 @@
+import icons { Icon }
+import router
+import widgets/dialog
 import widgets/shortcuts { Command }
 import ./game
 import ./rules/lineup { lineup_size }
@@ -9,6 +12,30 @@ const picks = List.filled_by(lineup_size, place => Command {
   label: "Pick face {place + 1}",
   keys: "{place + 1}",
 })
+
+const leaving_question = "Leave this class?"
+
+task guard_against_reload {
+  run while game.is_under_way
+
+  await router.ask_before_leaving(leaving_question)
+}
+
+action go_to_staff_room() {
+  skip if running
+
+  if game.is_under_way {
+    is_sure = await dialog.confirm(
+      leaving_question,
+      detail: "You won’t get a report for it.",
+      accept: "Leave",
+      decline: "Stay",
+    )
+    if not is_sure { return }
+  }
+
+  game.leave()
+}
 
 view Page() {
   var listener = shortcuts.Listener()
@@ -23,7 +50,14 @@ view Page() {
   }
 
   <div class="school light" on.keydown={hear(event)}>
-    <header class="ceiling"><span class="name">"Roll Call on the Ceiling"</span></header>
+    <header class="ceiling">
+      <span class="name">"Roll Call on the Ceiling"</span>
+      if game.lesson is not none {
+        <button class="ghost" on.click={go_to_staff_room()}>
+          <Icon name={icons.door_open}/>"Staff room"
+        </button>
+      }
+    </header>
     <main>
       if game.lesson is some(lesson) and lesson.stage == :reporting {
         <Report lesson={lesson}/>
@@ -31,5 +65,6 @@ view Page() {
         <Classroom/>
       }
     </main>
+    <dialog.ConfirmDialog/>
   </div>
 }

@@ -1,4 +1,5 @@
 import test_tabs { css, open_tab, wait }
+import ./teacher { learn_class }
 
 with test_tabs
 
@@ -40,4 +41,32 @@ test "Enter moves on by one pupil, however long it's held" {
   wait(1s)
   tab.key_repeat("enter")
   expect tab.is_visible("Pupil 2 of 4")
+}
+
+test "leaving a class asks first, and keys don't answer a call behind the question" {
+  tab = open_tab("/")
+  tab.click("Meet the class")
+  learn_class(tab).answer("0")
+  tab.click("Staff room")
+  tab.press("1")
+  wait(2s)
+  tab.click("Stay")
+  expect tab.is_visible("Call 2 of 16")
+}
+
+test "an answer in a class that was left doesn't move the next class on" {
+  tab = open_tab("/")
+  tab.click("Meet the class")
+  _ = learn_class(tab)
+  tab.press("1")
+  tab.click("Staff room")
+  tab.click("Leave")
+  tab.click("Meet the class")
+  wait(3s)
+  expect tab.is_visible("Pupil 1 of 4") and tab.stored(:local, "career") is none
+}
+
+test "aimless clicking breaks nothing" {
+  set_time_limit(120s)
+  open_tab("/").run_random_steps(80)
 }

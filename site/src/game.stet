@@ -8,6 +8,7 @@ import ./rules/roster { ClassId, last_class_number }
 import ./rules/schedule { ClassSize }
 
 pub var lesson: Lesson? = none
+pub live is_under_way = @lesson is some(lesson) and lesson.stage != :reporting
 
 live saved = storage.slot("career", Career {})
 pub live career = @saved.value
@@ -28,6 +29,8 @@ pub fn begin(id: ClassId) {
   @lesson = Lesson(id)
   settle()
 }
+
+pub fn leave() { @lesson = none }
 
 pub fn move_on() {
   if settle.running { return }
