@@ -19,14 +19,16 @@ h1, h2, h3, p { margin: 0 }
 h1, h2, h3 { color: inherit; font-family: var(--font-heading); font-weight: bold; letter-spacing: 0 }
 h2 { font-size: 1.5rem }
 
-button.primary {
+button.primary, button.raised {
   min-height: 2.9rem;
-  padding-inline: 1.5rem;
+  padding-inline: clamp(0.6rem, 2vw, 1.5rem);
   border: 2px solid var(--ink);
-  font-size: 1.05rem;
+  font-size: clamp(0.95rem, 2.5vw, 1.05rem);
   font-weight: bold;
   box-shadow: 0 3px 0 var(--ink);
 }
+
+button.raised { background-color: var(--paper) }
 
 .drawing { color: var(--ink) }
 .figure { display: block; width: 100%; overflow: visible }

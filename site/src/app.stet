@@ -2,6 +2,7 @@ import icons { Icon }
 import router
 import widgets/dialog
 import widgets/shortcuts { Command }
+import widgets/toasts
 import ./game
 import ./rules/lineup { lineup_size }
 import ./screens/classroom { Classroom }
@@ -66,5 +67,6 @@ view Page() {
       }
     </main>
     <dialog.ConfirmDialog/>
+    <toasts.ToastList/>
   </div>
 }

@@ -6,6 +6,7 @@ import ../rules/mistakes { worst_mistakes }
 import ./chart { Chart }
 import ./furniture { Blackboard, Paper }
 import ./register { Register }
+import ./sharing { ShareButton }
 import ./turntable { Turntable }
 
 table remark(finding: Finding) -> Str {
@@ -27,6 +28,7 @@ pub view Report(lesson: Lesson) {
         <h1 tabindex="-1" autofocus>"You got {@right} of {lesson.answers.size} calls right."</h1>
       </hgroup>
       <div class="row">
+        <ShareButton id={lesson.id}/>
         <button class="primary" on.click={game.begin_new_class(lesson.id.size)}>
           "Teach another class"
         </button>

@@ -25,6 +25,7 @@ h1 span { display: block }
 .letter { display: grid; gap: 0.3rem }
 .letter h2 { font-style: italic }
 .choices { display: grid; gap: 0.55rem; text-align: center }
+.invitation { color: var(--primary-text); font: italic bold 1rem var(--font-heading) }
 .segmented { width: 100% }
 .segmented button { flex: 1 }
 

@@ -1,5 +1,7 @@
+import router
 import ../art/figure { Figure }
 import ../game
+import ../rules/invitation
 import ../rules/roster { ClassId, enroll }
 import ../rules/schedule { ClassSize }
 import ./furniture { Blackboard }
@@ -20,8 +22,6 @@ pub view WelcomeScene() {
 }
 
 pub view WelcomeNote() {
-  var size = ClassSize.small
-
   <div class="welcome">
     <div class="letter">
       <h2>"Dear Substitute,"</h2>
@@ -35,16 +35,35 @@ pub view WelcomeNote() {
         ". And don’t let anyone read page 12 aloud."
       </p>
     </div>
-    <div class="choices">
-      <div class="segmented" role="group" aria-label="Class size">
-        for choice in ClassSize.all {
-          <button aria-pressed={choice == @size} on.click={@size = choice}>
-            "{choice.pupils} pupils"
-          </button>
-        }
-      </div>
-      <button class="primary" on.click={game.begin_new_class(@size)}>"Meet the class"</button>
-      <small>"{@size.pupils} faces to learn, then {@size.calls()} calls"</small>
+    <Choices code={router.query("class")}/>
+  </div>
+}
+
+view Choices(code: Text?) {
+  live sent = invitation.read_code(code else "")
+  var size = @sent?.size else ClassSize.small
+  live is_invited = @sent is some(id) and id.size == @size and not game.career.has_taught(id)
+
+  fn begin() {
+    if @is_invited and @sent is some(id) { game.begin(id) } else { game.begin_new_class(@size) }
+  }
+
+  <div class="choices">
+    if @is_invited {
+      <p class="invitation">"A friend has sent you this class."</p>
+    } else if @sent is some(id) and game.career.has_taught(id) {
+      <p class="invitation">"You’ve taught that class. Here’s a new one."</p>
+    } else if code is not none and @sent is none {
+      <p class="invitation">"That link is damaged. Here’s a new class."</p>
+    }
+    <div class="segmented" role="group" aria-label="Class size">
+      for choice in ClassSize.all {
+        <button aria-pressed={choice == @size} on.click={@size = choice}>
+          "{choice.pupils} pupils"
+        </button>
+      }
     </div>
+    <button class="primary" on.click={begin()}>"Meet the class"</button>
+    <small>"{@size.pupils} faces to learn, then {@size.calls()} calls"</small>
   </div>
 }

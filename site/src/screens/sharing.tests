@@ -1,0 +1,45 @@
+import test_tabs { css, open_tab }
+import ../teacher { learn_class }
+
+with test_tabs
+
+const invited = "A friend has sent you this class."
+
+test "a friend gets the same pupils and visitors, and whoever has taught them gets new ones" {
+  set_time_limit(120s)
+  tab = open_tab("/")
+  tab.click("Meet the class")
+  teacher = learn_class(tab)
+  first_lineup = teacher.lineup()
+  teacher.answer("0000 0000 0000 0000")
+  tab.click("Challenge a friend")
+  link = tab.copied() else panic("the link was copied")
+  address = "/?" + (link.cut('?').1 else panic("the link has a query"))
+
+  friends_tab = open_tab(address, browser: "friend")
+  expect friends_tab.is_visible(invited)
+  friends_tab.click("Meet the class")
+  friend = learn_class(friends_tab)
+  expect friend.memory == teacher.memory and friend.lineup() == first_lineup
+
+  tab.visit(address)
+  expect tab.is_visible("You’ve taught that class. Here’s a new one.")
+  tab.click("Meet the class")
+  expect learn_class(tab).memory != teacher.memory
+}
+
+test "a link sets the size, and choosing another gives up the invitation" {
+  tab = open_tab("/?class=large-417")
+  expect tab.is_visible(invited) and tab.is_visible("8 faces to learn, then 32 calls")
+  tab.click("6 pupils")
+  expect not tab.is_visible(invited)
+  tab.click("Meet the class")
+  expect tab.is_visible("Pupil 1 of 6")
+}
+
+test "a damaged link says so, and still gives a class" {
+  tab = open_tab("/?class=lar")
+  expect tab.is_visible("That link is damaged. Here’s a new class.")
+  tab.click("Meet the class")
+  expect tab.is_visible("Pupil 1 of 4")
+}
