@@ -15,3 +15,7 @@ main { display: flex; flex: 1; flex-direction: column }
 .name { font-family: var(--font-heading); font-size: 1.1rem; font-style: italic }
 .ghost { color: inherit }
 .ghost:hover { background: #ffffff22 }
+
+@media (height < 30rem) {
+  .ceiling { min-height: 2.2rem }
+}

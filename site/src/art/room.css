@@ -47,3 +47,7 @@
 @media (orientation: portrait) {
   .room { min-height: 24rem }
 }
+
+@media (height < 30rem) {
+  .room { min-height: 12rem }
+}

@@ -12,6 +12,7 @@
 
 .paper {
   --background: var(--paper);
+  --card: var(--paper);
   --popover: var(--paper);
   padding: clamp(0.8rem, 2vw, 1.4rem) clamp(0.9rem, 2.6vw, 2rem);
   border-radius: 0.5rem;
@@ -26,4 +27,10 @@
 
 @media (width < 44rem) {
   .prompt { grid-template-columns: 1fr; min-height: 0 }
+}
+
+@media (height < 30rem) {
+  .paper, .blackboard { padding-block: 0.4rem }
+  .prompt { min-height: 0 }
+  .prompt h2 { font-size: 1.3rem }
 }

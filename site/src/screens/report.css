@@ -10,6 +10,7 @@
 }
 
 header { display: flex; flex-wrap: wrap; grid-column: 1 / -1; justify-content: space-between; align-items: center; gap: 0.75rem }
+.row :global(button) { flex: auto }
 hgroup p { color: inherit; font: italic 1.1rem var(--font-heading) }
 h1 { font-size: clamp(1.6rem, 4vw, 2.5rem); outline: none; scroll-margin-top: 8rem }
 

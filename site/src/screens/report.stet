@@ -12,9 +12,9 @@ import ./turntable { Turntable }
 table remark(finding: Finding) -> Str {
   :flawless          => "Not one slip, either way up. Are you part bat?"
   :unharmed          => "You did at least as well upside down as upright."
-  :spacing_suffered  => "Turning over hurt your eye for spacing most."
-  :features_suffered => "Turning over hurt your eye for noses and mouths most."
-  :both_suffered     => "Turning over hurt you equally with both kinds of visitor."
+  :spacing_suffered  => "Upside down, you lost the most on spacing."
+  :features_suffered => "Upside down, you lost the most on noses and mouths."
+  :both_suffered     => "Upside down, you lost as much on features as on spacing."
 }
 
 pub view Report(lesson: Lesson) {

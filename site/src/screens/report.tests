@@ -12,7 +12,7 @@ test "the chart compares upright with upside down for both kinds of visitor" {
     == ["Different nose or mouth", "upright", "100%", "4 of 4", "upside down", "75%", "3 of 4"]
   expect tab.texts(css(".by-spacing text"))
     == ["Different spacing", "upright", "50%", "2 of 4", "upside down", "0%", "0 of 4"]
-  expect tab.texts(css(".finding")) == ["Turning over hurt your eye for spacing most."]
+  expect tab.texts(css(".finding")) == ["Upside down, you lost the most on spacing."]
 
   bars = [
     ".by-features .upright",

@@ -78,3 +78,12 @@ test "a key that's held down answers only one call" {
   wait(3s)
   expect tab.is_visible("Call 2 of 16")
 }
+
+test "all four faces and the name fit on a phone at once, either way round" {
+  set_time_limit(120s)
+  (width, height) = each((360, 640), (740, 360))
+  tab = start().tab
+  tab.resize(width, height)
+  expect tab.bounding_box(css(".school")).height <= F64(height)
+  expect not tab.overflows_horizontally(css("html"))
+}
