@@ -6,6 +6,7 @@
   justify-content: center;
   column-gap: 0.5cqw;
   height: 100%;
+  outline: none;
 }
 
 .member {

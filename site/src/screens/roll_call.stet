@@ -16,7 +16,14 @@ pub view RollCallScene(lesson: Lesson) {
   live call = lesson.call()
   live answer = lesson.fresh_answer()
 
-  <div class="lineup {@call.orientation.name}" class.answered={@answer is not none}>
+  <div
+    class="lineup {@call.orientation.name}"
+    class.answered={@answer is not none}
+    role="group"
+    aria-label="The lineup for {@call.name}"
+    tabindex="-1"
+    autofocus
+  >
     for place in 0..lineup_size {
       member = @call.lineup.members[place]
       <button

@@ -87,3 +87,11 @@ test "all four faces and the name fit on a phone at once, either way round" {
   expect tab.bounding_box(css(".school")).height <= F64(height)
   expect not tab.overflows_horizontally(css("html"))
 }
+
+test "Tab starts from the first face of each new lineup" {
+  teacher = start()
+  teacher.pick(3)
+  teacher.tab.press("tab")
+  teacher.tab.press("enter")
+  expect teacher.tab.count(css("{member(0)}.picked")) == 1
+}
