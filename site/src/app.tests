@@ -70,3 +70,15 @@ test "aimless clicking breaks nothing" {
   set_time_limit(120s)
   open_tab("/").run_random_steps(80)
 }
+
+test "each of the six noses and six mouths has a drawing of its own" {
+  seen = [1, 2, 3, 4, 5].flat_map(number => {
+    tab = open_tab("/?class=large-{number}")
+    tab.click("Meet the class")
+    learn_class(tab).memory.values()
+  })
+
+  for part in [0, 1] {
+    expect Set.of(seen.map(child => child.features[part])).size == 6
+  }
+}

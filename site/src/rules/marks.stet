@@ -29,10 +29,24 @@ pub fn Marks.tally(self, orientation: Orientation, disguise: Disguise) -> Tally 
   if orientation == :upright { comparison.upright } else { comparison.inverted }
 }
 
+spec fn is_true_tally(
+  tally: Tally,
+  answers: [Answer],
+  orientation: Orientation,
+  disguise: Disguise,
+) -> Bool {
+  asked = answers.filter(
+    answer => answer.call.orientation == orientation and answer.call.lineup.disguise == disguise
+  )
+  tally.asked == asked.size
+    and tally.right
+      == asked.count(answer => answer.call.lineup.members[answer.place] == answer.call.lineup.pupil)
+}
+
 pub fn mark(answers: [Answer]) -> Marks {
   claim every orientation: Orientation {
     every disguise: Disguise {
-      result.tally(orientation, disguise) == count(answers, orientation, disguise)
+      is_true_tally(result.tally(orientation, disguise), answers, orientation, disguise)
     }
   }
 
@@ -47,6 +61,8 @@ fn compare(answers: [Answer], disguise: Disguise) -> Comparison {
 }
 
 fn count(answers: [Answer], orientation: Orientation, disguise: Disguise) -> Tally {
+  claim is_true_tally(result, answers, orientation, disguise)
+
   asked = answers.filter(answer => answer.call.condition() == Condition { orientation, disguise })
   Tally { right: asked.count(answer => answer.is_right()), asked: asked.size }
 }
