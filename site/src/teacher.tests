@@ -71,7 +71,7 @@ pub fn Teacher.pick(self, place: Int) {
   wait(2s)
 }
 
-// Plays a class of four, from the main button of the welcome or of a report. The script has a digit
+// Plays a whole class, from the main button of the welcome or of a report. The script has a digit
 // for each call, which is how many parts of the picked face differ, so 0 is a right answer.
 // Returns the pupils' names, in the order that they were met.
 pub fn teach_class(tab: BrowserTab, script: Str) -> List<Text> {

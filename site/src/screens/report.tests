@@ -1,5 +1,5 @@
 import test_tabs { css, open_tab, role }
-import ../teacher { teach_class }
+import ../teacher { learn_class, teach_class }
 
 with test_tabs
 
@@ -48,4 +48,31 @@ test "the report comes even if the storage is damaged and full" {
   tab.set_storage_full(true)
   _ = teach_class(tab, "0000 0000 0000 0000")
   expect tab.texts(css("h1")) == ["You got 16 of 16 calls right."]
+}
+
+test "a class of six is marked out of six, and is followed by another of six" {
+  tab = open_tab("/")
+  tab.click("6 pupils")
+  _ = teach_class(tab, "100000 000000 000000 000000")
+  expect tab.texts(css(".count")) == ["6 of 6", "5 of 6", "6 of 6", "6 of 6"]
+  tab.click("Teach another class")
+  expect tab.is_visible("Pupil 1 of 6")
+}
+
+test "tabs that play at the same time each keep their marks, but a class counts only once" {
+  set_time_limit(120s)
+  teachers = [1, 1, 2].map(number => {
+    tab = open_tab("/?class=small-{number}")
+    tab.click("Meet the class")
+    learn_class(tab)
+  })
+
+  for _ in 0..16 {
+    teachers[0].answer("0")
+    teachers[1].answer("0")
+    teachers[2].answer("1")
+  }
+
+  teachers[0].tab.click("All 2 classes")
+  expect teachers[0].tab.texts(css(".count")) == ["4 of 8", "4 of 8", "4 of 8", "4 of 8"]
 }

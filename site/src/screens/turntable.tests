@@ -70,3 +70,49 @@ test "with no mistakes on the ceiling, there's nobody to turn" {
   _ = teach_class(tab, "0100 0000 0000 0000")
   expect tab.is_visible("Nobody fooled you on the ceiling.") and tab.count(css(".turntable")) == 0
 }
+
+// How far an eye is drawn from the middle of the face, and how far down.
+fn eye_position(tab: BrowserTab, within: Str) -> (Int, Int) {
+  transform = look_at(tab, within).spacing[0].replace("translate(-", "").replace(")", "")
+  numbers = transform.words().list().filter_map(word => word.to_int())
+  (numbers[0], numbers[1])
+}
+
+test "the red pen and the words agree with where the eyes are drawn" {
+  set_time_limit(120s)
+  tab = open_tab("/?class=large-3")
+  var remarks = Set<Text>()
+  for name in teach_class(tab, "2".repeat(32)) {
+    tab.click("Missed {name}: Spacing, upright")
+    (x, y) = eye_position(tab, "dialog .real")
+    (visitors_x, visitors_y) = eye_position(tab, "dialog .visitor")
+    (line, remark) = if y == visitors_y {
+      (
+        "M{-x} -58 V36 M{x} -58 V36",
+        if x > visitors_x { "are further apart" } else { "are closer together" },
+      )
+    } else {
+      ("M-128 {y} H128", if y > visitors_y { "sit lower" } else { "sit higher" })
+    }
+
+    expect tab.attribute(css("dialog .visitor .turning + .guide path"), "d") == line
+    expect tab.texts(css("dialog .explanation p"))[0] == "{name}’s eyes {remark}."
+    remarks.add(remark)
+    tab.click("Close")
+  }
+
+  // This class was chosen for having all four.
+  expect remarks.size == 4
+}
+
+test "with reduced motion, nothing turns until it's asked to" {
+  set_time_limit(120s)
+  tab = open_tab("/")
+  tab.set_reduced_motion(true)
+  _ = teach_class(tab, "1000 0000 0000 0000")
+  wait(3s)
+  expect angle(tab) == 180
+  tab.click("Turn slowly")
+  wait(7s)
+  expect angle(tab) == 0
+}
