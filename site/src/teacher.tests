@@ -1,6 +1,6 @@
 // Helpers for page tests. A Teacher plays as a person does, by remembering what was drawn, and
 // knows nothing of the game's state.
-import test_tabs { BrowserTab, css, wait }
+import test_tabs { BrowserTab, css, open_tab, wait }
 
 // A child as they're drawn: the shapes of the nose and the mouth, where the parts are, and the
 // rest.
@@ -40,6 +40,13 @@ pub fn learn_class(tab: BrowserTab) -> Teacher {
   Teacher { tab, memory }
 }
 
+// Follows a link to a class, and stops at the first call.
+pub fn follow_link(code: Str, browser: Str = "own") -> Teacher {
+  tab = open_tab("/?class={code}", browser: browser)
+  tab.click("Meet the class")
+  learn_class(tab)
+}
+
 pub fn Teacher.name_called(self) -> Text {
   @tab.texts(css("h2"))[0].replace("Which one is ", "").replace("?", "")
 }
@@ -50,6 +57,14 @@ pub fn Teacher.pupil_called(self) -> Sighting {
 
 pub fn Teacher.lineup(self) -> List<Sighting> {
   List.filled_by(4, place => look_at(@tab, member(place)))
+}
+
+// The members as a screen reader describes them, without their numbers.
+pub fn Teacher.descriptions(self) -> List<Text> {
+  List.filled_by(4, place => {
+    label = @tab.attribute(css(member(place)), "aria-label") else panic("it's labeled")
+    label.replace("{place + 1}: ", "")
+  })
 }
 
 // Finds the first member who differs from the pupil in just this many ways.

@@ -14,6 +14,17 @@ pub fn place_of_pupil(call: Call) -> Place {
   call.lineup.members.find(call.lineup.pupil) else panic("a lineup has its pupil")
 }
 
+// The calls that a teacher who gets them all right is asked.
+pub fn calls_of(id: ClassId) -> List<Call> {
+  var lesson = start_calling(id)
+  while lesson.stage == :calling {
+    lesson.point_at(place_of_pupil(lesson.call()))
+    lesson.move_on()
+  }
+
+  lesson.answers.map(answer => answer.call)
+}
+
 // Plays a class of four. The script has a digit for each call, which is how many parts of the
 // picked face differ from the pupil's, so 0 is a right answer. Spaces are ignored.
 pub fn play(script: Str, number: ClassNumber = 1) -> Lesson {

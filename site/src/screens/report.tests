@@ -1,5 +1,5 @@
-import test_tabs { css, open_tab, role }
-import ../teacher { learn_class, teach_class }
+import test_tabs { css, open_tab, role, wait }
+import ../teacher { Sighting, Teacher, follow_link, learn_class, look_at, teach_class }
 
 with test_tabs
 
@@ -75,4 +75,42 @@ test "tabs that play at the same time each keep their marks, but a class counts 
 
   teachers[0].tab.click("All 2 classes")
   expect teachers[0].tab.texts(css(".count")) == ["4 of 8", "4 of 8", "4 of 8", "4 of 8"]
+}
+
+// Picks the child who is described so, and returns how they were drawn.
+fn pick_described(teacher: Teacher, description: Str) -> Sighting {
+  place = teacher.descriptions().find(description) else panic("the lineup has that child")
+  seen = teacher.lineup()[place]
+  teacher.pick(place)
+  seen
+}
+
+test "the report shows who was picked, and knows a lineup that came back" {
+  set_time_limit(120s)
+  teacher = follow_link("small-417")
+  tab = teacher.tab
+  like_gus = "low, close-set eyes, a broad nose, and a wide grin near the nose"
+  like_pia = "high, wide-set eyes, a long nose, and a lopsided smirk near the nose"
+  taken_for_gus = pick_described(teacher, like_gus)
+  teacher.answer("0")
+  taken_for_pia = pick_described(teacher, like_pia)
+  teacher.answer("0 0000")
+  expect pick_described(teacher, like_gus) == taken_for_gus
+  teacher.answer("000 0000")
+
+  expect tab.texts(css("h1")) == ["You got 13 of 16 calls right."]
+  expect tab.texts(css(".percent")) == ["75%", "75%", "100%", "75%"]
+
+  // Pia was found among those visitors on the floor, and Gus wasn't.
+  expect tab.texts(role(:tab)) == ["1. Pia", "2. Gus"]
+  expect look_at(tab, ".visitor") == taken_for_pia
+
+  for orientation in ["inverted", "upright"] {
+    tab.click("Missed Gus: Features, {orientation}")
+    expect tab.texts(css("dialog .visitor figcaption")) == ["You picked"]
+    expect look_at(tab, "dialog .visitor") == taken_for_gus
+    wait(8s)
+    expect tab.texts(css("dialog .explanation p")) == ["Gus has a long nose, not a broad nose."]
+    tab.click("Close")
+  }
 }

@@ -1,5 +1,5 @@
 import test_tabs { css, open_tab }
-import ../teacher { learn_class }
+import ../teacher { follow_link, learn_class }
 
 with test_tabs
 
@@ -42,4 +42,22 @@ test "a damaged link says so, and still gives a class" {
   expect tab.is_visible("That link is damaged. Here’s a new class.")
   tab.click("Meet the class")
   expect tab.is_visible("Pupil 1 of 4")
+}
+
+test "a link that was sent has its pupils, with the same visitors either way up" {
+  teacher = follow_link("small-417")
+  expect teacher.memory.keys() == ["Gus", "Noor", "Pia", "Teo"]
+
+  gus = "low, close-set eyes, a long nose, and a wide grin near the nose"
+  for orientation in ["inverted", "upright"] {
+    expect teacher.name_called() == "Gus" and teacher.tab.count(css(".lineup.{orientation}")) == 1
+    expect teacher.descriptions()[teacher.find(0)] == gus
+    expect teacher.descriptions().sorted() == [
+      "low, close-set eyes, a broad nose, and a wide grin near the nose",
+      "low, close-set eyes, a broad nose, and two front teeth near the nose",
+      gus,
+      "low, close-set eyes, a long nose, and two front teeth near the nose",
+    ]
+    teacher.answer("0000 0000")
+  }
 }

@@ -1,0 +1,41 @@
+import codec
+import sha256 { Sha256 }
+import ./child { Child }
+import ./playing { calls_of }
+import ./roster { enroll }
+
+fn spell_out(child: Child) -> Text {
+  Child { head, features, spacing, hair, clothes } = child
+  [
+    "{head.skin.name} {head.jaw.name} {head.has_freckles}",
+    "{features.eyes.name} {features.iris.name} {features.brows.name}",
+    "{features.nose.name} {features.mouth.name}",
+    "{spacing.eye_gap} {spacing.eye_drop} {spacing.mouth_drop}",
+    "{hair.cut.name} {hair.color.name} {clothes.cloth.name} {clothes.neckwear.name}",
+  ].join(" ")
+}
+
+// Sums up all that the first hundred links of this size give, apart from where the children stand.
+fn fingerprint(size: ClassSize) -> Text {
+  var hash = Sha256()
+  for number in 1..=100 {
+    id = ClassId { number, size }
+    for pupil in enroll(id) {
+      hash.add("{pupil.name} {pupil.note} {spell_out(pupil.child)}\n")
+    }
+
+    for call in calls_of(id) {
+      members = call.lineup.members.map(spell_out).sorted().join(", ")
+      hash.add("{call.name} {call.orientation.name} {members}\n")
+    }
+  }
+
+  codec.hex(hash.digest()[..8])
+}
+
+// If this fails, links that people have sent lead to other children. One draw more or fewer in
+// `enroll` is enough to do that.
+test "a link keeps its pupils, its visitors and its order of calls" {
+  expect ClassSize.all.map(fingerprint)
+    == ["463dc33983d3a826", "33462a5c35c6fc01", "7b2b7757dcf8f302"]
+}
