@@ -1,4 +1,4 @@
-import ./playing { place_of_pupil, start_calling }
+import ./playing { calls_of, place_of_pupil, start_calling }
 
 test "each pupil is met in turn, and then the class goes up" {
   var lesson = Lesson(ClassId { number: 1, size: :small })
@@ -35,4 +35,35 @@ test "the report comes after four calls for each pupil" (id: ClassId) {
   }
 
   expect lesson.stage == :reporting and lesson.answers.all(answer => answer.is_right())
+}
+
+// Gets the first half right, and answers the second from the first's places, without looking.
+// Returns the second half's answers.
+fn answer_by_rote(id: ClassId, place_after: [Place]) -> List<Answer> {
+  var lesson = start_calling(id)
+  half = id.size.calls() / 2
+  for turn in 0..2 * half {
+    if turn < half {
+      lesson.point_at(place_of_pupil(lesson.call()))
+    } else {
+      lesson.point_at(place_after[lesson.answers[turn - half].place])
+    }
+
+    lesson.move_on()
+  }
+
+  lesson.answers[half..]
+}
+
+test "repeating, shifting or mirroring the first half's keys is no better than guessing" {
+  size = each(ClassSize.small, :medium, :large)
+  place_after: [Place; 4] =
+    each([0, 1, 2, 3], [1, 2, 3, 0], [2, 3, 0, 1], [3, 0, 1, 2], [3, 2, 1, 0])
+  var answers = List<Answer>()
+  for number in 1..=200 {
+    answers.append(answer_by_rote(ClassId { number, size }, place_after))
+  }
+
+  right = answers.count(answer => answer.is_right())
+  expect 21 * answers.size <= 100 * right <= 29 * answers.size
 }
