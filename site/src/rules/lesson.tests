@@ -1,4 +1,4 @@
-import ./playing { calls_of, place_of_pupil, start_calling }
+import ./playing { calls_of, count_differences, place_of_pupil, start_calling }
 
 test "each pupil is met in turn, and then the class goes up" {
   var lesson = Lesson(ClassId { number: 1, size: :small })
@@ -66,4 +66,46 @@ test "repeating, shifting or mirroring the first half's keys is no better than g
 
   right = answers.count(answer => answer.is_right())
   expect 21 * answers.size <= 100 * right <= 29 * answers.size
+}
+
+// Numbers the order that a lineup stands in, from 0 to 23. A member is known by which half of the
+// face differs from the pupil's, so a number means the same in every lineup.
+fn order_of(lineup: Lineup) -> Int {
+  pupil = lineup.pupil
+  roles = lineup.members.map(member => {
+    has_other_mouth = member.features.mouth != pupil.features.mouth
+      or member.spacing.mouth_drop != pupil.spacing.mouth_drop
+    (count_differences(member, pupil), has_other_mouth)
+  })
+
+  var order = 0
+  for place, role in roles {
+    order = order * (roles.size - place) + roles[place..].count(other => other < role)
+  }
+
+  order
+}
+
+// Pearson's chi-squared test of whether the numbers below `kinds` come equally often. It allows
+// six standard deviations, since it's run on hundreds of samples.
+fn is_evenly_spread(outcomes: [Int], kinds: Size) -> Bool {
+  var counts = List.filled(kinds, 0)
+  for outcome in outcomes { counts[outcome] += 1 }
+  chi_squared = kinds * counts.sum(count => count * count) / outcomes.size - outcomes.size
+  F64(chi_squared) <= F64(kinds - 1) + 6.0 * F64(2 * (kinds - 1)).sqrt()
+}
+
+test "each of the 24 orders is as likely at every call, whatever an earlier call's was" {
+  set_time_limit(120s)
+  size = each(ClassSize.small, :medium, :large)
+  classes = List.filled_by(1200, index => {
+    calls_of(ClassId { number: index + 1, size }).map(call => order_of(call.lineup))
+  })
+
+  for turn in 0..size.calls() {
+    expect is_evenly_spread(classes.map(orders => orders[turn]), 24)
+    for earlier in 0..turn {
+      expect is_evenly_spread(classes.map(orders => 24 * orders[earlier] + orders[turn]), 24 * 24)
+    }
+  }
 }
