@@ -23,6 +23,7 @@ These are proved of the game's data, for every class:
 - **Every lineup has its pupil exactly once,** among four children who all differ.
 - **A visitor differs in features or in spacing, and never both.** All three differ in the way that the report counts their lineup under.
 - **Hair and clothes are shared within a lineup,** and so are skin, freckles and the shape of the head.
+- **A pupil has the same visitors on the ceiling as on the floor,** for each kind of lineup.
 - The introductions go through the pupils once, in order. An answer can't be changed.
 - Each pupil is called exactly once in each of the four conditions.
 - Two different spacings never give the same positions for the eyes and the mouth.
@@ -35,6 +36,8 @@ These are only tested:
 
 - **All that's drawn.** The page tests play by remembering the SVG of each pupil's nose, mouth and spacing. They check the first four rules against it, and read back the chart, the register, the turn and its explanation.
 - **A lineup can't be solved without remembering.** It has two changes in all four combinations, so no face is the one that the others resemble. The pupil is as likely to be in any place, and to have any spacing.
+- **Where the children stood at earlier calls is no help.** They're shuffled afresh for each call, and each of the 24 orders is as likely as any other. So when a lineup comes back, its pupil keeps their place about one time in four.
+- A link that has been sent keeps its pupils, its visitors and its order of calls. Everyone who opens it sees the same places, whatever they answer.
 - Half of each kind of lineup is met upside down first, so practice favors neither way up.
 - The order of the worst mistakes. Two differences are worse than one. Next come lineups that you got right on the floor, and then earlier calls.
 - The report's one-line finding, the totals over several classes, saving, and the link itself.

@@ -19,7 +19,7 @@ pub fn Answer.picked(self) -> Child { @call.lineup.members[@place] }
 pub fn Answer.is_right(self) -> Bool { @picked() == @call.lineup.pupil }
 
 // The call is the one that the schedule has for this turn, and its lineup is built round the very
-// child who was introduced by that name.
+// child who was introduced by that name, with that child's own visitors.
 spec fn is_faithful(call: Call, turn: Int, size: ClassSize, pupils: [Pupil]) -> Bool {
   0 <= turn < size.calls()
     and call.seat == slot_at(size, turn).seat
@@ -27,6 +27,7 @@ spec fn is_faithful(call: Call, turn: Int, size: ClassSize, pupils: [Pupil]) -> 
     and call.seat < pupils.size
     and call.name == pupils[call.seat].name
     and call.lineup.pupil == pupils[call.seat].child
+    and is_permutation(call.lineup.members, pupils[call.seat].lineup(call.lineup.disguise).members)
 }
 
 pub type Lesson {
@@ -56,17 +57,26 @@ pub fn Lesson.turn(self) -> Int {
   if @stage is :answered | :reporting { @answers.size - 1 } else { @answers.size }
 }
 
+// The children take new places at each call, which depend only on the class and the turn.
 pub fn Lesson.call(self) -> Call {
   claim is_faithful(result, @turn(), @id.size, @pupils)
 
   slot = slot_at(@id.size, @turn())
   pupil = @pupils[slot.seat]
+  var rng = @id.rng_for_call(@turn())
   Call {
     seat: slot.seat,
     name: pupil.name,
     orientation: slot.condition.orientation,
-    lineup: pupil.lineup(slot.condition.disguise),
+    lineup: pupil.lineup(slot.condition.disguise).shuffled(edit rng),
   }
+}
+
+pub proof fn has_same_visitors_either_way_up(lesson: Lesson, one: Answer, other: Answer) {
+  require lesson.answers.has(one) and lesson.answers.has(other)
+  require one.call.seat == other.call.seat
+  require one.call.lineup.disguise == other.call.lineup.disguise
+  claim is_permutation(one.call.lineup.members, other.call.lineup.members)
 }
 
 // The answer that has just been given, until the lesson moves on.

@@ -48,8 +48,20 @@ pub fn Lineup.new(pupil: Child, disguise: Disguise, edit rng: Rng) -> Lineup {
     :spacing => vary_spacing(pupil, edit rng)
   }
 
+  // Each call shuffles them again. But the rest of the class is drawn from `rng` after this, so
+  // without this shuffle, links that have been sent would lead to other children.
   rng.shuffle(edit members)
   Lineup { pupil, disguise, members }
+}
+
+// The same children in any order, which may be the one that they're in.
+pub fn Lineup.shuffled(self, edit rng: Rng) -> Lineup {
+  claim result.pupil == @pupil and result.disguise == @disguise
+  claim is_permutation(result.members, @members)
+
+  var members = @members
+  rng.shuffle(edit members)
+  Lineup { ..self, members }
 }
 
 fn vary_features(pupil: Child, edit rng: Rng) -> List<Child> {

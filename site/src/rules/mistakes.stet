@@ -23,7 +23,12 @@ fn is_ceiling_mistake(answer: Answer) -> Bool {
 // A mistake is worse the less the visitor was like the pupil. Of two that tie, it's worse to miss
 // a lineup that you got right on the floor, since then only the ceiling fooled you.
 fn badness(mistake: Answer, answers: [Answer]) -> Int {
-  was_known = answers.any(other => other.call.lineup == mistake.call.lineup and other.is_right())
+  was_known = answers.any(other => {
+    other.call.seat == mistake.call.seat
+      and other.call.lineup.disguise == mistake.call.lineup.disguise
+      and other.is_right()
+  })
+
   2 * differences(mistake.picked(), mistake.call.lineup.pupil).size
     + (if was_known { 1 } else { 0 })
 }

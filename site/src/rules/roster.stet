@@ -16,6 +16,15 @@ pub type ClassNumber = Int where 1 <= it <= last_class_number
 pub data ClassId { number: ClassNumber, size: ClassSize }
 pub ClassId is Json
 
+// This is more than any class has pupils, so that classes of different sizes share no stream.
+const stream_gap = 100
+
+// The random numbers that place the children at this call. Each call has a stream of its own, apart
+// from the one that `enroll` uses.
+pub fn ClassId.rng_for_call(self, turn: Int) -> Rng {
+  random.stream(@number, @size.pupils + (turn + 1) * stream_gap)
+}
+
 // A pupil has the same visitors on the ceiling as on the floor, so that being upside down is the
 // only thing that can make one call harder than the other.
 pub type Pupil {

@@ -61,3 +61,15 @@ test "a link that was sent has its pupils, with the same visitors either way up"
     teacher.answer("0000 0000")
   }
 }
+
+test "two people with one link see the same places, whatever they answer" {
+  set_time_limit(120s)
+  careful = follow_link("large-52")
+  hasty = follow_link("large-52", browser: "friend")
+  for number in 1..=32 {
+    expect [careful, hasty].all(teacher => teacher.tab.is_visible("Call {number} of 32"))
+    expect careful.lineup() == hasty.lineup()
+    hasty.tab.press("1")
+    careful.answer("0")
+  }
+}
