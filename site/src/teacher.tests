@@ -2,8 +2,8 @@
 // knows nothing of the game's state.
 import test_tabs { BrowserTab, css, open_tab, wait }
 
-// A child as they're drawn: the shapes of the nose and the mouth, where the parts are, and the
-// rest.
+// A glance at a child, which is enough to play by: the shapes of the nose and the mouth, where the
+// parts are, and the fringe and the robe. tracing.tests compares whole drawings.
 pub data Sighting { features: List<Text>, spacing: List<Text>, outfit: List<Text> }
 
 pub fn look_at(tab: BrowserTab, within: Str) -> Sighting {
@@ -26,10 +26,15 @@ pub fn member(place: Int) -> Text { ".member:nth-child({place + 1})" }
 pub data Teacher { tab: BrowserTab, memory: Map<Text, Sighting> }
 
 // Starts at the first introduction, and stops at the first call.
-pub fn learn_class(tab: BrowserTab) -> Teacher {
+pub fn learn_class(tab: BrowserTab) -> Teacher { study_class(tab, _ => {}) }
+
+// Does the same, and calls `study` with each pupil's name while they're being introduced.
+pub fn study_class(tab: BrowserTab, study: fn(Str)) -> Teacher {
   var memory = Map<Text, Sighting>()
   while tab.count(css(".pupil")) == 1 {
-    memory[tab.texts(css("h1"))[0]] = look_at(tab, ".pupil")
+    name = tab.texts(css("h1"))[0]
+    memory[name] = look_at(tab, ".pupil")
+    study(name)
     wait(1s)
     tab.click(css("button.primary"))
   }

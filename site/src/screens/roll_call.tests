@@ -1,5 +1,6 @@
 import test_tabs { css, open_tab, wait }
-import ../teacher { Teacher, learn_class, member }
+import ../teacher { Teacher, learn_class, member, study_class }
+import ../tracing { Aspect, Tracing, traced_attributes }
 
 with test_tabs
 
@@ -25,6 +26,60 @@ test "every lineup draws the pupil as introduced, once, among visitors of one ki
   }
 
   expect calls.size == 16
+}
+
+test "every stroke of a pupil is as introduced, and a visitor's differ in just one way" {
+  set_time_limit(300s)
+
+  // This class has every skin, jaw, haircut, neckwear and kind of eyes and brows, and some
+  // freckles.
+  tab = open_tab("/?class=large-60")
+  tab.click("Meet the class")
+  var tracings = Map<Text, Tracing>()
+  teacher = study_class(tab, name => { tracings[name] = Tracing(tab, ".pupil") })
+
+  var disguises = List<Aspect>()
+  for _ in 0..32 {
+    pupil = tracings.get(teacher.name_called()) else panic("only pupils are called")
+    seen = List.filled_by(4, place => pupil.differences(tab, member(place)))
+    visitors = seen.filter(aspects => not aspects.is_empty())
+    expect visitors is [[:features], [:features], [:features]]
+      | [[:spacing], [:spacing], [:spacing]]
+    disguises.push(visitors[0][0])
+    teacher.pick(seen.find(visitors[0]) else panic("a visitor is in the lineup"))
+  }
+
+  expect disguises.count(aspect => aspect == :features) == 16
+
+  // The report draws them all again.
+  for seat, name in tracings.keys() {
+    pupil = tracings.get(name) else panic("it's a key")
+    expect pupil.differences(tab, "tbody tr:nth-of-type({seat + 1})") == []
+    for (heading, aspect) in [("Features", Aspect.features), ("Spacing", Aspect.spacing)] {
+      tab.click("Missed {name}: {heading}, inverted")
+      expect pupil.differences(tab, "dialog .real") == []
+      expect pupil.differences(tab, "dialog .visitor") == [aspect]
+      tab.click("Close")
+    }
+  }
+}
+
+test "nothing round a drawing marks out one member of a lineup" {
+  set_time_limit(120s)
+  teacher = start()
+
+  // The first four calls have one lineup in each condition.
+  for _ in 0..4 {
+    frames = List.filled_by(4, place => {
+      ["", ".body", ".figure", ".tag"].flat_map(part => {
+        traced_attributes.map(name => teacher.tab.attribute(css("{member(place)} {part}"), name))
+      })
+    })
+
+    expect frames.all(frame => frame == frames[0])
+    expect teacher.tab.count(css(".member :not(.drawing, .drawing *)")) == 4 * 3
+    teacher.pick(0)
+  }
 }
 
 test "a lineup on the ceiling really is upside down, and one on the floor isn't" {
