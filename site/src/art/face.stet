@@ -5,19 +5,19 @@ import ./colors { iris_color, skin_paint }
 import ./landmarks { landmarks, nose_y }
 
 pub view Face(child: Child) {
-  live at = landmarks(child.spacing)
-  live shade = skin_paint(child.head.skin).shade
+  at = landmarks(child.spacing)
+  shade = skin_paint(child.head.skin).shade
 
   <g class="face">
     for side in [-1, 1] {
-      <g class="eye" transform="translate({side * @at.eye_x} {@at.eye_y}) scale({side} 1)">
-        <Eye features={child.features} shade={@shade}/>
+      <g class="eye" transform="translate({side * at.eye_x} {at.eye_y}) scale({side} 1)">
+        <Eye features={child.features} shade={shade}/>
       </g>
     }
     <g class="nose" transform="translate(0 {nose_y})">
-      <NoseShape nose={child.features.nose} shade={@shade}/>
+      <NoseShape nose={child.features.nose} shade={shade}/>
     </g>
-    <g class="mouth" transform="translate(0 {@at.mouth_y})">
+    <g class="mouth" transform="translate(0 {at.mouth_y})">
       <MouthShape mouth={child.features.mouth}/>
     </g>
   </g>
