@@ -26,7 +26,9 @@ pub fn member(place: Int) -> Text { ".member:nth-child({place + 1})" }
 pub data Teacher { tab: BrowserTab, memory: Map<Text, Sighting> }
 
 // Starts at the first introduction, and stops at the first call.
-pub fn learn_class(tab: BrowserTab) -> Teacher { study_class(tab, _ => {}) }
+pub fn learn_class(tab: BrowserTab) -> Teacher {
+  study_class(tab, _ => {})
+}
 
 // Does the same, and calls `study` with each pupil's name while they're being introduced.
 pub fn study_class(tab: BrowserTab, study: fn(Str)) -> Teacher {

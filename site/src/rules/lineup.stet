@@ -35,6 +35,11 @@ pub type Lineup {
       :spacing => member.features == @pupil.features
     }
   }
+  // Of the features, only the nose and the mouth ever differ.
+  claim every member in @members {
+    member.features
+      == Features { ..@pupil.features, nose: member.features.nose, mouth: member.features.mouth }
+  }
   // Nothing else can settle it.
   claim every member in @members {
     member.hair == @pupil.hair and member.clothes == @pupil.clothes and member.head == @pupil.head

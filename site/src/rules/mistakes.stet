@@ -1,12 +1,33 @@
 // Chooses the mistakes that the report turns the right way up.
-import ./child { Child }
+import ./child { Child, Features, Spacing }
 import ./lesson { Answer }
 
 pub const most_mistakes_shown = 3
 
 pub type Difference = nose | mouth | eye_gap | eye_drop | mouth_drop
 
+// The visitor, with just these parts made like the pupil's.
+spec fn corrected(visitor: Child, pupil: Child, parts: [Difference]) -> Child {
+  Child {
+    ..visitor,
+    features: Features {
+      ..visitor.features,
+      nose: (if parts.has(:nose) { pupil } else { visitor }).features.nose,
+      mouth: (if parts.has(:mouth) { pupil } else { visitor }).features.mouth,
+    },
+    spacing: Spacing {
+      eye_gap: (if parts.has(:eye_gap) { pupil } else { visitor }).spacing.eye_gap,
+      eye_drop: (if parts.has(:eye_drop) { pupil } else { visitor }).spacing.eye_drop,
+      mouth_drop: (if parts.has(:mouth_drop) { pupil } else { visitor }).spacing.mouth_drop,
+    },
+  }
+}
+
 pub fn differences(a: Child, b: Child) -> List<Difference> {
+  // A part is listed once if it differs, and otherwise not at all.
+  claim every part: Difference { result.has(part) == (corrected(a, b, [part]) != a) }
+  claim result.all_distinct(part => part)
+
   Difference.all.filter(difference => match difference {
     :nose => a.features.nose != b.features.nose
     :mouth => a.features.mouth != b.features.mouth
@@ -14,6 +35,13 @@ pub fn differences(a: Child, b: Child) -> List<Difference> {
     :eye_drop => a.spacing.eye_drop != b.spacing.eye_drop
     :mouth_drop => a.spacing.mouth_drop != b.spacing.mouth_drop
   })
+}
+
+// Put right what the report explains, and the child who was picked is the pupil in every way.
+pub proof fn explains_all_that_differs(answer: Answer) {
+  spec pupil = answer.call.lineup.pupil
+  claim corrected(answer.picked(), pupil, differences(answer.picked(), pupil)) == pupil
+  claim differences(answer.picked(), pupil).is_empty() == answer.is_right()
 }
 
 fn is_ceiling_mistake(answer: Answer) -> Bool {
