@@ -1,3 +1,4 @@
+import ./chance { is_evenly_spread }
 import ./playing { calls_of, count_differences, place_of_pupil, start_calling }
 
 test "each pupil is met in turn, and then the class goes up" {
@@ -84,15 +85,6 @@ fn order_of(lineup: Lineup) -> Int {
   }
 
   order
-}
-
-// Pearson's chi-squared test of whether the numbers below `kinds` come equally often. It allows
-// six standard deviations, since it's run on hundreds of samples.
-fn is_evenly_spread(outcomes: [Int], kinds: Size) -> Bool {
-  var counts = List.filled(kinds, 0)
-  for outcome in outcomes { counts[outcome] += 1 }
-  chi_squared = kinds * counts.sum(count => count * count) / outcomes.size - outcomes.size
-  F64(chi_squared) <= F64(kinds - 1) + 6.0 * F64(2 * (kinds - 1)).sqrt()
 }
 
 test "each of the 24 orders is as likely at every call, whatever an earlier call's was" {

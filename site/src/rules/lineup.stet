@@ -13,6 +13,25 @@ pub type Place = Int where 0 <= it < lineup_size
 // The way in which a lineup's visitors differ from its pupil.
 pub type Disguise = features | spacing
 
+// One of a lineup's two changes is above the mouth, and the other is to the mouth.
+spec fn is_alike_above(a: Child, b: Child) -> Bool {
+  a.features.nose == b.features.nose
+    and a.spacing.eye_gap == b.spacing.eye_gap
+    and a.spacing.eye_drop == b.spacing.eye_drop
+}
+
+spec fn is_alike_below(a: Child, b: Child) -> Bool {
+  a.features.mouth == b.features.mouth and a.spacing.mouth_drop == b.spacing.mouth_drop
+}
+
+// Whatever has moved has gone three notches, and the eyes have moved in one direction at most.
+spec fn has_even_moves(a: Spacing, b: Spacing) -> Bool {
+  (a.eye_gap - b.eye_gap).abs() is 0 | 3
+    and (a.eye_drop - b.eye_drop).abs() is 0 | 3
+    and (a.mouth_drop - b.mouth_drop).abs() is 0 | 3
+    and (a.eye_gap == b.eye_gap or a.eye_drop == b.eye_drop)
+}
+
 pub type Lineup {
   pub readonly pupil: Child,
   pub readonly disguise: Disguise,
@@ -44,19 +63,28 @@ pub type Lineup {
   claim every member in @members {
     member.hair == @pupil.hair and member.clothes == @pupil.clothes and member.head == @pupil.head
   }
+  // No face is the odd one out, or the one that the others resemble: each half of each face is
+  // shared by exactly two. As all four differ, they are two changes in all four combinations.
+  claim every member in @members {
+    @members.count(other => is_alike_above(member, other)) == 2
+      and @members.count(other => is_alike_below(member, other)) == 2
+  }
+  // Nor does the size of a move say which face is the original.
+  claim every member in @members {
+    every other in @members { has_even_moves(member.spacing, other.spacing) }
+  }
 
 pub fn Lineup.new(pupil: Child, disguise: Disguise, edit rng: Rng) -> Lineup {
   claim result.pupil == pupil and result.disguise == disguise
 
-  var members = match disguise {
+  members = match disguise {
     :features => vary_features(pupil, edit rng)
     :spacing => vary_spacing(pupil, edit rng)
   }
 
   // Each call shuffles them again. But the rest of the class is drawn from `rng` after this, so
   // without this shuffle, links that have been sent would lead to other children.
-  rng.shuffle(edit members)
-  Lineup { pupil, disguise, members }
+  Lineup { pupil, disguise, members }.shuffled(edit rng)
 }
 
 // The same children in any order, which may be the one that they're in.

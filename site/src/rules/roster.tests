@@ -1,3 +1,5 @@
+import ./chance { is_evenly_spread }
+
 test "a class's number always gives the same class" (id: ClassId) {
   expect enroll(id) == enroll(id)
 }
@@ -28,4 +30,34 @@ test "pupils have every spacing about equally often, so an ordinary face is no c
     expect 70 <= pupils.count(pupil => pupil.child.spacing.eye_drop == notch) <= 130
     expect 70 <= pupils.count(pupil => pupil.child.spacing.mouth_drop == notch) <= 130
   }
+}
+
+// Numbers the 30 ordered pairs of two different choices out of six.
+fn number_pair(own: Int, other: Int) -> Int { 5 * own + (other - own).floor_mod(6) - 1 }
+
+// If every pupil and pair of changes is as common as any other, then each of a lineup's four faces
+// is as likely to be its pupil.
+test "seeing all four faces gives no hint of which one the lineup was made from" {
+  set_time_limit(120s)
+  size = each(ClassSize.small, :medium, :large)
+  var by_features = List<Int>(), by_spacing = List<Int>()
+  for number in 1..=2000 {
+    for pupil in enroll(ClassId { number, size }) {
+      Child { features, spacing, .. } = pupil.child
+      unlike = pupil.by_features.members
+          .map(member => member.features)
+          .first_where(other => other.nose != features.nose and other.mouth != features.mouth)
+        else panic("one visitor has both changes")
+      noses = number_pair(Int(features.nose), Int(unlike.nose))
+      by_features.push(30 * noses + number_pair(Int(features.mouth), Int(unlike.mouth)))
+
+      notches = 36 * spacing.eye_gap + 6 * spacing.eye_drop + spacing.mouth_drop
+      has_two_gaps =
+        pupil.by_spacing.members.any(member => member.spacing.eye_gap != spacing.eye_gap)
+      by_spacing.push(2 * notches + Int(has_two_gaps))
+    }
+  }
+
+  expect is_evenly_spread(by_features, 30 * 30)
+  expect is_evenly_spread(by_spacing, 6 * 6 * 6 * 2)
 }
