@@ -52,6 +52,22 @@ pub fn Lesson.new(id: ClassId) -> Lesson {
   Lesson { id, pupils: enroll(id), stage: :meeting(0), answers: [] }
 }
 
+// How far off the report is. It takes a step to leave each introduction, one to leave the
+// levitation, and two for each call: to answer it, and to move on.
+spec fn Lesson.steps_left(self) -> Int {
+  unanswered = @id.size.calls() - @answers.size
+  match @stage {
+    :meeting(seat) => @pupils.size - seat + 1 + 2 * unanswered
+    :levitating | :answered => 1 + 2 * unanswered
+    :calling | :reporting => 2 * unanswered
+  }
+}
+
+pub proof fn ends_in_the_report(lesson: Lesson) {
+  claim lesson.steps_left() >= 0
+  claim (lesson.steps_left() == 0) == (lesson.stage == :reporting)
+}
+
 // The call that's being asked, or has just been answered, counting from 0.
 pub fn Lesson.turn(self) -> Int {
   if @stage is :answered | :reporting { @answers.size - 1 } else { @answers.size }
@@ -86,7 +102,8 @@ pub fn Lesson.fresh_answer(self) -> Answer? {
 
 // Answers the call. It does nothing unless a call is waiting, so an answer can't be taken back.
 pub fn Lesson.point_at(edit self, place: Place) {
-  claim @pupils == old @pupils
+  claim @id == old @id and @pupils == old @pupils
+  claim if old @stage == :calling { @steps_left() == old @steps_left() - 1 }
   claim if old @stage == :calling {
     @stage == :answered and @answers == old @answers + [Answer { call: old @call(), place }]
   } else {
@@ -100,12 +117,24 @@ pub fn Lesson.point_at(edit self, place: Place) {
 
 // Goes on to whatever is next. A call can't be skipped.
 pub fn Lesson.move_on(edit self) {
-  claim @pupils == old @pupils and @answers == old @answers
+  claim @id == old @id and @pupils == old @pupils and @answers == old @answers
+
+  // A lesson never sticks or goes back. It only waits for an answer, or because it's over.
+  claim if old @stage is :calling | :reporting {
+    identical(self, old self)
+  } else {
+    @steps_left() == old @steps_left() - 1
+  }
 
   // There's one look at each pupil: none is left out, and none comes back.
   claim if @stage is :meeting(seat) { old @stage == :meeting(seat - 1) }
   claim (@stage == :levitating) == (old @stage == :meeting(@pupils.size - 1))
   claim if old @stage is :meeting(_) { @stage is :meeting(_) | :levitating }
+
+  // After that comes the next call, or the report if there's none left.
+  claim if old @stage is :levitating | :answered {
+    @stage == if @answers.size == @id.size.calls() { :reporting } else { :calling }
+  }
 
   @stage = match @stage {
     :meeting(seat) if seat + 1 < @pupils.size => :meeting(seat + 1)
