@@ -95,6 +95,16 @@ pub proof fn has_same_visitors_either_way_up(lesson: Lesson, one: Answer, other:
   claim is_permutation(one.call.lineup.members, other.call.lineup.members)
 }
 
+pub proof fn never_repeats_a_call(lesson: Lesson) {
+  claim every turn, answer in lesson.answers {
+    every other_turn, other in lesson.answers {
+      turn == other_turn
+        or answer.call.seat != other.call.seat
+        or answer.call.condition() != other.call.condition()
+    }
+  }
+}
+
 // The answer that has just been given, until the lesson moves on.
 pub fn Lesson.fresh_answer(self) -> Answer? {
   if @stage == :answered { @answers.last() } else { none }

@@ -1,6 +1,6 @@
 // Chooses the mistakes that the report turns the right way up.
 import ./child { Child, Features, Spacing }
-import ./lesson { Answer }
+import ./lesson { Answer, Lesson, never_repeats_a_call }
 
 pub const most_mistakes_shown = 3
 
@@ -61,18 +61,67 @@ fn badness(mistake: Answer, answers: [Answer]) -> Int {
     + (if was_known { 1 } else { 0 })
 }
 
-pub fn worst_mistakes(answers: [Answer]) -> List<Answer> {
-  claim result.size == min(most_mistakes_shown, answers.count(is_ceiling_mistake))
+spec fn was_fooled_upside_down(answer: Answer) -> Bool {
+  answer.call.orientation == :inverted
+    and answer.call.lineup.members[answer.place] != answer.call.lineup.pupil
+}
+
+spec fn was_right_on_floor(mistake: Answer, answers: [Answer]) -> Bool {
+  any other in answers {
+    other.call.seat == mistake.call.seat
+      and other.call.lineup.disguise == mistake.call.lineup.disguise
+      and other.call.orientation == :upright
+      and other.call.lineup.members[other.place] == other.call.lineup.pupil
+  }
+}
+
+// No mistake is worse than itself.
+spec fn is_worse(one: Answer, other: Answer, answers: [Answer]) -> Bool {
+  parts = differences(one.picked(), one.call.lineup.pupil).size
+  others_parts = differences(other.picked(), other.call.lineup.pupil).size
+  if parts != others_parts {
+    parts > others_parts
+  } else if was_right_on_floor(one, answers) != was_right_on_floor(other, answers) {
+    was_right_on_floor(one, answers)
+  } else {
+    one != other and appears_before(answers, one, other)
+  }
+}
+
+spec fn is_worst_first(mistakes: [Answer], answers: [Answer]) -> Bool {
+  every later in 0..mistakes.size {
+    every earlier in 0..later { is_worse(mistakes[earlier], mistakes[later], answers) }
+  }
+}
+
+pub fn worst_mistakes(lesson: Lesson) -> List<Answer> {
+  claim result.size == min(3, lesson.answers.count(was_fooled_upside_down))
 
   // Nobody is blamed for an answer that they didn't give, or for one that was right.
-  claim every shown in result {
-    answers.has(shown)
-      and shown.call.orientation == :inverted
-      and shown.picked() != shown.call.lineup.pupil
+  claim every shown in result { lesson.answers.has(shown) and was_fooled_upside_down(shown) }
+
+  // The worst comes first, and none is shown twice.
+  claim is_worst_first(result, lesson.answers)
+  claim result.all_distinct(shown => shown)
+
+  // Any that's left out is milder than all that are shown.
+  claim every answer in lesson.answers {
+    if was_fooled_upside_down(answer) and not result.has(answer) {
+      every shown in result { is_worse(shown, answer, lesson.answers) }
+    }
   }
 
-  var mistakes = answers.filter(is_ceiling_mistake)
-  mistakes.sort_by(mistake => -badness(mistake, answers))
+  var mistakes = rank_mistakes(lesson)
   mistakes.truncate(min(most_mistakes_shown, mistakes.size))
+  mistakes
+}
+
+fn rank_mistakes(lesson: Lesson) -> List<Answer> {
+  claim is_permutation(result, lesson.answers.filter(was_fooled_upside_down))
+  claim is_worst_first(result, lesson.answers)
+
+  proof never_repeats_a_call(lesson)
+  var mistakes = lesson.answers.filter(is_ceiling_mistake)
+  mistakes.sort_by(mistake => -badness(mistake, lesson.answers))
   mistakes
 }

@@ -2,8 +2,8 @@ import ./playing { play }
 
 // Gives the turns of the worst mistakes. Those on the ceiling are 0, 2, 5, 7, 9, 11, 12 and 14.
 fn worst_turns(script: Str) -> List<Int> {
-  answers = play(script).answers
-  worst_mistakes(answers).filter_map(mistake => answers.find(mistake))
+  lesson = play(script)
+  worst_mistakes(lesson).filter_map(mistake => lesson.answers.find(mistake))
 }
 
 expect worst_turns("0000 0000 0000 0000") == []

@@ -19,7 +19,7 @@ table remark(finding: Finding) -> Str {
 
 pub view Report(lesson: Lesson) {
   live right = lesson.answers.count(answer => answer.is_right())
-  live mistakes = worst_mistakes(lesson.answers)
+  live mistakes = worst_mistakes(lesson)
 
   <div class="report">
     <header>
