@@ -1,7 +1,9 @@
 // The marks of every class that has been finished. One class is mostly luck, but several aren't.
 import json { Json }
+import ./lineup { Disguise }
 import ./marks { Comparison, Marks, Tally }
 import ./roster { ClassId }
+import ./schedule { Orientation }
 
 pub data Taught { id: ClassId, marks: Marks }
   where marks.tallies().all(tally => tally.asked == id.size.pupils)
@@ -15,25 +17,42 @@ pub fn Career.has_taught(self, id: ClassId) -> Bool { @classes.any(class => clas
 
 // Only the first try at a class counts, since a second has had more than one look.
 pub fn Career.add(edit self, class: Taught) {
-  claim @classes == if old @has_taught(class.id) { old @classes } else { old @classes + [class] }
+  spec is_new = every earlier in old @classes { earlier.id != class.id }
+  claim @classes == if is_new { old @classes + [class] } else { old @classes }
 
   if not @has_taught(class.id) { @classes.push(class) }
 }
 
+// It has every class's right answers in this condition, out of all the pupils who were taught.
+spec fn is_true_total(
+  tally: Tally,
+  classes: [Taught],
+  orientation: Orientation,
+  disguise: Disguise,
+) -> Bool {
+  tally.right == classes.sum(class => class.marks.tally(orientation, disguise).right)
+    and tally.asked == classes.sum(class => class.id.size.pupils)
+}
+
 pub fn Career.marks(self) -> Marks {
-  Marks {
-    features: combine(@classes.map(class => class.marks.features)),
-    spacing: combine(@classes.map(class => class.marks.spacing)),
+  claim every orientation: Orientation {
+    every disguise: Disguise {
+      is_true_total(result.tally(orientation, disguise), @classes, orientation, disguise)
+    }
   }
+
+  Marks { features: @compare(:features), spacing: @compare(:spacing) }
 }
 
-fn combine(comparisons: [Comparison]) -> Comparison {
-  Comparison {
-    upright: total(comparisons.map(comparison => comparison.upright)),
-    inverted: total(comparisons.map(comparison => comparison.inverted)),
-  }
+fn Career.compare(self, disguise: Disguise) -> Comparison {
+  Comparison { upright: @total(:upright, disguise), inverted: @total(:inverted, disguise) }
 }
 
-fn total(tallies: [Tally]) -> Tally {
-  Tally { right: tallies.sum(tally => tally.right), asked: tallies.sum(tally => tally.asked) }
+fn Career.total(self, orientation: Orientation, disguise: Disguise) -> Tally {
+  claim is_true_total(result, @classes, orientation, disguise)
+
+  Tally {
+    right: @classes.sum(class => class.marks.tally(orientation, disguise).right),
+    asked: @classes.sum(class => class.marks.tally(orientation, disguise).asked),
+  }
 }

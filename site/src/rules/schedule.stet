@@ -65,3 +65,17 @@ pub proof fn is_called_once_in_each_condition(size: ClassSize, slot: Slot) {
     or slot_at(size, seat + 2 * gap) == slot
     or slot_at(size, seat + 3 * gap) == slot
 }
+
+// How many of the first `turns` calls are in this condition.
+pub spec fn calls_in(condition: Condition, size: ClassSize, turns: Int) -> Int {
+  if turns <= 0 or turns > size.calls() { return 0 }
+  calls_in(condition, size, turns - 1) + Int(slot_at(size, turns - 1).condition == condition)
+}
+
+pub proof fn has_a_call_per_pupil(condition: Condition, size: ClassSize) {
+  claim calls_in(condition, size, size.calls()) == size.pupils
+
+  prove calls_in(condition, :small, 16) == 4
+  prove calls_in(condition, :medium, 24) == 6
+  prove calls_in(condition, :large, 32) == 8
+}
