@@ -98,8 +98,43 @@ proof fn asks_as_scheduled(
 
 pub type Finding = flawless | unharmed | spacing_suffered | features_suffered | both_suffered
 
+spec fn Marks.misses(self, orientation: Orientation, disguise: Disguise) -> Int {
+  @tally(orientation, disguise).asked - @tally(orientation, disguise).right
+}
+
+// `mark` is proved to give such marks for a finished lesson, and `Career.marks` always.
+spec fn Marks.is_evenly_asked(self) -> Bool {
+  every orientation: Orientation {
+    every disguise: Disguise {
+      @tally(orientation, disguise).asked == @features.upright.asked
+    }
+  }
+}
+
+// What each of the report's sentences means.
+spec fn Marks.bears_out(self, finding: Finding) -> Bool {
+  has_slip = any orientation: Orientation {
+    any disguise: Disguise { @misses(orientation, disguise) > 0 }
+  }
+
+  more_on_features = @misses(:inverted, :features) - @misses(:upright, :features)
+  more_on_spacing = @misses(:inverted, :spacing) - @misses(:upright, :spacing)
+  match finding {
+    :flawless => not has_slip
+    :unharmed => has_slip and max(more_on_features, more_on_spacing) <= 0
+    :spacing_suffered => more_on_spacing > max(more_on_features, 0)
+    :features_suffered => more_on_features > max(more_on_spacing, 0)
+    :both_suffered => more_on_features == more_on_spacing and more_on_spacing > 0
+  }
+}
+
 // Says what being upside down did. Every tally has the same number of calls, so counts compare.
 pub fn Marks.finding(self) -> Finding {
+  // The marks bear out this finding, and no other.
+  claim if @is_evenly_asked() {
+    every finding: Finding { @bears_out(finding) == (result == finding) }
+  }
+
   if @tallies().all(tally => tally.right == tally.asked) { return :flawless }
 
   features_lost = @features.upright.right - @features.inverted.right
@@ -107,4 +142,18 @@ pub fn Marks.finding(self) -> Finding {
   if features_lost <= 0 and spacing_lost <= 0 { return :unharmed }
   if spacing_lost == features_lost { return :both_suffered }
   if spacing_lost > features_lost { :spacing_suffered } else { :features_suffered }
+}
+
+// The sentence never blames a kind of lineup whose bar rose, or says that all is well if one fell.
+pub proof fn finding_agrees_with_chart(marks: Marks, disguise: Disguise) {
+  require marks.is_evenly_asked()
+
+  spec upright = marks.tally(:upright, disguise).percent()
+  spec inverted = marks.tally(:inverted, disguise).percent()
+  claim match (marks.finding(), disguise) {
+    (:flawless | :unharmed, _) => inverted >= upright
+    (:both_suffered, _) | (:features_suffered, :features) | (:spacing_suffered, :spacing) =>
+      inverted <= upright
+    else => true
+  }
 }

@@ -2,6 +2,7 @@
 import ./child { Child }
 import ./lesson { Call, Lesson }
 import ./lineup { Place }
+import ./marks { Comparison, Marks, Tally }
 import ./roster { ClassId, ClassNumber }
 
 pub fn start_calling(id: ClassId) -> Lesson {
@@ -48,4 +49,13 @@ pub fn count_differences(a: Child, b: Child) -> Int {
     a.spacing.eye_drop != b.spacing.eye_drop,
     a.spacing.mouth_drop != b.spacing.mouth_drop,
   ].count(differs => differs)
+}
+
+// The right answers in each bar: upright and inverted for features, and then the same for spacing.
+pub fn out_of(asked: Int, rights: [Int]) -> Marks {
+  tallies = rights.map(right => Tally { right, asked })
+  Marks {
+    features: Comparison { upright: tallies[0], inverted: tallies[1] },
+    spacing: Comparison { upright: tallies[2], inverted: tallies[3] },
+  }
 }

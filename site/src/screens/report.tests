@@ -1,4 +1,8 @@
+import json
 import test_tabs { css, open_tab, role, wait }
+import ../rules/career { Career, Taught }
+import ../rules/playing { out_of }
+import ../rules/roster { ClassId }
 import ../teacher { Sighting, Teacher, follow_link, learn_class, look_at, teach_class }
 
 with test_tabs
@@ -40,6 +44,31 @@ test "another class starts afresh, and the marks add up across a reload" {
   tab.click("All 3 classes")
   expect tab.texts(css(".count")) == ["8 of 12", "7 of 12", "6 of 12", "4 of 12"]
   expect tab.texts(css(".percent")) == ["67%", "58%", "50%", "33%"]
+}
+
+test "each finding has its sentence, and the one for all classes comes from their totals" {
+  set_time_limit(120s)
+  tab = open_tab("/")
+  _ = teach_class(tab, "0000 0000 0000 0000")
+  career = json.decode<Career>(tab.stored(:local, "career") else panic("the class was saved"))
+
+  // Another tab finishes a class of six with these marks.
+  for (rights, sentence) in [
+    ([3, 5, 2, 2], "You did at least as well upside down as upright."),
+    ([6, 5, 4, 1], "Upside down, you lost the most on spacing."),
+    ([6, 2, 4, 3], "Upside down, you lost the most on noses and mouths."),
+    ([5, 3, 2, 0], "Upside down, you lost as much on features as on spacing."),
+  ] {
+    other = Taught { id: ClassId { number: 1, size: :medium }, marks: out_of(6, rights) }
+    tab.store(:local, "career", json.encode(Career { classes: career.classes + [other] }))
+    tab.click("All 2 classes")
+    expect tab.texts(css(".count")) == rights.map(right => "{4 + right} of 10")
+    expect tab.texts(css(".finding")) == [sentence]
+    expect tab.has_text(css(".results"), "Each bar here is 10 calls")
+
+    tab.click("This class")
+    expect tab.texts(css(".finding")) == ["Not one slip, either way up. Are you part bat?"]
+  }
 }
 
 test "the report comes even if the storage is damaged and full" {
