@@ -1,5 +1,5 @@
 import test_tabs { css, open_tab, wait }
-import ./teacher { learn_class }
+import ./teacher { learn_class, teach_class }
 
 with test_tabs
 
@@ -52,6 +52,22 @@ test "leaving a class asks first, and keys don't answer a call behind the questi
   wait(2s)
   tab.click("Stay")
   expect tab.is_visible("Call 2 of 16")
+}
+
+test "reloading asks first during a lesson, but not before it or at the report" {
+  set_time_limit(120s)
+  tab = open_tab("/")
+  tab.click("6 pupils")
+  tab.reload()
+  expect tab.browser_messages() == []
+
+  tab.click("Meet the class")
+  tab.reload()
+  expect tab.browser_messages() == ["Leave site?"]
+
+  _ = teach_class(tab, "0000 0000 0000 0000")
+  tab.reload()
+  expect tab.browser_messages() == ["Leave site?"]
 }
 
 test "an answer in a class that was left doesn't move the next class on" {

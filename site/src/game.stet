@@ -52,6 +52,8 @@ task call_next_name {
 }
 
 fn record(finished: Lesson) {
+  proved require finished.stage == :reporting
+
   class = Taught { id: finished.id, marks: mark(finished.answers) }
   @saved.change(it => it.add(class))
 }
