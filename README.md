@@ -21,27 +21,35 @@ These are proved of the game's data, for every class:
 
 - **A pupil's measurements never change.** Every call's lineup is built round the same child that the class began with under that name.
 - **Every lineup has its pupil exactly once,** among four children who all differ.
-- **A visitor differs in features or in spacing, and never both.** All three differ in the way that the report counts their lineup under.
+- **A visitor differs in features or in spacing, and never both.** All three differ in the way that the report counts their lineup under. Of the features, only the nose and the mouth ever differ.
 - **Hair and clothes are shared within a lineup,** and so are skin, freckles and the shape of the head.
+- **No face in a lineup stands out.** The four are two changes in all four combinations: one to the nose or to where the eyes are, and one to the mouth. Every move of the eyes or the mouth is the same size.
 - **A pupil has the same visitors on the ceiling as on the floor,** for each kind of lineup.
 - The introductions go through the pupils once, in order. An answer can't be changed.
+- A lesson never sticks or goes back. It waits at a call until that's answered, and everywhere else before the report, moving on brings the report one step nearer.
 - Each pupil is called exactly once in each of the four conditions.
 - Two different spacings never give the same positions for the eyes and the mouth.
-- A class's four tallies count just the calls, and the right answers, of their own conditions. A percentage is the nearest whole one.
-- The worst mistakes are wrong answers that were given on the ceiling. There are three, or as many as were made if that's fewer.
-- Adding a class to the saved marks loses no other, and does nothing if it's already there.
+- A class's four tallies count just the calls, and the right answers, of their own conditions. In a finished class, each is out of the number of pupils. A percentage is the nearest whole one.
+- The totals over several classes add up every saved class's right answers in each condition, out of all their pupils.
+- The report's finding is the one that the marks bear out, for one class or for the totals. It never blames a kind of lineup whose bar rose, or says that all is well when one fell.
+- The worst mistakes are wrong answers that were given on the ceiling. There are three, or as many as were made if that's fewer, and none is shown twice.
+- The worst comes first, and any that's left out is milder than all that are shown. Two differences are worse than one. Next come lineups that you got right on the floor, and then earlier calls.
+- The differences that are listed for a mistake are all real, and are all there are. Put them right, and the visitor is the pupil.
+- The function that records a class is only called for a finished lesson. Adding a class to the saved marks loses no other, and does nothing if it's already there.
 - A class's code reads back as that class's number and size.
 
-These are only tested:
+The proofs stop at the data. They don't say what a view draws, when the page moves on, or how often anything happens, and they say nothing of a call that panics. These are only tested:
 
-- **All that's drawn.** The page tests play by remembering the SVG of each pupil's nose, mouth and spacing. They check the first four rules against it, and read back the chart, the register, the turn and its explanation.
-- **A lineup can't be solved without remembering.** It has two changes in all four combinations, so no face is the one that the others resemble. The pupil is as likely to be in any place, and to have any spacing.
+- **All that's drawn.** For one class of eight, every SVG element of each pupil's introduction is compared with all four faces at each of their calls, and with the report. For generated children, another nose, mouth or spacing shows in the SVG, and changes nothing else in it. Both compare markup and not pixels, so they wouldn't see a style sheet treat one face differently.
+- **A lineup can't be solved without remembering.** That no face stands out is proved. What's tested is that each of the four is as likely to be the pupil, and that the pupil is as likely to be in any place.
 - **Where the children stood at earlier calls is no help.** They're shuffled afresh for each call, and each of the 24 orders is as likely as any other. So when a lineup comes back, its pupil keeps their place about one time in four.
 - A link that has been sent keeps its pupils, its visitors and its order of calls. Everyone who opens it sees the same places, whatever they answer.
 - Half of each kind of lineup is met upside down first, so practice favors neither way up.
-- The order of the worst mistakes. Two differences are worse than one. Next come lineups that you got right on the floor, and then earlier calls.
-- The report's one-line finding, the totals over several classes, saving, and the link itself.
+- What the report makes of the proved figures: its headline, the chart, the finding's sentence, the register, the turn, and the words and red pen for each difference.
+- The page moves on by itself after an answer, saves a finished class, follows a link, and asks before you leave a lesson.
 - A double click or a held key doesn't use up a look or a call.
+
+Saved marks are checked as they're read. If a tally isn't out of its class's number of pupils, or has more right answers than calls, the page starts with no marks.
 
 A few calls are a small sample, as the report says. This is a game, and not a test of anyone's ability.
 
@@ -54,5 +62,6 @@ A few calls are a small sample, as the report says. This is a game, and not a te
 | screens/ | A file for each stage of the lesson, and for each part of the report |
 | game.stet | The lesson in play, its timing and the saved marks |
 | teacher.tests | The player that the page tests use |
+| tracing.tests | Compares whole drawings on the page |
 
 It uses Stet's look, icons, data_table, dialog, tabs, toasts and shortcuts. It leaves out tooltips, since nothing needs a hint that isn't already on the screen, and the shortcuts' help sheet, since each face shows its key. The chart is drawn by hand, as this copy of Stet has no part for one.
