@@ -73,3 +73,13 @@ test "two people with one link see the same places, whatever they answer" {
     careful.answer("0")
   }
 }
+
+test "leaving a friend's class before the last call doesn't give a second try at it" {
+  set_time_limit(120s)
+  teacher = follow_link("small-417")
+  teacher.answer("1111 1111 1111 111")
+  teacher.tab.click("Staff room")
+  teacher.tab.click("Leave")
+  teacher.tab.click("Meet the class")
+  expect learn_class(teacher.tab).memory.keys() != teacher.memory.keys()
+}
