@@ -4,9 +4,13 @@ import widgets/dialog
 import widgets/shortcuts { Command }
 import widgets/toasts
 import ./game
+import ./rules/lesson { Lesson }
 import ./rules/lineup { lineup_size }
 import ./screens/classroom { Classroom }
 import ./screens/report { Report }
+
+// However a lesson begins, its class hasn't been met before.
+claim before Lesson.new(class) { game.take_first_look(class) returned true }
 
 const picks = List.filled_by(lineup_size, place => Command {
   id: place,

@@ -3,6 +3,7 @@ import storage
 import ./rules/career { Career, Taught }
 import ./rules/lesson { Lesson }
 import ./rules/lineup { Place }
+import ./rules/looks { Looks }
 import ./rules/marks { mark }
 import ./rules/roster { ClassId, last_class_number }
 import ./rules/schedule { ClassSize }
@@ -12,6 +13,14 @@ pub live is_under_way = @lesson is some(lesson) and lesson.stage != :reporting
 
 live saved = storage.slot("career", Career {})
 pub live career = @saved.value
+
+// A failed save here loses nothing of the teacher's, so it needs no notice.
+live looks = storage.slot("looks", Looks {}, shows_notice: false)
+
+// Returns false if the class has been met. Marks that an older page saved have no look beside them.
+pub fn take_first_look(id: ClassId) -> Bool {
+  not @career.has_taught(id) and @looks.change(it => it.use_up(id))
+}
 
 // Nothing in a lesson can be undone, so presses are ignored while someone is still coming in.
 // Otherwise a double click would use up the only look at a pupil.

@@ -1,5 +1,5 @@
-import test_tabs { css, open_tab }
-import ../teacher { follow_link, learn_class }
+import test_tabs { css, open_tab, wait }
+import ../teacher { follow_link, learn_class, look_at }
 
 with test_tabs
 
@@ -82,4 +82,36 @@ test "leaving a friend's class before the last call doesn't give a second try at
   teacher.tab.click("Leave")
   teacher.tab.click("Meet the class")
   expect learn_class(teacher.tab).memory.keys() != teacher.memory.keys()
+}
+
+type WayBack = staff_room | reload | new_tab | waiting_tab
+
+test "nobody is introduced twice, however far a class got and however its link comes back" {
+  set_time_limit(120s)
+  way = each(WayBack.staff_room, :reload, :new_tab, :waiting_tab)
+  address = "/?class=small-417"
+  waiting = open_tab(address)
+  var tab = open_tab(address)
+  tab.click("Meet the class")
+  first_pupil = look_at(tab, ".pupil")
+
+  // These stop at the first pupil, the last one, the levitation and the first call.
+  for _ in 0..each(0, 3, 4, 5) {
+    wait(1s)
+    tab.click(css("button.primary"))
+  }
+
+  match way {
+    :staff_room => {
+      tab.click("Staff room")
+      tab.click("Leave")
+    }
+    :reload => tab.reload()
+    :new_tab => tab = open_tab(address)
+    :waiting_tab => tab = waiting
+  }
+
+  is_invited = tab.is_visible(invited)
+  tab.click("Meet the class")
+  expect look_at(tab, ".pupil") != first_pupil and not is_invited
 }

@@ -1,0 +1,16 @@
+// The classes that the teacher has had the one look at, whether or not they were finished.
+import json { Json }
+import ./roster { ClassId }
+
+pub data Looks { classes: List<ClassId> = [] }
+pub Looks is Json
+
+// Uses up the look at this class. Returns false if it had already gone.
+pub fn Looks.use_up(edit self, id: ClassId) -> Bool {
+  claim result == not old @classes.has(id)
+  claim @classes == if result { old @classes + [id] } else { old @classes }
+
+  if @classes.has(id) { return false }
+  @classes.push(id)
+  true
+}
