@@ -6,7 +6,7 @@ You're the substitute teacher. You get one look at each pupil, and then the levi
 2. **Call the roll.** Pick each pupil out of four faces, by the pointer or the keys 1 to 4. The spell keeps cutting out, so half of the lineups are on the ceiling and half are on the floor.
 3. **Read the report.** It compares upright with upside down, for visitors with a different nose or mouth and for those with different spacing. Your worst mistakes turn slowly the right way up, and any other miss opens from the register.
 
-The browser keeps the marks of each finished class, and the report can chart them all together. Only the first finish of a class counts. "Challenge a friend" copies a link to the same class. A lesson itself isn't saved, so the page asks before you leave one.
+The browser keeps the marks of each finished class, and the report can chart them all together. "Challenge a friend" copies a link to the same class. The browser also remembers each class that you've begun, finished or not, and a link to one of those gives you a new class. A lesson itself isn't saved, so the page asks before you leave one.
 
 It's written in Stet, whose pages are experimental, and has been tried only in Chromium. It needs Node 22.15 or later to build.
 
@@ -35,6 +35,7 @@ These are proved of the game's data, for every class:
 - The worst mistakes are wrong answers that were given on the ceiling. There are three, or as many as were made if that's fewer, and none is shown twice.
 - The worst comes first, and any that's left out is milder than all that are shown. Two differences are worse than one. Next come lineups that you got right on the floor, and then earlier calls.
 - The differences that are listed for a mistake are all real, and are all there are. Put them right, and the visitor is the pupil.
+- A lesson begins only after the page has taken the first look at its class. The list of looks grants a look just when it hasn't got that class, and then has it, and loses no other.
 - The function that records a class is only called for a finished lesson. Adding a class to the saved marks loses no other, and does nothing if it's already there.
 - A class's code reads back as that class's number and size.
 
@@ -47,6 +48,7 @@ The proofs stop at the data. They don't say what a view draws, when the page mov
 - Half of each kind of lineup is met upside down first, so practice favors neither way up.
 - What the report makes of the proved figures: its headline, the chart, the finding's sentence, the register, the turn, and the words and red pen for each difference.
 - The page moves on by itself after an answer, saves a finished class, follows a link, and asks before you leave a lesson.
+- A class stays met after you leave it, reload or open another tab. That needs the browser's storage, and without it a link can be replayed.
 - A double click or a held key doesn't use up a look or a call.
 
 Saved marks are checked as they're read. If a tally isn't out of its class's number of pupils, or has more right answers than calls, the page starts with no marks.

@@ -17,9 +17,12 @@ pub live career = @saved.value
 // A failed save here loses nothing of the teacher's, so it needs no notice.
 live looks = storage.slot("looks", Looks {}, shows_notice: false)
 
-// Returns false if the class has been met. Marks that an older page saved have no look beside them.
+// Marks that an older page saved have no look beside them.
+pub fn has_met(id: ClassId) -> Bool { @looks.value.classes.has(id) or @career.has_taught(id) }
+
+// Returns false if the class has been met, even in a tab that this one hasn't heard from yet.
 pub fn take_first_look(id: ClassId) -> Bool {
-  not @career.has_taught(id) and @looks.change(it => it.use_up(id))
+  not has_met(id) and @looks.change(it => it.use_up(id))
 }
 
 // Nothing in a lesson can be undone, so presses are ignored while someone is still coming in.
@@ -30,11 +33,16 @@ action settle() {
   await sleep(500ms)
 }
 
-pub fn begin_new_class(size: ClassSize) {
-  begin(ClassId { number: 1 + Random.below(last_class_number), size })
+fn draw_class(size: ClassSize) -> ClassId {
+  ClassId { number: 1 + Random.below(last_class_number), size }
 }
 
-pub fn begin(id: ClassId) {
+pub fn begin_new_class(size: ClassSize) { begin(draw_class(size)) }
+
+// Begins this class, or a new one of its size if it has been met.
+pub fn begin(wanted: ClassId) {
+  var id = wanted
+  while not take_first_look(id) { id = draw_class(wanted.size) }
   @lesson = Lesson(id)
   settle()
 }

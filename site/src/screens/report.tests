@@ -92,6 +92,9 @@ test "tabs that play at the same time each keep their marks, but a class counts 
   set_time_limit(120s)
   teachers = [1, 1, 2].map(number => {
     tab = open_tab("/?class=small-{number}")
+
+    // Two tabs can only share a class if the record of the first one's look was lost.
+    tab.store(:local, "looks", none)
     tab.click("Meet the class")
     learn_class(tab)
   })

@@ -4,6 +4,7 @@ import ../teacher { follow_link, learn_class, look_at }
 with test_tabs
 
 const invited = "A friend has sent you this class."
+const already_met = "You’ve met that class. Here’s a new one."
 
 test "a friend gets the same pupils and visitors, and whoever has taught them gets new ones" {
   set_time_limit(120s)
@@ -22,8 +23,10 @@ test "a friend gets the same pupils and visitors, and whoever has taught them ge
   friend = learn_class(friends_tab)
   expect friend.memory == teacher.memory and friend.lineup() == first_lineup
 
+  // An older page saved only the marks, and those are enough.
+  tab.store(:local, "looks", none)
   tab.visit(address)
-  expect tab.is_visible("You’ve taught that class. Here’s a new one.")
+  expect tab.is_visible(already_met)
   tab.click("Meet the class")
   expect learn_class(tab).memory != teacher.memory
 }
@@ -111,7 +114,22 @@ test "nobody is introduced twice, however far a class got and however its link c
     :waiting_tab => tab = waiting
   }
 
-  is_invited = tab.is_visible(invited)
+  expect tab.texts(css(".invitation")) == [already_met]
   tab.click("Meet the class")
-  expect look_at(tab, ".pupil") != first_pupil and not is_invited
+  expect look_at(tab, ".pupil") != first_pupil
+}
+
+test "a look is used up even if this tab hasn't heard of it" {
+  tab = open_tab("/?class=small-417")
+  tab.store(:local, "looks", `{"classes":[{"number":417,"size":"small"}]}`, is_heard: false)
+  tab.click("Meet the class")
+  expect learn_class(tab).memory.keys() != ["Gus", "Noor", "Pia", "Teo"]
+}
+
+test "a link gives its class even if the storage is damaged and full" {
+  tab = open_tab("/?class=small-417")
+  tab.store(:local, "looks", "chalk dust")
+  tab.set_storage_full(true)
+  tab.click("Meet the class")
+  expect learn_class(tab).memory.keys() == ["Gus", "Noor", "Pia", "Teo"]
 }

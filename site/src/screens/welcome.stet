@@ -42,7 +42,7 @@ pub view WelcomeNote() {
 view Choices(code: Text?) {
   live sent = invitation.read_code(code else "")
   var size = @sent?.size else ClassSize.small
-  live is_invited = @sent is some(id) and id.size == @size and not game.career.has_taught(id)
+  live is_invited = @sent is some(id) and id.size == @size and not game.has_met(id)
 
   fn begin() {
     if @is_invited and @sent is some(id) { game.begin(id) } else { game.begin_new_class(@size) }
@@ -51,8 +51,8 @@ view Choices(code: Text?) {
   <div class="choices">
     if @is_invited {
       <p class="invitation">"A friend has sent you this class."</p>
-    } else if @sent is some(id) and game.career.has_taught(id) {
-      <p class="invitation">"You’ve taught that class. Here’s a new one."</p>
+    } else if @sent is some(id) and game.has_met(id) {
+      <p class="invitation">"You’ve met that class. Here’s a new one."</p>
     } else if code is not none and @sent is none {
       <p class="invitation">"That link is damaged. Here’s a new class."</p>
     }
