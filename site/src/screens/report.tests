@@ -146,3 +146,20 @@ test "the report shows who was picked, and knows a lineup that came back" {
     tab.click("Close")
   }
 }
+
+test "a late tap on the last lineup doesn't throw the report away" {
+  set_time_limit(120s)
+  teacher = follow_link("small-417")
+  tab = teacher.tab
+  tab.resize(390, 800)
+  teacher.answer("1111 1111 1111 111")
+
+  // This is on the second child's face, and the report comes between the two taps.
+  for _ in 0..2 {
+    tab.finger_down(css("main"), 285.0, 115.0)
+    tab.finger_up()
+    wait(1400ms)
+  }
+
+  expect tab.count(css(".report")) == 1
+}
