@@ -1,5 +1,5 @@
 import json
-import test_tabs { css, open_tab, role, wait }
+import test_tabs { BoundingBox, BrowserTab, css, open_tab, role, wait }
 import ../rules/career { Career, Taught }
 import ../rules/playing { out_of }
 import ../rules/roster { ClassId }
@@ -162,4 +162,33 @@ test "a late tap on the last lineup doesn't throw the report away" {
   }
 
   expect tab.count(css(".report")) == 1
+}
+
+// Presses the pointer in the middle of this box, on whatever is there.
+fn press_at(tab: BrowserTab, box: BoundingBox) {
+  tab.point_at(css("html"), box.x + box.width / 2.0, box.y + box.height / 2.0)
+  tab.pointer_down()
+  tab.pointer_up()
+}
+
+test "no control of the report takes a press until it has been there a moment" {
+  set_time_limit(120s)
+  teacher = follow_link("small-417")
+  tab = teacher.tab
+
+  // The whole report fits in this window.
+  tab.resize(1280, 1200)
+  teacher.answer("1010 0000 0000 000")
+  tab.press("1")
+  wait(1300ms)
+
+  as_it_came = tab.screen()
+  for box in tab.bounding_boxes(css("main :is(a, button, input, select, [role=tab])")) {
+    press_at(tab, box)
+    expect tab.screen() == as_it_came and tab.copied() is none
+  }
+
+  wait(500ms)
+  press_at(tab, tab.bounding_box("Teach another class"))
+  expect tab.is_visible("Pupil 1 of 4")
 }
