@@ -33,6 +33,8 @@ action settle() {
   await sleep(500ms)
 }
 
+pub live is_settling = settle.running
+
 fn draw_class(size: ClassSize) -> ClassId {
   ClassId { number: 1 + Random.below(last_class_number), size }
 }

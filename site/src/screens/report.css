@@ -9,6 +9,9 @@
   background: linear-gradient(#8fb5a9, #b7d3c5 4rem);
 }
 
+/* A late press on the last lineup would otherwise land on whatever has taken its place. */
+.arriving { pointer-events: none }
+
 header { display: flex; flex-wrap: wrap; grid-column: 1 / -1; justify-content: space-between; align-items: center; gap: 0.75rem }
 .row :global(button) { flex: auto }
 hgroup p { color: inherit; font: italic 1.1rem var(--font-heading) }

@@ -21,7 +21,7 @@ pub view Report(lesson: Lesson) {
   live right = lesson.answers.count(answer => answer.is_right())
   live mistakes = worst_mistakes(lesson)
 
-  <div class="report">
+  <div class="report" class.arriving={game.is_settling}>
     <header>
       <hgroup>
         <p>"Everyone is down. The head teacher’s report:"</p>
