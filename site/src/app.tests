@@ -98,3 +98,9 @@ test "each of the six noses and six mouths has a drawing of its own" {
     expect Set.of(seen.map(child => child.features[part])).size == 6
   }
 }
+
+test "a screen reader is told what a pupil looks like as they're introduced" {
+  tab = open_tab("/?class=small-417")
+  tab.click("Meet the class")
+  expect tab.screen().contains("low, close-set eyes, a long nose, and a wide grin near the nose")
+}
