@@ -1,4 +1,4 @@
-import test_tabs { css, open_tab, wait }
+import test_tabs { css, open_tab, role, wait }
 import ../teacher { Teacher, learn_class, member, study_class }
 import ../tracing { Aspect, Tracing, traced_attributes }
 
@@ -149,4 +149,22 @@ test "Tab starts from the first face of each new lineup" {
   teacher.tab.press("tab")
   teacher.tab.press("enter")
   expect teacher.tab.count(css("{member(0)}.picked")) == 1
+}
+
+test "what a screen reader says is enough to get every call right" {
+  set_time_limit(120s)
+  (pupils, calls) = each((4, 16), (6, 24), (8, 32))
+  tab = open_tab("/")
+  tab.click("{pupils} pupils")
+  tab.click("Meet the class")
+  var heard = List<Text>()
+  teacher = study_class(tab, _ => heard.push(tab.name_of(role(:img))))
+
+  for _ in 0..calls {
+    name = teacher.name_called()
+    place = teacher.descriptions().find_where(face => heard.has("{name}: {face}"))
+    teacher.pick(place else panic("the pupil sounds as they did when they were introduced"))
+  }
+
+  expect tab.texts(css("h1")) == ["You got {calls} of {calls} calls right."]
 }
