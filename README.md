@@ -48,6 +48,7 @@ The proofs stop at the data. They don't say what a view draws, when the page mov
 - Half of each kind of lineup is met upside down first, so practice favors neither way up.
 - What the report makes of the proved figures: its headline, the chart, the finding's sentence, the register, the turn, and the words and red pen for each difference.
 - The page moves on by itself after an answer, saves a finished class, follows a link, and asks before you leave a lesson.
+- The labels for a screen reader are enough to get every call right. No real screen reader has been tried.
 - A class stays met after you leave it, reload or open another tab. That needs the browser's storage, and without it a link can be replayed.
 - A double click or a held key doesn't use up a look or a call. The report ignores the pointer for its first half second, so a late press on the last lineup doesn't land on it.
 

@@ -1,11 +1,14 @@
 import ../art/figure { Figure }
 import ../game
 import ../rules/roster { Pupil }
+import ../rules/wording
 import ./furniture { Blackboard, Prompt }
 
 pub view MeetingScene(pupil: Pupil) {
   <div class="meeting">
-    <div class="pupil"><Figure child={pupil.child}/></div>
+    <div class="pupil" role="img" aria-label="{pupil.name}: {wording.describe(pupil.child)}">
+      <Figure child={pupil.child}/>
+    </div>
     <Blackboard class="nameplate">
       <h1>{pupil.name}</h1>
       <p>{pupil.note}</p>
