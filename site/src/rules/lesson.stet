@@ -37,6 +37,8 @@ pub type Lesson {
   pub readonly answers: List<Answer>,
 }
   claim @pupils.size == @id.size.pupils
+  // A name that's called can mean only one child.
+  claim @pupils.all_distinct(pupil => pupil.name)
   claim every turn, answer in @answers { is_faithful(answer.call, turn, @id.size, @pupils) }
   claim match @stage {
     :meeting(seat) => 0 <= seat < @pupils.size and @answers.is_empty()
@@ -107,6 +109,15 @@ pub proof fn never_repeats_a_call(lesson: Lesson) {
 
 // The answer that has just been given, until the lesson moves on.
 pub fn Lesson.fresh_answer(self) -> Answer? {
+  claim (result is not none) == (@stage == :answered)
+
+  // It's the answer to the call that's still on the screen.
+  claim if result is some(answer) {
+    @answers.has(answer)
+      and answer.call.name == @call().name
+      and answer.call.condition() == @call().condition()
+  }
+
   if @stage == :answered { @answers.last() } else { none }
 }
 

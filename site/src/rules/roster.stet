@@ -49,16 +49,20 @@ pub fn Pupil.lineup(self, disguise: Disguise) -> Lineup {
 // Returns the pupils in the register's order, which is alphabetical.
 pub fn enroll(id: ClassId) -> List<Pupil> {
   claim result.size == id.size.pupils
+  claim result.all_distinct(pupil => pupil.name)
 
   count = id.size.pupils
   var rng = random.stream(id.number, count)
-  chosen_names = rng.sample(names, count).sorted()
+  chosen_names = choose_names(count, edit rng)
   chosen_notes = rng.sample(notes, count)
   haircuts = rng.sample(Haircut.all, count)
   cloths = rng.sample(Cloth.all, count)
 
   var pupils = List<Pupil>()
   for seat in 0..count {
+    invariant pupils.size == seat
+    invariant every earlier, pupil in pupils { pupil.name == chosen_names[earlier] }
+
     child = invent_child(haircuts[seat], cloths[seat], edit rng)
     by_features = Lineup(child, :features, edit rng)
     by_spacing = Lineup(child, :spacing, edit rng)
@@ -72,6 +76,12 @@ pub fn enroll(id: ClassId) -> List<Pupil> {
   }
 
   pupils
+}
+
+fn choose_names(count: Size, edit rng: Rng) -> List<Text> {
+  claim result.all_distinct(name => name)
+
+  rng.sample(names, count).sorted()
 }
 
 fn invent_child(cut: Haircut, cloth: Cloth, edit rng: Rng) -> Child {
