@@ -41,7 +41,7 @@ These are proved of the game's data, for every class:
 
 The proofs stop at the data. They don't say what a view draws, when the page moves on, or how often anything happens, and they say nothing of a call that panics. These are only tested:
 
-- **All that's drawn.** For one class of eight, every SVG element of each pupil's introduction is compared with all four faces at each of their calls, and with the report. For generated children, another nose, mouth or spacing shows in the SVG, and changes nothing else in it. Both compare markup and not pixels, so they wouldn't see a style sheet treat one face differently.
+- **All that's drawn.** For one class of eight, every SVG element of each pupil's introduction is compared with all four faces at each of their calls, and with the report. For generated children, another nose, mouth or spacing shows in the SVG, and changes nothing else in it. Both compare markup. In Chromium, the four heads, fringes and robes of a lineup are laid out alike. Nothing compares pixels, so a style sheet that recolored one face would go unseen.
 - **A lineup can't be solved without remembering.** That no face stands out is proved. What's tested is that each of the four is as likely to be the pupil, and that the pupil is as likely to be in any place.
 - **Where the children stood at earlier calls is no help.** They're shuffled afresh for each call, and each of the 24 orders is as likely as any other. So when a lineup comes back, its pupil keeps their place about one time in four.
 - A link that has been sent keeps its pupils, its visitors and its order of calls. Everyone who opens it sees the same places, whatever they answer.

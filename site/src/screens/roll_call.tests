@@ -168,3 +168,31 @@ test "what a screen reader says is enough to get every call right" {
 
   expect tab.texts(css("h1")) == ["You got {calls} of {calls} calls right."]
 }
+
+test "the style sheets give all four children the same size, shape and way up" {
+  set_time_limit(120s)
+  (width, height) = each((1280, 800), (390, 800))
+  teacher = start()
+  tab = teacher.tab
+  tab.resize(width, height)
+
+  // The first four calls have one lineup in each condition.
+  for _ in 0..4 {
+    // A child who's under the pointer is drawn a little larger.
+    tab.hover("Staff room")
+    wait(1s)
+    frames = tab.bounding_boxes(css(".member"))
+    for part in [".head", ".fringe", ".robe"] {
+      layouts = List.filled_by(4, place => {
+        box = tab.bounding_box(css("{member(place)} {part}"))
+        [box.x - frames[place].x, box.y - frames[place].y, box.width, box.height]
+      })
+
+      for layout in layouts {
+        for index, pixels in layout { expect (pixels - layouts[0][index]).abs() < 0.1 }
+      }
+    }
+
+    teacher.pick(0)
+  }
+}
