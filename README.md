@@ -15,17 +15,25 @@ It's written in Stet, whose pages are experimental, and has been tried only in C
     stet prove
     stet release        # writes the site to site/dist
 
+## Open questions for the owner
+
+1. **Should a pupil's lineups give each other away?** All four faces of a spacing lineup have the pupil's true nose and mouth, and all four of the other kind have the true spacing. So someone who ignores the introductions, but remembers every lineup, gets about 81% right, where the chart puts guessing at 25%. Being told that a pick was right or wrong helps too when its lineup comes back. Calling each pupil only once would end both, but would take four times as many pupils for the same chart.
+2. **Should an interrupted class carry on?** A lesson isn't saved, and its class can't be met again, so a reload ends a friend's challenge. The page could save the lesson, or allow a replay that doesn't count.
+3. **Should more of a finished class be kept?** Its marks are saved as the report appears, 1.2 seconds after the last answer. Leaving in between asks first, and loses them. The report itself, with its link, goes without a question when you leave it.
+4. **Should one damaged class cost all the saved marks?** The page then starts with none, and doesn't say so. It could keep the classes that it can read.
+5. **Should the welcome screen's children be pupils at all?** They're the class `small-12`, so whoever gets that class has already seen its faces, without their names. Ruling it out would break any link to it.
+
 ## The rules that it keeps
 
 These are proved of the game's data, for every class:
 
-- **A pupil's measurements never change.** Every call's lineup is built round the same child that the class began with under that name.
+- **A pupil's measurements never change.** Every call's lineup is built round the same child that the class began with under that name. No two classmates share a name.
 - **Every lineup has its pupil exactly once,** among four children who all differ.
 - **A visitor differs in features or in spacing, and never both.** All three differ in the way that the report counts their lineup under. Of the features, only the nose and the mouth ever differ.
 - **Hair and clothes are shared within a lineup,** and so are skin, freckles and the shape of the head.
 - **No face in a lineup stands out.** The four are two changes in all four combinations: one to the nose or to where the eyes are, and one to the mouth. Every move of the eyes or the mouth is the same size.
 - **A pupil has the same visitors on the ceiling as on the floor,** for each kind of lineup.
-- The introductions go through the pupils once, in order. An answer can't be changed.
+- The introductions go through the pupils once, in order. An answer can't be changed. Until the lesson moves on, the current call has the same pupil and condition as that answer.
 - A lesson never sticks or goes back. It waits at a call until that's answered, and everywhere else before the report, moving on brings the report one step nearer.
 - Each pupil is called exactly once in each of the four conditions.
 - Two different spacings never give the same positions for the eyes and the mouth.
@@ -35,14 +43,14 @@ These are proved of the game's data, for every class:
 - The worst mistakes are wrong answers that were given on the ceiling. There are three, or as many as were made if that's fewer, and none is shown twice.
 - The worst comes first, and any that's left out is milder than all that are shown. Two differences are worse than one. Next come lineups that you got right on the floor, and then earlier calls.
 - The differences that are listed for a mistake are all real, and are all there are. Put them right, and the visitor is the pupil.
-- A lesson begins only after the page has taken the first look at its class. The list of looks grants a look just when it hasn't got that class, and then has it, and loses no other.
+- A lesson begins only if the check for a first look has passed its class. The list of classes that you've met accepts just those that it hasn't got, and forgets none. That the check uses that list and the saved marks is only tested.
 - The function that records a class is only called for a finished lesson. Adding a class to the saved marks loses no other, and does nothing if it's already there.
 - A class's code reads back as that class's number and size.
 
 The proofs stop at the data. They don't say what a view draws, when the page moves on, or how often anything happens, and they say nothing of a call that panics. These are only tested:
 
 - **All that's drawn.** For one class of eight, every SVG element of each pupil's introduction is compared with all four faces at each of their calls, and with the report. For generated children, another nose, mouth or spacing shows in the SVG, and changes nothing else in it. Both compare markup. In Chromium, the four heads, fringes and robes of a lineup are laid out alike. Nothing compares pixels, so a style sheet that recolored one face would go unseen.
-- **A lineup can't be solved without remembering.** That no face stands out is proved. What's tested is that each of the four is as likely to be the pupil, and that the pupil is as likely to be in any place.
+- **A lineup can't be solved without remembering.** That no face stands out is proved. What's tested is that each of the four is as likely to be the pupil, and that the pupil is as likely to be in any place. That's of one lineup alone: see the first open question.
 - **Where the children stood at earlier calls is no help.** They're shuffled afresh for each call, and each of the 24 orders is as likely as any other. So when a lineup comes back, its pupil keeps their place about one time in four.
 - A link that has been sent keeps its pupils, its visitors and its order of calls. Everyone who opens it sees the same places, whatever they answer.
 - Half of each kind of lineup is met upside down first, so practice favors neither way up.
