@@ -1,5 +1,9 @@
+import json
 import test_tabs { css, open_tab }
-import ../teacher { teach_class }
+import ../rules/career { Taught }
+import ../rules/playing { out_of }
+import ../rules/roster { ClassId }
+import ../teacher { keys_for_417, learn_class, press_keys, teach_class }
 
 with test_tabs
 
@@ -25,4 +29,58 @@ test "one damaged class costs no other its marks, and the welcome screen says so
   expect tab.texts(css(".count")) == ["12 of 12", "12 of 12", "12 of 12", "12 of 12"]
   tab.visit("/")
   expect tab.texts(css(".loss")) == []
+}
+
+type OneOfThree = Int where 0 <= it < 3
+
+// No saved class can be read once any of these has taken the place of one of its characters.
+table Smudge | text: Str {
+  letter     | "x"
+  quotes     | `""`
+  opening    | `{[`
+  closing    | `]}`
+}
+
+test "whatever damages a class, and whenever, the others count and the loss is told once" (
+  damaged: OneOfThree,
+  position: u8,
+  smudge: Smudge,
+  is_during_lesson: Bool,
+) {
+  set_time_limit(120s)
+  rights = [1, 2, 4]
+  var classes = List.filled_by(3, index => json.encode(Taught {
+    id: ClassId { number: index + 1, size: :small },
+    marks: out_of(4, [rights[index]; 4]),
+  }))
+
+  whole = copy classes[damaged]
+  at = Int(position) % whole.size
+  classes[damaged] = "{whole[..at]}{smudge.text}{whole[at + 1..]}"
+  saved = `{"classes":[` + classes.join(",") + "]}"
+
+  tab = open_tab("/?class=small-417")
+  if not is_during_lesson { tab.store(:local, "career", saved) }
+  tab.reload()
+  var notices = tab.texts(css(".loss"))
+  tab.click("Meet the class")
+  _ = learn_class(tab)
+  if is_during_lesson { tab.store(:local, "career", saved) }
+  press_keys(tab, keys_for_417)
+  tab.click("All 3 classes")
+  expect tab.texts(css(".count")) == List.filled(4, "{11 - rights[damaged]} of 12")
+
+  for _ in 0..2 {
+    tab.reload()
+    notices += tab.texts(css(".loss"))
+  }
+
+  expect notices == [lost_marks]
+}
+
+test "damage to the record of one look gives no second look at another class" {
+  tab = open_tab("/?class=small-417")
+  damaged = each(`{"number":0,"size":"small"}`, `{"number":5,"si`, "null")
+  tab.store(:local, "looks", `{"classes":[` + damaged + `,{"number":417,"size":"small"}]}`)
+  expect tab.texts(css(".invitation")) == ["You’ve met that class. Here’s a new one."]
 }
