@@ -20,8 +20,7 @@ It's written in Stet, whose pages are experimental, and has been tried only in C
 1. **Should a pupil's lineups give each other away?** All four faces of a spacing lineup have the pupil's true nose and mouth, and all four of the other kind have the true spacing. So someone who ignores the introductions, but remembers every lineup, gets about 81% right, where the chart puts guessing at 25%. Being told that a pick was right or wrong helps too when its lineup comes back. Calling each pupil only once would end both, but would take four times as many pupils for the same chart.
 2. **Should an interrupted class carry on?** A lesson isn't saved, and its class can't be met again, so a reload ends a friend's challenge. The page could save the lesson, or allow a replay that doesn't count.
 3. **Should more of a finished class be kept?** Its marks are saved as the report appears, 1.2 seconds after the last answer. Leaving in between asks first, and loses them. The report itself, with its link, goes without a question when you leave it.
-4. **Should one damaged class cost all the saved marks?** The page then starts with none, and doesn't say so. It could keep the classes that it can read.
-5. **Should the welcome screen's children be pupils at all?** They're the class `small-12`, so whoever gets that class has already seen its faces, without their names. Ruling it out would break any link to it.
+4. **Should the welcome screen's children be pupils at all?** They're the class `small-12`, so whoever gets that class has already seen its faces, without their names. Ruling it out would break any link to it.
 
 ## The rules that it keeps
 
@@ -60,7 +59,7 @@ The proofs stop at the data. They don't say what a view draws, when the page mov
 - A class stays met after you leave it, reload or open another tab. That needs the browser's storage, and without it a link can be replayed.
 - A double click or a held key doesn't use up a look or a call. The report ignores the pointer for its first half second, so a late press on the last lineup doesn't land on it.
 
-Saved marks are checked as they're read. If a tally isn't out of its class's number of pupils, or has more right answers than calls, the page starts with no marks.
+Saved marks are checked as they're read. A class is dropped if its text is broken, if a tally isn't out of its number of pupils or has more right answers than calls, or if it's there a second time. The others are kept, and the welcome screen says once that some marks couldn't be read. The list of classes that you've met keeps what can be read too, with no notice.
 
 A few calls are a small sample, as the report says. This is a game, and not a test of anyone's ability.
 

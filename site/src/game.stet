@@ -1,9 +1,9 @@
 // The lesson that's being played, and the only ways to change it.
 import storage
-import ./rules/career { Career, Taught }
+import ./rules/career { Career, Taught, read_career }
 import ./rules/lesson { Lesson }
 import ./rules/lineup { Place }
-import ./rules/looks { Looks }
+import ./rules/looks { Looks, read_looks }
 import ./rules/marks { mark }
 import ./rules/roster { ClassId, last_class_number }
 import ./rules/schedule { ClassSize }
@@ -11,11 +11,16 @@ import ./rules/schedule { ClassSize }
 pub var lesson: Lesson? = none
 pub live is_under_way = @lesson is some(lesson) and lesson.stage != :reporting
 
-live saved = storage.slot("career", Career {})
+live saved = storage.slot("career", Career {}, from_text: read_career)
 pub live career = @saved.value
 
+// Returns true once for each time that saved marks have been lost.
+pub fn take_news_of_loss() -> Bool {
+  @career.has_untold_loss and @saved.change(it => replace(edit it.has_untold_loss, false))
+}
+
 // A failed save here loses nothing of the teacher's, so it needs no notice.
-live looks = storage.slot("looks", Looks {}, shows_notice: false)
+live looks = storage.slot("looks", Looks {}, from_text: read_looks, shows_notice: false)
 
 // Marks that an older page saved have no look beside them.
 pub fn has_met(id: ClassId) -> Bool { @looks.value.classes.has(id) or @career.has_taught(id) }

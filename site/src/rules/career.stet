@@ -3,6 +3,7 @@ import json { Json }
 import ./lineup { Disguise }
 import ./marks { Comparison, Marks, Tally }
 import ./roster { ClassId }
+import ./salvage { salvage }
 import ./schedule { Orientation }
 
 pub data Taught { id: ClassId, marks: Marks }
@@ -10,8 +11,34 @@ pub data Taught { id: ClassId, marks: Marks }
 
 pub Taught is Json
 
-pub data Career { classes: List<Taught> = [] }
+// A loss is saved with the marks until it's told, since the next save leaves no other trace of it.
+pub data Career { classes: List<Taught> = [], has_untold_loss: Bool = false }
 pub Career is Json
+
+// Keeps each class that can be read, and notes a loss unless that's all there was.
+pub fn read_career(text: Str) -> Career? {
+  classes = first_of_each(salvage<Taught>(text))
+  if json.try_decode<Career>(text) is some(whole) and whole.classes == classes { return whole }
+  Career { classes, has_untold_loss: true }
+}
+
+fn first_of_each(found: [Taught]) -> List<Taught> {
+  claim result.all_distinct(class => class.id)
+  claim every class in found {
+    any kept in result { kept.id == class.id }
+  }
+
+  claim every kept in result { found.has(kept) }
+
+  var classes = List<Taught>(), seen = Set<ClassId>()
+  for class in found {
+    if seen.has(class.id) { continue }
+    seen.add(class.id)
+    classes.push(class)
+  }
+
+  classes
+}
 
 pub fn Career.has_taught(self, id: ClassId) -> Bool { @classes.any(class => class.id == id) }
 
@@ -19,6 +46,7 @@ pub fn Career.has_taught(self, id: ClassId) -> Bool { @classes.any(class => clas
 pub fn Career.add(edit self, class: Taught) {
   spec is_new = every earlier in old @classes { earlier.id != class.id }
   claim @classes == if is_new { old @classes + [class] } else { old @classes }
+  claim @has_untold_loss == old @has_untold_loss
 
   if not @has_taught(class.id) { @classes.push(class) }
 }

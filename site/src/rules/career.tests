@@ -14,3 +14,32 @@ test "saved marks are refused if a class couldn't have earned them" {
   )
   expect json.try_decode<Career>(saved.replace(good, bad)) is none
 }
+
+test "marks that an older page saved are read whole" {
+  tally = `{"right":3,"asked":4}`
+  pair = `{"upright":` + tally + `,"inverted":` + tally + "}"
+  marks = `{"features":` + pair + `,"spacing":` + pair + "}"
+  class = Taught { id: ClassId { number: 7, size: :small }, marks: out_of(4, [3, 3, 3, 3]) }
+  expect read_career(`{"classes":[{"id":{"number":7,"size":"small"},"marks":` + marks + "}]}")
+    == Career { classes: [class] }
+}
+
+test "marks that are cut short keep each class before the cut" {
+  classes = [1, 2].map(number => Taught {
+    id: ClassId { number, size: :small },
+    marks: out_of(4, [4, 3, 2, 1]),
+  })
+
+  saved = json.encode(Career { classes })
+  for cut in 0..saved.size {
+    whole = classes.filter(class => saved[..cut].contains(json.encode(class)))
+    expect read_career(saved[..cut]) == Career { classes: whole, has_untold_loss: true }
+  }
+}
+
+test "a class that's there twice counts once" {
+  first = Taught { id: ClassId { number: 7, size: :small }, marks: out_of(4, [4, 3, 2, 1]) }
+  second = Taught { ..first, marks: out_of(4, [4, 4, 4, 4]) }
+  expect read_career(json.pretty(json.encode(Career { classes: [first, second] })))
+    == Career { classes: [first], has_untold_loss: true }
+}

@@ -1,9 +1,14 @@
 // The classes that the teacher has had the one look at, whether or not they were finished.
 import json { Json }
 import ./roster { ClassId }
+import ./salvage { salvage }
 
 pub data Looks { classes: List<ClassId> = [] }
 pub Looks is Json
+
+pub fn read_looks(text: Str) -> Looks? {
+  json.try_decode<Looks>(text) else Looks { classes: salvage<ClassId>(text) }
+}
 
 // Uses up the look at this class. Returns false if it had already gone.
 pub fn Looks.use_up(edit self, id: ClassId) -> Bool {

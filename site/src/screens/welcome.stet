@@ -22,7 +22,14 @@ pub view WelcomeScene() {
 }
 
 pub view WelcomeNote() {
+  var has_lost_marks = false
+
+  task look_for_loss { @has_lost_marks = game.take_news_of_loss() }
+
   <div class="welcome">
+    if @has_lost_marks {
+      <p class="alert warning loss" role="alert">"Some saved marks couldn’t be read."</p>
+    }
     <div class="letter">
       <h2>"Dear Substitute,"</h2>
       <p>

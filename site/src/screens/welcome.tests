@@ -84,3 +84,12 @@ test "damage to the record of one look gives no second look at another class" {
   tab.store(:local, "looks", `{"classes":[` + damaged + `,{"number":417,"size":"small"}]}`)
   expect tab.texts(css(".invitation")) == ["You’ve met that class. Here’s a new one."]
 }
+
+test "the welcome screen says so once if no marks can be read" {
+  tab = open_tab("/")
+  tab.store(:local, "career", each("", "chalk dust", "[]", `{"classes":[7]}`))
+  tab.reload()
+  expect tab.texts(css(".loss")) == [lost_marks]
+  tab.reload()
+  expect tab.texts(css(".loss")) == []
+}
