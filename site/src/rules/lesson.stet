@@ -1,4 +1,5 @@
 // One class, from the first introduction to the report. A lesson only ever moves forward.
+import ./bookmark { Bookmark, Progress }
 import ./child { Child }
 import ./lineup { Lineup, Place }
 import ./roster { ClassId, Pupil, enroll }
@@ -40,6 +41,9 @@ pub type Lesson {
   // A name that's called can mean only one child.
   claim @pupils.all_distinct(pupil => pupil.name)
   claim every turn, answer in @answers { is_faithful(answer.call, turn, @id.size, @pupils) }
+  // The pupils and the calls depend on the class alone, so a bookmark can leave them out.
+  claim @pupils == enroll(@id)
+  claim every turn, answer in @answers { answer.call == call_at(turn, @id, @pupils) }
   claim match @stage {
     :meeting(seat) => 0 <= seat < @pupils.size and @answers.is_empty()
     :levitating => @answers.is_empty()
@@ -75,13 +79,20 @@ pub fn Lesson.turn(self) -> Int {
   if @stage is :answered | :reporting { @answers.size - 1 } else { @answers.size }
 }
 
-// The children take new places at each call, which depend only on the class and the turn.
 pub fn Lesson.call(self) -> Call {
   claim is_faithful(result, @turn(), @id.size, @pupils)
 
-  slot = slot_at(@id.size, @turn())
-  pupil = @pupils[slot.seat]
-  var rng = @id.rng_for_call(@turn())
+  call_at(@turn(), @id, @pupils)
+}
+
+// The children take new places at each call, which depend only on the class and the turn.
+fn call_at(turn: Int, id: ClassId, pupils: [Pupil]) -> Call {
+  require 0 <= turn < id.size.calls() and pupils.size == id.size.pupils
+  claim is_faithful(result, turn, id.size, pupils)
+
+  slot = slot_at(id.size, turn)
+  pupil = pupils[slot.seat]
+  var rng = id.rng_for_call(turn)
   Call {
     seat: slot.seat,
     name: pupil.name,
@@ -164,4 +175,63 @@ pub fn Lesson.move_on(edit self) {
     :answered if @answers.size < @id.size.calls() => :calling
     :answered | :reporting => :reporting
   }
+}
+
+pub fn Lesson.bookmark(self) -> Bookmark {
+  progress: Progress = match @stage {
+    :meeting(seat) => :meeting(seat)
+    :levitating => :levitating
+    :calling | :answered | :reporting => :calling(@answers.map(answer => answer.place))
+  }
+
+  Bookmark { id: @id, progress }
+}
+
+// A verdict isn't shown again, so this goes on to the next call or the report.
+pub fn Lesson.resume(bookmark: Bookmark) -> Lesson {
+  claim result.bookmark() == bookmark and result.stage != :answered
+
+  id = bookmark.id
+  pupils = enroll(id)
+  match bookmark.progress {
+    :meeting(seat) => Lesson { id, pupils, stage: :meeting(seat), answers: [] }
+    :levitating => Lesson { id, pupils, stage: :levitating, answers: [] }
+    :calling(places) => Lesson {
+      id,
+      pupils,
+      stage: if bookmark.is_finished() { :reporting } else { :calling },
+      answers: List.filled_by(places.size, turn => Answer {
+        call: call_at(turn, id, pupils),
+        place: places[turn],
+      }),
+    }
+  }
+}
+
+// A break changes nothing, except that a verdict which was showing is over.
+pub proof fn resumes_where_it_stopped(lesson: Lesson) {
+  spec resumed = Lesson.resume(lesson.bookmark())
+  claim resumed.id == lesson.id and resumed.pupils == lesson.pupils
+  claim resumed.answers == lesson.answers
+  claim if lesson.stage == :answered {
+    resumed.steps_left() == lesson.steps_left() - 1
+  } else {
+    resumed.stage == lesson.stage
+  }
+}
+
+// A tab that catches up goes back to nobody, and changes no answer.
+pub proof fn catching_up_undoes_nothing(lesson: Lesson, later: Bookmark) {
+  require later.follows(lesson.bookmark())
+
+  spec resumed = Lesson.resume(later)
+  claim resumed.pupils == lesson.pupils and resumed.steps_left() <= lesson.steps_left()
+  claim every turn, answer in lesson.answers { resumed.answers.get(turn) == answer }
+}
+
+// And it can catch up with any lesson that has only played on from its own.
+pub proof fn playing_on_follows(lesson: Lesson, later: Lesson) {
+  require later.id == lesson.id and later.steps_left() <= lesson.steps_left()
+  require every turn, answer in lesson.answers { later.answers.get(turn) == answer }
+  claim later.bookmark().follows(lesson.bookmark())
 }

@@ -1,0 +1,39 @@
+// How far a lesson has got. That's all that has to be saved, as its class's number gives the rest.
+import json { Json }
+import ./lineup { Place }
+import ./roster { ClassId }
+
+// `places` has where the teacher pointed at each call so far.
+pub type Progress = meeting(seat: Int) | levitating | calling(places: List<Place>)
+pub Progress is Json
+
+pub data Bookmark { id: ClassId, progress: Progress } where is_reachable(progress, id)
+pub Bookmark is Json { is_saved = true }
+
+fn is_reachable(progress: Progress, id: ClassId) -> Bool {
+  match progress {
+    :meeting(seat) => 0 <= seat < id.size.pupils
+    :levitating => true
+    :calling(places) => places.size <= id.size.calls()
+  }
+}
+
+pub fn Bookmark.is_finished(self) -> Bool {
+  @progress is :calling(places) and places.size == @id.size.calls()
+}
+
+// Whether a lesson at `earlier` is here already, or could get here by playing on.
+pub fn Bookmark.follows(self, earlier: Bookmark) -> Bool {
+  if @id != earlier.id { return false }
+
+  match (earlier.progress, @progress) {
+    (:meeting(was), :meeting(seat)) => was <= seat
+    (:meeting(_), _) | (:levitating, :levitating | :calling(_)) => true
+    (:calling(were), :calling(places)) => places.starts_with(were)
+    else => false
+  }
+}
+
+pub proof fn bookmark_reads_back(bookmark: Bookmark) {
+  claim json.try_decode<Bookmark>(json.encode(bookmark)) == bookmark
+}
