@@ -6,7 +6,7 @@ You're the substitute teacher. You get one look at each pupil, and then the levi
 2. **Call the roll.** Pick each pupil out of four faces, by the pointer or the keys 1 to 4. The spell keeps cutting out, so half of the lineups are on the ceiling and half are on the floor.
 3. **Read the report.** It compares upright with upside down, for visitors with a different nose or mouth and for those with different spacing. Your worst mistakes turn slowly the right way up, and any other miss opens from the register.
 
-The browser keeps the marks of each finished class, and the report can chart them all together. "Challenge a friend" copies a link to the same class. The browser also remembers each class that you've begun, finished or not, and a link to one of those gives you a new class. A lesson itself isn't saved, so the page asks before you leave one.
+The browser keeps the marks of each finished class, and the report can chart them all together. "Challenge a friend" copies a link to the same class. The browser also remembers each class that you've begun, finished or not, and a link to one of those gives you a new class.
 
 It's written in Stet, whose pages are experimental, and has been tried only in Chromium. It needs Node 22.15 or later to build.
 
@@ -15,12 +15,18 @@ It's written in Stet, whose pages are experimental, and has been tried only in C
     stet prove
     stet release        # writes the site to site/dist
 
+## What the browser keeps
+
+- **One lesson at most,** saved at every step. The welcome screen says how far it had got, and "Carry on" goes to the pupil who was being introduced, the levitation or the first unanswered call.
+- **Giving up asks first,** whether by "Staff room" or by beginning another class. A class that's given up stays met.
+- **Tabs share the lesson.** One that's behind catches up, and takes no answer in doing so. If its lesson has been given up, it returns to the welcome screen.
+- **A reload asks only if the lesson couldn't be saved.** The tab then plays on by itself, and tries again at each step. Its earlier save is removed, since that would lead back to a pupil or a call that you've passed.
+
 ## Open questions for the owner
 
 1. **Should a pupil's lineups give each other away?** All four faces of a spacing lineup have the pupil's true nose and mouth, and all four of the other kind have the true spacing. So someone who ignores the introductions, but remembers every lineup, gets about 81% right, where the chart puts guessing at 25%. Being told that a pick was right or wrong helps too when its lineup comes back. Calling each pupil only once would end both, but would take four times as many pupils for the same chart.
-2. **Should an interrupted class carry on?** A lesson isn't saved, and its class can't be met again, so a reload ends a friend's challenge. The page could save the lesson, or allow a replay that doesn't count.
-3. **Should more of a finished class be kept?** Its marks are saved as the report appears, 1.2 seconds after the last answer. Leaving in between asks first, and loses them. The report itself, with its link, goes without a question when you leave it.
-4. **Should the welcome screen's children be pupils at all?** They're the class `small-12`, so whoever gets that class has already seen its faces, without their names. Ruling it out would break any link to it.
+2. **Should more of a finished class be kept?** Its marks are saved as the report appears, 1.2 seconds after the last answer. Leaving in between asks first, and loses them. The report itself, with its link, goes without a question when you leave it.
+3. **Should the welcome screen's children be pupils at all?** They're the class `small-12`, so whoever gets that class has already seen its faces, without their names. Ruling it out would break any link to it.
 
 ## The rules that it keeps
 

@@ -8,9 +8,21 @@ import ./rules/lesson { Lesson }
 import ./rules/lineup { lineup_size }
 import ./screens/classroom { Classroom }
 import ./screens/report { Report }
+import ./shelf
 
 // However a lesson begins, its class hasn't been met before.
 claim before Lesson.new(class) { game.take_first_look(class) returned true }
+
+// A lesson carries on only from what the browser keeps now, and not from what a tab remembers.
+claim before Lesson.resume(bookmark) {
+  any shelf.look() returned kept { kept == bookmark }
+}
+
+claim before shelf.put(bookmark) {
+  any shelf.look() returned kept { bookmark.may_replace(kept) }
+}
+
+claim before game.give_up(_) { dialog.confirm returned true }
 
 const picks = List.filled_by(lineup_size, place => Command {
   id: place,
@@ -18,28 +30,10 @@ const picks = List.filled_by(lineup_size, place => Command {
   keys: "{place + 1}",
 })
 
-const leaving_question = "Leave this class?"
-
 task guard_against_reload {
-  run while game.is_under_way
+  run while game.is_under_way and not game.is_kept
 
-  await router.ask_before_leaving(leaving_question)
-}
-
-action go_to_staff_room() {
-  skip if running
-
-  if game.is_under_way {
-    is_sure = await dialog.confirm(
-      leaving_question,
-      detail: "You won’t get a report for it.",
-      accept: "Leave",
-      decline: "Stay",
-    )
-    if not is_sure { return }
-  }
-
-  game.leave()
+  await router.ask_before_leaving(game.leaving_question)
 }
 
 view Page() {
@@ -58,7 +52,7 @@ view Page() {
     <header class="ceiling">
       <span class="name">"Roll Call on the Ceiling"</span>
       if game.lesson is not none {
-        <button class="ghost" on.click={go_to_staff_room()}>
+        <button class="ghost" on.click={game.leave()}>
           <Icon name={icons.door_open}/>"Staff room"
         </button>
       }

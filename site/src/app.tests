@@ -54,9 +54,10 @@ test "leaving a class asks first, and keys don't answer a call behind the questi
   expect tab.is_visible("Call 2 of 16")
 }
 
-test "reloading asks first during a lesson, but not before it or at the report" {
+test "without storage, reloading asks during a lesson, but not before it or at the report" {
   set_time_limit(120s)
   tab = open_tab("/")
+  tab.set_storage_full(true)
   tab.click("6 pupils")
   tab.reload()
   expect tab.browser_messages() == []
@@ -89,7 +90,7 @@ test "aimless clicking breaks nothing" {
 
 test "each of the six noses and six mouths has a drawing of its own" {
   seen = [1, 2, 3, 4, 5].flat_map(number => {
-    tab = open_tab("/?class=large-{number}")
+    tab = open_tab("/?class=large-{number}", browser: "teacher {number}")
     tab.click("Meet the class")
     learn_class(tab).memory.values()
   })

@@ -1,5 +1,7 @@
 // The lesson that's being played, and the only ways to change it.
 import storage
+import widgets/dialog
+import ./rules/bookmark { Bookmark }
 import ./rules/career { Career, Taught, read_career }
 import ./rules/lesson { Lesson }
 import ./rules/lineup { Place }
@@ -7,9 +9,15 @@ import ./rules/looks { Looks, read_looks }
 import ./rules/marks { mark }
 import ./rules/roster { ClassId, last_class_number }
 import ./rules/schedule { ClassSize }
+import ./shelf
+
+pub const leaving_question = "Leave this class?"
 
 pub var lesson: Lesson? = none
 pub live is_under_way = @lesson is some(lesson) and lesson.stage != :reporting
+
+// Whether the latest step of this tab's lesson was saved. If not, the tab plays on by itself.
+pub var is_kept = false
 
 live saved = storage.slot("career", Career {}, from_text: read_career)
 pub live career = @saved.value
@@ -22,8 +30,10 @@ pub fn take_news_of_loss() -> Bool {
 // A failed save here loses nothing of the teacher's, so it needs no notice.
 live looks = storage.slot("looks", Looks {}, from_text: read_looks, shows_notice: false)
 
-// Marks that an older page saved have no look beside them.
-pub fn has_met(id: ClassId) -> Bool { @looks.value.classes.has(id) or @career.has_taught(id) }
+// A look may have failed to save, and marks that an older page saved have none beside them.
+pub fn has_met(id: ClassId) -> Bool {
+  @looks.value.classes.has(id) or shelf.bookmark?.id == id or @career.has_taught(id)
+}
 
 // Returns false if the class has been met, even in a tab that this one hasn't heard from yet.
 pub fn take_first_look(id: ClassId) -> Bool {
@@ -44,34 +54,104 @@ fn draw_class(size: ClassSize) -> ClassId {
   ClassId { number: 1 + Random.below(last_class_number), size }
 }
 
-pub fn begin_new_class(size: ClassSize) { begin(draw_class(size)) }
+// Begins the class that's wanted, or a new one of this size if there's none or it has been met.
+pub action begin(size: ClassSize, wanted: ClassId? = none) {
+  skip if running
 
-// Begins this class, or a new one of its size if it has been met.
-pub fn begin(wanted: ClassId) {
-  var id = wanted
-  while not take_first_look(id) { id = draw_class(wanted.size) }
+  // Another tab may begin a class while the question is open, and that one needs a yes too.
+  while shelf.look() is some(kept) and not kept.is_finished() {
+    if not await confirm_giving_up("Give up your unfinished class?", "Give it up", "Keep it") {
+      return
+    }
+
+    give_up(kept.id)
+  }
+
+  var id = wanted else draw_class(size)
+  while not take_first_look(id) { id = draw_class(size) }
   @lesson = Lesson(id)
+  keep()
   settle()
 }
 
-pub fn leave() { @lesson = none }
+pub fn carry_on() { resume(shelf.look() else return) }
+
+fn resume(bookmark: Bookmark) {
+  @lesson = Lesson.resume(bookmark)
+  @is_kept = true
+  settle()
+}
+
+pub action leave() {
+  skip if running
+
+  id = @lesson?.id else return
+  if @is_under_way {
+    if not await confirm_giving_up(leaving_question, "Leave", "Stay") { return }
+    give_up(id)
+  }
+
+  @lesson = none
+}
+
+fn confirm_giving_up(question: Str, accept: Str, decline: Str) -> Bool {
+  await dialog.confirm(
+    question,
+    detail: "You won’t get a report for it.",
+    accept: accept,
+    decline: decline,
+  )
+}
+
+// The class stays met, even if its look wasn't saved when it began.
+pub fn give_up(id: ClassId) {
+  _ = @looks.change(it => it.use_up(id))
+  if shelf.look()?.id == id { shelf.clear() }
+}
+
+fn keep() {
+  now = (@lesson else return).bookmark()
+  @is_kept = now.may_replace(shelf.look()) and shelf.put(now)
+}
+
+live other_tabs = storage.watch(shelf.key, on.outside_change: _ = catch_up())
+
+// Returns true if another tab has played on from what this one shows, or has given it up.
+fn catch_up() -> Bool {
+  kept = shelf.look()
+  own = (@lesson else return false).bookmark()
+  if kept == own or own.is_finished() { return false }
+
+  if kept is some(later) and later.follows(own) {
+    resume(later)
+    return true
+  }
+
+  if @is_kept { @lesson = none }
+  @is_kept
+}
 
 pub fn move_on() {
-  if settle.running { return }
+  if settle.running or catch_up() { return }
   if edit @lesson is some(lesson) { lesson.move_on() }
+  keep()
   settle()
 }
 
 pub fn point_at(place: Place) {
-  if settle.running { return }
+  if settle.running or catch_up() or @lesson?.stage != :calling { return }
   if edit @lesson is some(lesson) { lesson.point_at(place) }
+  keep()
 }
 
+// There's nothing to save here, as a bookmark is past a call as soon as that's answered.
 task call_next_name {
   run while @lesson?.stage == :answered
 
   await sleep(1200ms)
-  move_on()
+  if catch_up() { return }
+  if edit @lesson is some(lesson) { lesson.move_on() }
+  settle()
   if @lesson is some(lesson) and lesson.stage == :reporting { record(lesson) }
 }
 

@@ -1,8 +1,11 @@
 import random
-import test_tabs { BrowserTab, css, open_blank_tab, open_tab, wait }
-import ./teacher { Teacher, follow_link, press_keys }
+import test_tabs { BrowserTab, css, open_blank_tab, open_tab, role, wait }
+import ./teacher { Teacher, follow_link, keys_for_417, learn_class, press_keys }
 
 with test_tabs
+
+const already_met = "You’ve met that class. Here’s a new one."
+const question = "Give up your unfinished class?"
 
 test "a friend's challenge can be finished after the tab is closed" {
   teacher = follow_link("small-417")
@@ -28,10 +31,10 @@ fn take_step(tab: BrowserTab, key: Int) {
   if tab.count(css(".lineup")) == 1 { tab.press("{key}") } else { tab.click(css("button.primary")) }
 }
 
-fn resume(tab: BrowserTab) { tab.click("Carry on") }
+fn take_offer(tab: BrowserTab) { tab.click("Carry on") }
 
 fn copy_storage_unheard(from: BrowserTab, to: BrowserTab) {
-  for key in from.stored_keys(:local) {
+  for key in from.stored_keys(:local) + to.stored_keys(:local) {
     to.store(:local, key, from.stored(:local, key), is_heard: false)
   }
 }
@@ -47,7 +50,7 @@ test "a lesson that's interrupted at every step shows just what an unbroken one 
   var tab = open_tab("/?class={code}")
   tab.click("Meet the class")
   var other = open_tab("/")
-  resume(other)
+  take_offer(other)
   elsewhere = open_blank_tab(browser: "elsewhere")
   wait(1s)
 
@@ -58,13 +61,13 @@ test "a lesson that's interrupted at every step shows just what an unbroken one 
       :reload => {
         take_step(tab, key)
         tab.reload()
-        resume(tab)
+        take_offer(tab)
       }
       :new_tab => {
         take_step(tab, key)
         tab.close()
         tab = open_tab("/?class=medium-9")
-        resume(tab)
+        take_offer(tab)
       }
       :taking_turns => {
         take_step(tab, key)
@@ -74,7 +77,7 @@ test "a lesson that's interrupted at every step shows just what an unbroken one 
       :frozen_tab => {
         copy_storage_unheard(tab, elsewhere)
         elsewhere.visit("/")
-        resume(elsewhere)
+        take_offer(elsewhere)
         wait(1s)
         take_step(elsewhere, key)
         copy_storage_unheard(elsewhere, tab)
@@ -88,8 +91,160 @@ test "a lesson that's interrupted at every step shows just what an unbroken one 
     expect interruption == :frozen_tab or shown(other) == shown(unbroken)
   }
 
+  other.close()
   for last in [tab, unbroken] { last.press("1") }
   wait(2s)
   expect tab.count(css(".report")) == 1 and shown(tab) == shown(unbroken)
   expect tab.browser_messages() == []
+}
+
+test "carrying on goes to the pupil who was being introduced, and no further back" {
+  tab = open_tab("/?class=small-417")
+  for button in ["Meet the class", "Next pupil", "Next pupil"] {
+    tab.click(button)
+    wait(1s)
+  }
+
+  tab.reload()
+  expect tab.browser_messages() == []
+  tab.double_click("Carry on")
+  expect learn_class(tab).memory.keys() == ["Pia", "Teo"]
+}
+
+test "the welcome screen says how far the lesson had got" {
+  welcome = open_tab("/")
+  expect welcome.texts(css(".kept")) == []
+  tab = open_tab("/?class=medium-1")
+  tab.click("Meet the class")
+  points = List.filled_by(6, seat => "pupil {seat + 1} of 6")
+  for point in points + ["the levitation", "call 1 of 24", "call 2 of 24"] {
+    expect welcome.texts(css(".kept p")) == ["Your lesson had got to {point}."]
+    wait(2s)
+    take_step(tab, 1)
+  }
+}
+
+test "an answer stands if the page is reloaded while its verdict shows" {
+  tab = follow_link("small-417").tab
+  tab.press("1")
+  expect tab.is_visible("That isn’t Gus.")
+  tab.reload()
+  tab.click("Carry on")
+  expect tab.is_visible("Call 2 of 16")
+
+  wait(1s)
+  press_keys(tab, "331 4234 4421 2124")
+  expect tab.texts(css("h1")) == ["You got 15 of 16 calls right."]
+  expect tab.texts(css(".count")) == ["4 of 4", "3 of 4", "4 of 4", "4 of 4"]
+  expect tab.texts(role(:tab)) == ["1. Gus"]
+  tab.type("Turn by hand", "180")
+  expect tab.texts(css(".explanation p"))
+    == ["Gus has a long nose, not a broad nose.", "Gus has a wide grin, not two front teeth."]
+}
+
+test "a second tab can't mend a miss, and the class counts once" {
+  set_time_limit(120s)
+  first = follow_link("small-417").tab
+  second = open_tab("/", browser: "own")
+  second.click("Carry on")
+  wait(1s)
+  first.press("1")
+
+  // This key was meant for Gus, so it doesn't answer for Noor either.
+  press_keys(second, "4")
+  expect second.is_visible("Call 2 of 16")
+
+  press_keys(second, "331 4234 4421 2124")
+  for tab in [first, second] {
+    expect tab.texts(css("h1")) == ["You got 15 of 16 calls right."]
+    expect tab.is_visible("Missed Gus: Features, inverted") and tab.texts(role(:tab)) == ["1. Gus"]
+  }
+}
+
+test "beginning another class asks before it gives up an unfinished one" {
+  tab = follow_link("small-417").tab
+  press_keys(tab, "4331 4")
+  tab.visit("/?class=large-52")
+  tab.click("Meet the class")
+  expect tab.is_visible(question)
+  tab.click("Keep it")
+  tab.click("Carry on")
+  expect tab.is_visible("Call 6 of 16")
+
+  tab.reload()
+  tab.click("Meet the class")
+  tab.click("Give it up")
+  expect learn_class(tab).memory == follow_link("large-52", browser: "friend").memory
+  tab.visit("/?class=small-417")
+  expect tab.is_visible(already_met)
+}
+
+test "a yes doesn't give up a class that another tab began while the question was open" {
+  _ = follow_link("small-417")
+  (slow, quick) = (open_tab("/", browser: "own"), open_tab("/", browser: "own"))
+  for tab in [slow, quick] { tab.click("Meet the class") }
+  quick.click("Give it up")
+  slow.click("Give it up")
+  expect slow.is_visible(question) and quick.is_visible("Pupil 1 of 4")
+}
+
+test "a tab whose lesson has been given up returns to the welcome screen" {
+  behind = follow_link("small-417").tab
+  tab = open_blank_tab(browser: each("own", "out of earshot"))
+  copy_storage_unheard(behind, tab)
+  tab.visit("/")
+  (buttons, offer): (List<Text>, List<Text>) = each(
+    (["Carry on", "Staff room", "Leave"], []),
+    (["Meet the class", "Give it up"], ["Your lesson had got to pupil 1 of 4."]),
+  )
+  for button in buttons { tab.click(button) }
+  copy_storage_unheard(tab, behind)
+
+  behind.press("4")
+  expect behind.is_visible("Dear Substitute,") and behind.is_visible(already_met)
+  behind.reload()
+  expect behind.texts(css(".kept p")) == offer
+}
+
+test "a report that's still open gives up another tab's lesson only by asking" {
+  done = follow_link("small-417").tab
+  press_keys(done, keys_for_417)
+  tab = follow_link("small-1").tab
+  done.click("Teach another class")
+  done.click("Keep it")
+  done.click("Staff room")
+  expect tab.is_visible("Call 1 of 16") and done.is_visible("Carry on")
+}
+
+test "a kept class is met, and stays met once it's given up, even if its look was lost" {
+  tab = follow_link("small-417").tab
+  tab.store(:local, "looks", none)
+  tab.reload()
+  tab.click("Meet the class")
+  tab.click("Give it up")
+  expect learn_class(tab).memory.keys() != ["Gus", "Noor", "Pia", "Teo"]
+  tab.reload()
+  expect tab.is_visible(already_met)
+}
+
+test "if an answer can't be saved, a reload asks, and doesn't lead back to its call" {
+  tab = follow_link("small-417").tab
+  tab.set_storage_full(true)
+  press_keys(tab, "11")
+  expect tab.is_visible("Call 3 of 16")
+  tab.reload()
+  expect tab.browser_messages() == ["Leave site?"]
+  expect tab.is_visible(already_met) and not tab.is_visible("Carry on")
+}
+
+test "a lesson is kept again once there's room" {
+  tab = follow_link("small-417").tab
+  for is_full in [true, false] {
+    tab.set_storage_full(is_full)
+    press_keys(tab, "1")
+  }
+
+  tab.reload()
+  tab.click("Carry on")
+  expect tab.browser_messages() == [] and tab.is_visible("Call 3 of 16")
 }

@@ -34,6 +34,12 @@ pub fn Bookmark.follows(self, earlier: Bookmark) -> Bool {
   }
 }
 
+// Saving never turns a lesson back, and never takes the place of another that's unfinished.
+pub fn Bookmark.may_replace(self, kept: Bookmark?) -> Bool {
+  earlier = kept else return true
+  if earlier.id == @id { @follows(earlier) } else { earlier.is_finished() }
+}
+
 pub proof fn bookmark_reads_back(bookmark: Bookmark) {
   claim json.try_decode<Bookmark>(json.encode(bookmark)) == bookmark
 }

@@ -93,15 +93,16 @@ test "tabs that play at the same time each keep their marks, but a class counts 
   teachers = [1, 1, 2].map(number => {
     tab = open_tab("/?class=small-{number}")
 
-    // Two tabs can only share a class if the record of the first one's look was lost.
-    tab.store(:local, "looks", none)
+    // Tabs can only have lessons of their own if there was no room to save them as they began.
+    tab.set_storage_full(true)
     tab.click("Meet the class")
     learn_class(tab)
   })
 
-  for _ in 0..16 {
+  for call in 1..=16 {
+    for teacher in teachers { teacher.tab.set_storage_full(call == 1) }
     teachers[0].answer("0")
-    teachers[1].answer("0")
+    teachers[1].answer("1")
     teachers[2].answer("1")
   }
 

@@ -24,7 +24,7 @@ test "a friend gets the same pupils and visitors, and whoever has taught them ge
   expect friend.memory == teacher.memory and friend.lineup() == first_lineup
 
   // An older page saved only the marks, and those are enough.
-  tab.store(:local, "looks", none)
+  for key in ["looks", "lesson"] { tab.store(:local, key, none) }
   tab.visit(address)
   expect tab.is_visible(already_met)
   tab.click("Meet the class")
@@ -114,8 +114,11 @@ test "nobody is introduced twice, however far a class got and however its link c
     :waiting_tab => tab = waiting
   }
 
-  expect tab.texts(css(".invitation")) == [already_met]
+  is_kept = way != :staff_room
+  expect tab.texts(css(".invitation"))
+    == [if is_kept { "Or begin a new class." } else { already_met }]
   tab.click("Meet the class")
+  if is_kept { tab.click("Give it up") }
   expect look_at(tab, ".pupil") != first_pupil
 }
 

@@ -22,7 +22,9 @@ h1 span { display: block }
 .extra-3 { right: 0; width: min(34cqh, 13.5cqw); animation-delay: -2s }
 
 .welcome { display: grid; grid-template-columns: 1fr auto; gap: 0.9rem 2.5rem; align-items: center }
-.loss { grid-column: 1 / -1 }
+.loss, .kept { grid-column: 1 / -1 }
+.kept { display: grid; grid-template-columns: subgrid; row-gap: 0.55rem; align-items: center; padding-bottom: 1rem; border-bottom: 1px solid #2c1c2244 }
+.kept p { font: italic bold 1.2rem var(--font-heading) }
 .letter { display: grid; gap: 0.3rem }
 .letter h2 { font-style: italic }
 .choices { display: grid; gap: 0.55rem; text-align: center }

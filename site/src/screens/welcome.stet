@@ -1,9 +1,11 @@
 import router
 import ../art/figure { Figure }
 import ../game
+import ../rules/bookmark { Bookmark }
 import ../rules/invitation
 import ../rules/roster { ClassId, enroll }
 import ../rules/schedule { ClassSize }
+import ../shelf
 import ./furniture { Blackboard }
 
 const poster_class = ClassId { number: 12, size: :small }
@@ -30,6 +32,7 @@ pub view WelcomeNote() {
     if @has_lost_marks {
       <p class="alert warning loss" role="alert">"Some saved marks couldn’t be read."</p>
     }
+    if shelf.bookmark is some(kept) and not kept.is_finished() { <KeptLesson bookmark={kept}/> }
     <div class="letter">
       <h2>"Dear Substitute,"</h2>
       <p>
@@ -46,18 +49,39 @@ pub view WelcomeNote() {
   </div>
 }
 
+view KeptLesson(bookmark: Bookmark) {
+  size = bookmark.id.size
+  point = match bookmark.progress {
+    :meeting(seat) => "pupil {seat + 1} of {size.pupils}"
+    :levitating => "the levitation"
+    :calling(places) => "call {places.size + 1} of {size.calls()}"
+  }
+
+  <div class="kept">
+    <p>"Your lesson had got to {point}."</p>
+    <button class="primary" on.click={game.carry_on()}>"Carry on"</button>
+  </div>
+}
+
 view Choices(code: Text?) {
   live sent = invitation.read_code(code else "")
   var size = @sent?.size else ClassSize.small
   live is_invited = @sent is some(id) and id.size == @size and not game.has_met(id)
+  live unfinished = if shelf.bookmark is some(kept) and not kept.is_finished() {
+    some(kept.id)
+  } else {
+    none
+  }
 
   fn begin() {
-    if @is_invited and @sent is some(id) { game.begin(id) } else { game.begin_new_class(@size) }
+    game.begin(@size, wanted: if @is_invited { @sent } else { none })
   }
 
   <div class="choices">
     if @is_invited {
       <p class="invitation">"A friend has sent you this class."</p>
+    } else if @sent is some(id) and id == @unfinished {
+      <p class="invitation">"Or begin a new class."</p>
     } else if @sent is some(id) and game.has_met(id) {
       <p class="invitation">"You’ve met that class. Here’s a new one."</p>
     } else if code is not none and @sent is none {
@@ -70,7 +94,9 @@ view Choices(code: Text?) {
         </button>
       }
     </div>
-    <button class="primary" on.click={begin()}>"Meet the class"</button>
+    <button class={if @unfinished is none { "primary" } else { "raised" }} on.click={begin()}>
+      "Meet the class"
+    </button>
     <small>"{@size.pupils} faces to learn, then {@size.calls()} calls"</small>
   </div>
 }
