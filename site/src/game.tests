@@ -248,3 +248,24 @@ test "a lesson is kept again once there's room" {
   tab.click("Carry on")
   expect tab.browser_messages() == [] and tab.is_visible("Call 3 of 16")
 }
+
+test "a class that's left during its last verdict keeps its marks, its report and its link" {
+  set_time_limit(120s)
+  tab = follow_link("small-417").tab
+  press_keys(tab, "4331 4234 4421 212")
+  tab.press("1")
+  for _ in 0..2 {
+    tab.reload()
+    tab.click("See your report")
+    expect tab.texts(css("h1")) == ["You got 15 of 16 calls right."]
+    expect tab.texts(css(".count")) == ["3 of 4", "4 of 4", "4 of 4", "4 of 4"]
+  }
+
+  wait(1s)
+  tab.click("Challenge a friend")
+  expect tab.copied()?.ends_with("/?class=small-417") == true
+
+  follow_link("small-1").answer("0000 0000 0000 0000")
+  tab.click("All 2 classes")
+  expect tab.texts(css(".count")) == ["7 of 8", "8 of 8", "8 of 8", "8 of 8"]
+}
