@@ -1,3 +1,4 @@
+import json
 import random
 import test_tabs { BrowserTab, css, open_blank_tab, open_tab, role, wait }
 import ./teacher { Teacher, follow_link, keys_for_417, learn_class, press_keys }
@@ -268,4 +269,46 @@ test "a class that's left during its last verdict keeps its marks, its report an
   follow_link("small-1").answer("0000 0000 0000 0000")
   tab.click("All 2 classes")
   expect tab.texts(css(".count")) == ["7 of 8", "8 of 8", "8 of 8", "8 of 8"]
+}
+
+type WayOut = reload | close | staff_room
+
+test "however and whenever a finished class is left, it counts once and its report waits" {
+  set_time_limit(120s)
+
+  // The report takes the last verdict's place after 1.2 seconds.
+  (way_out, delay) = each<(WayOut, Duration)>(
+    (:reload, 0s),
+    (:reload, 1199ms),
+    (:reload, 5s),
+    (:close, 0s),
+    (:close, 1199ms),
+    (:close, 5s),
+    (:staff_room, 0s),
+    (:staff_room, 1s),
+  )
+  leaving = follow_link("small-417").tab
+  press_keys(leaving, "4331 4234 4421 212")
+  expect counted(leaving) == []
+  leaving.press("4")
+  expect counted(leaving) == [417]
+
+  wait(delay)
+  match way_out {
+    :reload => leaving.reload()
+    :close => leaving.close()
+    :staff_room => leaving.click("Staff room")
+  }
+
+  tab = open_tab("/?class=large-52", browser: "own")
+  expect tab.texts(css(".kept button")) == ["See your report"]
+  tab.click("See your report")
+  expect tab.texts(css("h1")) == ["You got 16 of 16 calls right."]
+  expect counted(tab) == [417] and tab.browser_messages() == []
+}
+
+// The numbers of the classes whose marks are saved.
+fn counted(tab: BrowserTab) -> List<Int> {
+  json.decode<Career>(tab.stored(:local, "career") else return []).classes
+    .map(class => class.id.number)
 }
