@@ -20,13 +20,13 @@ It's written in Stet, whose pages are experimental, and has been tried only in C
 - **One lesson at most,** saved at every step. The welcome screen says how far it had got, and "Carry on" goes to the pupil who was being introduced, the levitation or the first unanswered call.
 - **Giving up asks first,** whether by "Staff room" or by beginning another class. A class that's given up stays met.
 - **Tabs share the lesson.** One that's behind catches up, and takes no answer in doing so. If its lesson has been given up, it returns to the welcome screen.
+- **The marks are saved with the last answer.** The welcome screen then offers "See your report", until you leave that report by "Staff room" or begin another class. Neither asks. "Staff room" during the last verdict doesn't ask either, and the report waits. A report that's open stays open, whatever other tabs do.
 - **A reload asks only if the lesson couldn't be saved.** The tab then plays on by itself, and tries again at each step. Its earlier save is removed, since that would lead back to a pupil or a call that you've passed.
 
 ## Open questions for the owner
 
 1. **Should a pupil's lineups give each other away?** All four faces of a spacing lineup have the pupil's true nose and mouth, and all four of the other kind have the true spacing. So someone who ignores the introductions, but remembers every lineup, gets about 81% right, where the chart puts guessing at 25%. Being told that a pick was right or wrong helps too when its lineup comes back. Calling each pupil only once would end both, but would take four times as many pupils for the same chart.
-2. **Should more of a finished class be kept?** Its marks are saved as the report appears, 1.2 seconds after the last answer. Leaving in between asks first, and loses them. The report itself, with its link, goes without a question when you leave it.
-3. **Should the welcome screen's children be pupils at all?** They're the class `small-12`, so whoever gets that class has already seen its faces, without their names. Ruling it out would break any link to it.
+2. **Should the welcome screen's children be pupils at all?** They're the class `small-12`, so whoever gets that class has already seen its faces, without their names. Ruling it out would break any link to it.
 
 ## The rules that it keeps
 

@@ -77,18 +77,23 @@ pub action begin(size: ClassSize, wanted: ClassId? = none) {
 pub fn carry_on() { resume(shelf.look() else return) }
 
 fn resume(bookmark: Bookmark) {
-  @lesson = Lesson.resume(bookmark)
+  resumed = Lesson.resume(bookmark)
+  if resumed.is_finished() { record(resumed) }
+  @lesson = resumed
   @is_kept = true
   settle()
 }
 
+// Leaving during the last verdict gives nothing up, so long as the report is kept for later.
 pub action leave() {
   skip if running
 
-  id = @lesson?.id else return
-  if @is_under_way {
+  left = @lesson else return
+  if left.stage == :reporting {
+    if shelf.look() == left.bookmark() { shelf.clear() }
+  } else if not left.is_finished() or not @is_kept {
     if not await confirm_giving_up(leaving_question, "Leave", "Stay") { return }
-    give_up(id)
+    give_up(left.id)
   }
 
   @lesson = none
@@ -106,7 +111,7 @@ fn confirm_giving_up(question: Str, accept: Str, decline: Str) -> Bool {
 // The class stays met, even if its look wasn't saved when it began.
 pub fn give_up(id: ClassId) {
   _ = @looks.change(it => it.use_up(id))
-  if shelf.look()?.id == id { shelf.clear() }
+  if shelf.look() is some(kept) and kept.id == id and not kept.is_finished() { shelf.clear() }
 }
 
 fn keep() {
@@ -142,6 +147,7 @@ pub fn point_at(place: Place) {
   if settle.running or catch_up() or @lesson?.stage != :calling { return }
   if edit @lesson is some(lesson) { lesson.point_at(place) }
   keep()
+  if @lesson is some(lesson) and lesson.is_finished() { record(lesson) }
 }
 
 // There's nothing to save here, as a bookmark is past a call as soon as that's answered.
@@ -152,12 +158,18 @@ task call_next_name {
   if catch_up() { return }
   if edit @lesson is some(lesson) { lesson.move_on() }
   settle()
-  if @lesson is some(lesson) and lesson.stage == :reporting { record(lesson) }
+}
+
+// The last answer and the marks are two saves, and the second may have failed or been damaged.
+task recover_marks {
+  kept = Lesson.resume(shelf.look() else return)
+  if kept.is_finished() { record(kept) }
 }
 
 fn record(finished: Lesson) {
-  proved require finished.stage == :reporting
+  proved require finished.is_finished()
 
+  if @career.has_taught(finished.id) { return }
   class = Taught { id: finished.id, marks: mark(finished.answers) }
   @saved.change(it => it.add(class))
 }

@@ -160,6 +160,8 @@ test "a second tab can't mend a miss, and the class counts once" {
     expect tab.texts(css("h1")) == ["You got 15 of 16 calls right."]
     expect tab.is_visible("Missed Gus: Features, inverted") and tab.texts(role(:tab)) == ["1. Gus"]
   }
+
+  expect counted(first) == [417]
 }
 
 test "beginning another class asks before it gives up an unfinished one" {
@@ -311,4 +313,44 @@ test "however and whenever a finished class is left, it counts once and its repo
 fn counted(tab: BrowserTab) -> List<Int> {
   json.decode<Career>(tab.stored(:local, "career") else return []).classes
     .map(class => class.id.number)
+}
+
+test "a report is offered until it's left or another class begins, and neither asks" {
+  set_time_limit(120s)
+  tab = follow_link("small-417").tab
+  press_keys(tab, keys_for_417)
+  tab.reload()
+  expect tab.texts(css(".kept p")) == ["You answered all 16 calls."] and tab.is_visible(already_met)
+
+  (buttons, offers) = each<(List<Text>, List<Text>)>(
+    (["See your report", "Staff room"], []),
+    (["See your report", "Teach another class"], ["Carry on"]),
+    (["Meet the class"], ["Carry on"]),
+  )
+  for button in buttons {
+    wait(1s)
+    tab.click(button)
+  }
+
+  tab.reload()
+  expect tab.texts(css(".kept button")) == offers and counted(tab) == [417]
+}
+
+test "a kept report whose marks weren't saved counts when the page is next opened" {
+  tab = follow_link("small-417").tab
+  press_keys(tab, keys_for_417)
+  tab.store(:local, "career", none)
+  tab.reload()
+  expect counted(tab) == [417]
+}
+
+test "without storage, leaving during the last verdict still asks" {
+  tab = follow_link("small-417").tab
+  tab.set_storage_full(true)
+  press_keys(tab, "4331 4234 4421 212")
+  tab.press("4")
+  tab.click("Staff room")
+  tab.click("Stay")
+  tab.reload()
+  expect tab.browser_messages() == ["Leave site?"]
 }

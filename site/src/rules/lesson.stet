@@ -74,6 +74,9 @@ pub proof fn ends_in_the_report(lesson: Lesson) {
   claim (lesson.steps_left() == 0) == (lesson.stage == :reporting)
 }
 
+// A class is finished by its last answer, even while that verdict is showing.
+pub fn Lesson.is_finished(self) -> Bool { @answers.size == @id.size.calls() }
+
 // The call that's being asked, or has just been answered, counting from 0.
 pub fn Lesson.turn(self) -> Int {
   if @stage is :answered | :reporting { @answers.size - 1 } else { @answers.size }
@@ -178,6 +181,8 @@ pub fn Lesson.move_on(edit self) {
 }
 
 pub fn Lesson.bookmark(self) -> Bookmark {
+  claim result.is_finished() == @is_finished()
+
   progress: Progress = match @stage {
     :meeting(seat) => :meeting(seat)
     :levitating => :levitating

@@ -69,7 +69,7 @@ fn count(answers: [Answer], orientation: Orientation, disguise: Disguise) -> Tal
 
 // So the four bars are out of the same number, and the marks are fit to be saved.
 pub proof fn is_marked_out_of_its_size(lesson: Lesson) {
-  require lesson.stage == :reporting
+  require lesson.is_finished()
   claim every tally in mark(lesson.answers).tallies() { tally.asked == lesson.id.size.pupils }
 
   prove every orientation: Orientation {

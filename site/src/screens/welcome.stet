@@ -32,7 +32,7 @@ pub view WelcomeNote() {
     if @has_lost_marks {
       <p class="alert warning loss" role="alert">"Some saved marks couldn’t be read."</p>
     }
-    if shelf.bookmark is some(kept) and not kept.is_finished() { <KeptLesson bookmark={kept}/> }
+    if shelf.bookmark is some(kept) { <KeptLesson bookmark={kept}/> }
     <div class="letter">
       <h2>"Dear Substitute,"</h2>
       <p>
@@ -51,15 +51,20 @@ pub view WelcomeNote() {
 
 view KeptLesson(bookmark: Bookmark) {
   size = bookmark.id.size
-  point = match bookmark.progress {
-    :meeting(seat) => "pupil {seat + 1} of {size.pupils}"
-    :levitating => "the levitation"
-    :calling(places) => "call {places.size + 1} of {size.calls()}"
+  news = match bookmark.progress {
+    :meeting(seat) => "Your lesson had got to pupil {seat + 1} of {size.pupils}."
+    :levitating => "Your lesson had got to the levitation."
+    :calling(_) if bookmark.is_finished() => "You answered all {size.calls()} calls."
+    :calling(places) => "Your lesson had got to call {places.size + 1} of {size.calls()}."
   }
 
   <div class="kept">
-    <p>"Your lesson had got to {point}."</p>
-    <button class="primary" on.click={game.carry_on()}>"Carry on"</button>
+    <p>{news}</p>
+    if bookmark.is_finished() {
+      <button class="raised" on.click={game.carry_on()}>"See your report"</button>
+    } else {
+      <button class="primary" on.click={game.carry_on()}>"Carry on"</button>
+    }
   </div>
 }
 
