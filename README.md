@@ -67,6 +67,8 @@ The proofs stop at the data. They don't say what a view draws, when the page mov
 
 Saved marks are checked as they're read. A class is dropped if its text is broken, if a tally isn't out of its number of pupils or has more right answers than calls, or if it's there a second time. The others are kept, and the welcome screen says once that some marks couldn't be read. The list of classes that you've met keeps what can be read too, with no notice.
 
+A kept lesson is dropped, with a notice of its own, if it can't be read or no play could reach it. That includes one that disagrees with its class's saved marks, and a finished one whose class was never begun. If a kept report's marks are missing, they're saved again from its answers.
+
 A few calls are a small sample, as the report says. This is a game, and not a test of anyone's ability.
 
 ## The code

@@ -74,7 +74,38 @@ pub action begin(size: ClassSize, wanted: ClassId? = none) {
   settle()
 }
 
-pub fn carry_on() { resume(shelf.look() else return) }
+pub var has_dropped_lesson = false
+
+// Drops the kept lesson if it can't be read, or if no play could have left it there.
+pub fn inspect_shelf() {
+  // This tab may not have heard yet of the saves that went with it.
+  @saved.read_again()
+  @looks.read_again()
+  kept = shelf.look().map(bookmark => Lesson.resume(bookmark))
+  @has_dropped_lesson = if kept is some(lesson) {
+    not fits_history(lesson)
+  } else {
+    shelf.is_damaged()
+  }
+
+  if @has_dropped_lesson { return shelf.clear() }
+
+  // The last answer and the marks are two saves, and the second may have failed or been damaged.
+  if kept is some(lesson) and lesson.is_finished() { record(lesson) }
+}
+
+// A class that has marks was finished with just those, and one that's finished was once begun.
+fn fits_history(kept: Lesson) -> Bool {
+  match @career.classes.first_where(class => class.id == kept.id) {
+    some(class) => class.marks == mark(kept.answers)
+    none => not kept.is_finished() or @looks.value.classes.has(kept.id)
+  }
+}
+
+pub fn carry_on() {
+  inspect_shelf()
+  resume(shelf.look() else return)
+}
 
 fn resume(bookmark: Bookmark) {
   resumed = Lesson.resume(bookmark)
@@ -119,7 +150,9 @@ fn keep() {
   @is_kept = now.may_replace(shelf.look()) and shelf.put(now)
 }
 
-live other_tabs = storage.watch(shelf.key, on.outside_change: _ = catch_up())
+// Damage waits for the next step or visit, so that its notice goes to a tab that someone is using.
+live other_tabs =
+  storage.watch(shelf.key, on.outside_change: if not shelf.is_damaged() { _ = catch_up() })
 
 // Returns true if another tab has played on from what this one shows, or has given it up.
 fn catch_up() -> Bool {
@@ -158,12 +191,6 @@ task call_next_name {
   if catch_up() { return }
   if edit @lesson is some(lesson) { lesson.move_on() }
   settle()
-}
-
-// The last answer and the marks are two saves, and the second may have failed or been damaged.
-task recover_marks {
-  kept = Lesson.resume(shelf.look() else return)
-  if kept.is_finished() { record(kept) }
 }
 
 fn record(finished: Lesson) {

@@ -354,3 +354,13 @@ test "without storage, leaving during the last verdict still asks" {
   tab.reload()
   expect tab.browser_messages() == ["Leave site?"]
 }
+
+test "a tab that slept through a whole class doesn't take its report for damage" {
+  sleeper = follow_link("small-1").tab
+  sleeper.reload()
+  elsewhere = follow_link("small-417", browser: "elsewhere").tab
+  press_keys(elsewhere, keys_for_417)
+  copy_storage_unheard(elsewhere, sleeper)
+  sleeper.click("Carry on")
+  expect sleeper.texts(css("h1")) == ["You got 16 of 16 calls right."]
+}

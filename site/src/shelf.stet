@@ -10,6 +10,8 @@ pub var bookmark: Bookmark? = stored()
 
 fn stored() -> Bookmark? { json.try_decode<Bookmark>(try Storage.get(:local, key)) }
 
+pub fn is_damaged() -> Bool { Storage.get(:local, key) is not none and stored() is none }
+
 pub fn look() -> Bookmark? {
   @bookmark = stored()
   @bookmark

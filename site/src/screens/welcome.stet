@@ -26,11 +26,19 @@ pub view WelcomeScene() {
 pub view WelcomeNote() {
   var has_lost_marks = false
 
-  task look_for_loss { @has_lost_marks = game.take_news_of_loss() }
+  task look_for_loss {
+    game.inspect_shelf()
+    @has_lost_marks = game.take_news_of_loss()
+  }
 
   <div class="welcome">
     if @has_lost_marks {
       <p class="alert warning loss" role="alert">"Some saved marks couldn’t be read."</p>
+    }
+    if game.has_dropped_lesson {
+      <p class="alert warning loss" role="alert">
+        "Your saved lesson couldn’t be read, so it’s been dropped."
+      </p>
     }
     if shelf.bookmark is some(kept) { <KeptLesson bookmark={kept}/> }
     <div class="letter">

@@ -3,11 +3,12 @@ import test_tabs { css, open_tab }
 import ../rules/career { Taught }
 import ../rules/playing { out_of }
 import ../rules/roster { ClassId }
-import ../teacher { keys_for_417, learn_class, press_keys, teach_class }
+import ../teacher { follow_link, keys_for_417, learn_class, press_keys, teach_class }
 
 with test_tabs
 
 const lost_marks = "Some saved marks couldn’t be read."
+const lost_lesson = "Your saved lesson couldn’t be read, so it’s been dropped."
 
 test "one damaged class costs no other its marks, and the welcome screen says so once" {
   set_time_limit(120s)
@@ -92,4 +93,48 @@ test "the welcome screen says so once if no marks can be read" {
   expect tab.texts(css(".loss")) == [lost_marks]
   tab.reload()
   expect tab.texts(css(".loss")) == []
+}
+
+fn small_lesson(number: Int, progress: Str) -> Text {
+  `{"id":{"number":` + "{number}" + `,"size":"small"},"progress":` + progress + "}"
+}
+
+test "a lesson that can't be read or reached is dropped with its own notice, and costs no marks" {
+  set_time_limit(120s)
+  finished = `{"calling":[0,0,0,0,0,0,0,0,0,0,0,0,0,0,0,0]}`
+  damaged = each(
+    "chalk dust",
+    small_lesson(5, `{"meeting":4}`),
+    // This class was never begun, and the other has been finished with full marks.
+    small_lesson(5, finished),
+    small_lesson(417, finished),
+    small_lesson(417, `{"calling":[3]}`),
+  )
+  tab = follow_link("small-417").tab
+  press_keys(tab, keys_for_417)
+  marks = tab.stored(:local, "career") else panic("the class was saved")
+  tab.store(:local, "lesson", damaged)
+
+  tab.reload()
+  expect tab.texts(css(".loss")) == [lost_lesson] and tab.texts(css(".kept")) == []
+  tab.reload()
+  expect tab.texts(css(".loss")) == [] and tab.stored(:local, "career") == marks
+}
+
+test "a lesson that's damaged while the page is open is dropped at the next press" {
+  tab = follow_link("small-417").tab
+  is_playing = each(true, false)
+  if not is_playing { tab.reload() }
+  tab.store(:local, "lesson", "chalk dust")
+  if is_playing { tab.press("4") } else { tab.click("Carry on") }
+  expect tab.texts(css(".loss")) == [lost_lesson] and tab.texts(css(".kept")) == []
+}
+
+test "damaged marks don't cost the lesson" {
+  tab = open_tab("/")
+  tab.store(:local, "career", "chalk dust")
+  tab.store(:local, "lesson", small_lesson(417, `{"calling":[3]}`))
+  tab.reload()
+  expect tab.texts(css(".loss")) == [lost_marks]
+  expect tab.texts(css(".kept p")) == ["Your lesson had got to call 2 of 16."]
 }
