@@ -1,5 +1,6 @@
 // The lesson that's being played, and the only ways to change it.
 import storage
+import tab as own_tab
 import widgets/dialog
 import ./rules/bookmark { Bookmark }
 import ./rules/career { Career, Taught, read_career }
@@ -150,9 +151,19 @@ fn keep() {
   @is_kept = now.may_replace(shelf.look()) and shelf.put(now)
 }
 
+live other_tabs = storage.watch(shelf.key, on.outside_change: hear_other_tabs())
+
+// A tab that's frozen in the background misses what the others save.
+task hear_on_waking {
+  run while own_tab.visible
+
+  hear_other_tabs()
+}
+
 // Damage waits for the next step or visit, so that its notice goes to a tab that someone is using.
-live other_tabs =
-  storage.watch(shelf.key, on.outside_change: if not shelf.is_damaged() { _ = catch_up() })
+fn hear_other_tabs() {
+  if not shelf.is_damaged() { _ = catch_up() }
+}
 
 // Returns true if another tab has played on from what this one shows, or has given it up.
 fn catch_up() -> Bool {

@@ -364,3 +364,13 @@ test "a tab that slept through a whole class doesn't take its report for damage"
   sleeper.click("Carry on")
   expect sleeper.texts(css("h1")) == ["You got 16 of 16 calls right."]
 }
+
+test "a tab that wakes up behind doesn't show a pupil who has been passed" {
+  tab = open_tab("/?class=small-417")
+  tab.click("Meet the class")
+  tab.hide()
+  at_pia = `{"id":{"number":417,"size":"small"},"progress":{"meeting":2}}`
+  tab.store(:local, "lesson", at_pia, is_heard: false)
+  tab.show()
+  expect tab.texts(css("h1")) == ["Pia"]
+}
