@@ -55,7 +55,7 @@ These are proved of the game's data, for every class:
 The proofs stop at the data. They don't say what a view draws, when the page moves on, or how often anything happens, and they say nothing of a call that panics. These are only tested:
 
 - **All that's drawn.** For one class of eight, every SVG element of each pupil's introduction is compared with all four faces at each of their calls, and with the report. For generated children, another nose, mouth or spacing shows in the SVG, and changes nothing else in it. Both compare markup. In Chromium, the four heads, fringes and robes of a lineup are laid out alike.
-- **The screen shows each child of a lineup as they were drawn.** test/lineup_pixels.mjs compares every pixel of each child with a copy that no style sheet can reach, for twelve calls of two classes, and four of those on a phone either way round. It looks once the lineup has come in, with the pointer away.
+- **The screen shows each child of a lineup as they were drawn.** test/lineup_pixels.mjs compares every pixel of each child with a copy that no style sheet can reach, for twelve calls of two classes, and four of those on a phone either way round. It looks once the lineup has come in, with the pointer away. A plain `stet test` doesn't run that script, but checks that no rule in the site's own style sheets reaches a part of a drawing, or picks out one of the four.
 - **A lineup can't be solved without remembering.** That no face stands out is proved. What's tested is that each of the four is as likely to be the pupil, and that the pupil is as likely to be in any place. That's of one lineup alone: see the first open question.
 - **Where the children stood at earlier calls is no help.** They're shuffled afresh for each call, and each of the 24 orders is as likely as any other. So when a lineup comes back, its pupil keeps their place about one time in four.
 - A link that has been sent keeps its pupils, its visitors and its order of calls. Everyone who opens it sees the same places, whatever they answer.

@@ -196,3 +196,49 @@ test "the style sheets give all four children the same size, shape and way up" {
     teacher.pick(0)
   }
 }
+
+const sources = embed "../"
+const main_sheet: Str = embed "../../style.css"
+
+// Each rule's selector, as if its sheet applied to the whole page.
+fn selectors_in(sheet: Str) -> List<Text> {
+  var selectors = List<Text>(), start_at = 0
+  for at, byte in sheet.bytes {
+    if byte == '{' {
+      selectors.push(sheet[start_at..at].trim().replace(":global(", ":is("))
+    }
+
+    // A slash ends a comment.
+    if byte is '{' | '}' | ';' | '/' { start_at = at + 1 }
+  }
+
+  selectors.filter(selector => not selector.starts_with("@") and not selector.ends_with("%"))
+}
+
+// test/lineup_pixels.mjs looks at the screen itself. This also covers every other window and
+// device.
+test "no style rule reaches a part of a child's drawing, or picks out one of a lineup" {
+  set_time_limit(120s)
+  sheets = sources.filter(file => file.0.ends_with(".css")).map(file => file.1.utf8_lossy())
+  selectors = selectors_in(sheets.join("") + main_sheet)
+  expect selectors.has(".lineup") and selectors.has(".drawing")
+  teacher = start()
+  tab = teacher.tab
+
+  // The first four calls have one lineup in each condition.
+  for _ in 0..4 {
+    tab.hover("Staff room")
+
+    // The rule for "*" turns animations off.
+    for selector in selectors.filter(selector => selector != "*") {
+      expect tab.count(css(".member .drawing :is({selector})")) == 0
+      matches = List.filled_by(
+        4,
+        place => tab.count(css(":is({member(place)}, {member(place)} *):is({selector})")),
+      )
+      expect matches.all(count => count == matches[0])
+    }
+
+    teacher.pick(0)
+  }
+}
