@@ -23,10 +23,11 @@ It's written in Stet, whose pages are experimental, and has been tried only in C
 - **The marks are saved with the last answer.** The welcome screen then offers "See your report", until you leave that report by "Staff room" or begin another class. Neither asks. "Staff room" during the last verdict doesn't ask either, and the report waits. A report that's open stays open, whatever other tabs do.
 - **A reload asks only if the lesson couldn't be saved.** The tab then plays on by itself, and tries again at each step. Its earlier save is removed, since that would lead back to a pupil or a call that you've passed.
 
-## Open questions for the owner
+## Limits
 
-1. **Should a pupil's lineups give each other away?** All four faces of a spacing lineup have the pupil's true nose and mouth, and all four of the other kind have the true spacing. So someone who ignores the introductions, but remembers every lineup, gets about 81% right, where the chart puts guessing at 25%. Being told that a pick was right or wrong helps too when its lineup comes back. Calling each pupil only once would end both, but would take four times as many pupils for the same chart.
-2. **Should the welcome screen's children be pupils at all?** They're the class `small-12`, so whoever gets that class has already seen its faces, without their names. Ruling it out would break any link to it.
+- **Earlier lineups can help with later ones,** as the report's small print says. All four faces of a spacing lineup have the pupil's true nose and mouth, and all four of the other kind have the true spacing. A simulated player who ignored the introductions, but remembered every lineup, got 5872 of 7200 calls right (82%), where the chart puts guessing at 25%. A verdict helps too when its lineup comes back.
+- **The welcome screen's children are the class `small-12`,** so whoever gets that class has already seen its faces, without their names.
+- **A browser's storage has no lock, and isn't written to disk at once.** If two tabs answer within a few milliseconds, the later answer is kept. A browser that's killed can lose its last minute of saves.
 
 ## The rules that it keeps
 
@@ -56,7 +57,7 @@ The proofs stop at the data. They don't say what a view draws, when the page mov
 
 - **All that's drawn.** For one class of eight, every SVG element of each pupil's introduction is compared with all four faces at each of their calls, and with the report. For generated children, another nose, mouth or spacing shows in the SVG, and changes nothing else in it. Both compare markup. In Chromium, the four heads, fringes and robes of a lineup are laid out alike.
 - **The screen shows each child of a lineup as they were drawn.** test/lineup_pixels.mjs compares every pixel of each child with a copy that no style sheet can reach, for twelve calls of two classes, and four of those on a phone either way round. It looks once the lineup has come in, with the pointer away. A plain `stet test` doesn't run that script, but checks that no rule in the site's own style sheets reaches a part of a drawing, or picks out one of the four.
-- **A lineup can't be solved without remembering.** That no face stands out is proved. What's tested is that each of the four is as likely to be the pupil, and that the pupil is as likely to be in any place. That's of one lineup alone: see the first open question.
+- **A lineup can't be solved without remembering.** That no face stands out is proved. What's tested is that each of the four is as likely to be the pupil, and that the pupil is as likely to be in any place. That's of one lineup alone: see the first limit.
 - **Where the children stood at earlier calls is no help.** They're shuffled afresh for each call, and each of the 24 orders is as likely as any other. So when a lineup comes back, its pupil keeps their place about one time in four.
 - A link that has been sent keeps its pupils, its visitors and its order of calls. Everyone who opens it sees the same places, whatever they answer.
 - Half of each kind of lineup is met upside down first, so practice favors neither way up.

@@ -81,7 +81,8 @@ view Results(marks: Marks) {
     <p class="finding">{remark(marks.finding())}</p>
     <p class="aside">
       "In experiments, turning a face over usually hurts spacing more than features. "
-      "Each bar here is {marks.features.upright.asked} calls, so allow for luck."
+      "Each bar here is {marks.features.upright.asked} calls, so allow for luck. "
+      "Earlier lineups can help with later ones."
     </p>
   </div>
 }

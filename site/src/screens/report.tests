@@ -17,6 +17,7 @@ test "the chart compares upright with upside down for both kinds of visitor" {
   expect tab.texts(css(".by-spacing text"))
     == ["Different spacing", "upright", "50%", "2 of 4", "upside down", "0%", "0 of 4"]
   expect tab.texts(css(".finding")) == ["Upside down, you lost the most on spacing."]
+  expect tab.has_text(css(".results .aside"), "luck. Earlier lineups can help with later ones.")
 
   bars = [
     ".by-features .upright",
