@@ -49,7 +49,12 @@ These are proved of the game's data, for every class:
 - The worst mistakes are wrong answers that were given on the ceiling. There are three, or as many as were made if that's fewer, and none is shown twice.
 - The worst comes first, and any that's left out is milder than all that are shown. Two differences are worse than one. Next come lineups that you got right on the floor, and then earlier calls.
 - The differences that are listed for a mistake are all real, and are all there are. Put them right, and the visitor is the pupil.
-- A lesson begins only if the check for a first look has passed its class. The list of classes that you've met accepts just those that it hasn't got, and forgets none. That the check uses that list and the saved marks is only tested.
+- **A lesson that's resumed from its bookmark has the same pupils, calls, places and answers.** It's at the same point, or one step on if a verdict was showing. A bookmark reads back as it was saved.
+- Catching up with a bookmark that follows a lesson goes back to nobody, and changes no answer. Any lesson that has only played on does follow it.
+- The page resumes only a bookmark that it read while handling that same event. It saves one only if that follows what it read there, or if nothing but another class's report was kept. Reading and writing the storage are only tested.
+- The function that gives a lesson up is only called after a yes. When else the kept lesson is removed is only tested.
+- Of the saved classes that are found, each is kept exactly once, and none is made up. Finding them in damaged text is only tested.
+- A new lesson begins only if the check for a first look has passed its class. The list of classes that you've met accepts just those that it hasn't got, and forgets none. That the check uses that list, the kept lesson and the saved marks is only tested.
 - The function that records a class is only called for a finished lesson. Adding a class to the saved marks loses no other, and does nothing if it's already there.
 - A class's code reads back as that class's number and size.
 
@@ -62,7 +67,9 @@ The proofs stop at the data. They don't say what a view draws, when the page mov
 - A link that has been sent keeps its pupils, its visitors and its order of calls. Everyone who opens it sees the same places, whatever they answer.
 - Half of each kind of lineup is met upside down first, so practice favors neither way up.
 - What the report makes of the proved figures: its headline, the chart, the finding's sentence, the register, the turn, and the words and red pen for each difference.
-- The page moves on by itself after an answer, saves a finished class, follows a link, and asks before you leave a lesson.
+- The page moves on by itself after an answer, saves a finished class with its last answer, follows a link, and asks before a reload that would lose the lesson.
+- **An interrupted lesson shows what an unbroken one does,** down to the report. That's tried at every step of two classes, with a reload, a new tab, a second tab, and a tab that missed the step.
+- What the welcome screen offers, its two notices, and play while the storage is full.
 - The labels for a screen reader are enough to get every call right. No real screen reader has been tried.
 - A class stays met after you leave it, reload or open another tab. That needs the browser's storage, and without it a link can be replayed.
 - A double click or a held key doesn't use up a look or a call. The report ignores the pointer for its first half second, so a late press on the last lineup doesn't land on it.
@@ -81,6 +88,7 @@ A few calls are a small sample, as the report says. This is a game, and not a te
 | art/ | The children and the room, in SVG |
 | screens/ | A file for each stage of the lesson, and for each part of the report |
 | game.stet | The lesson in play, its timing and the saved marks |
+| shelf.stet | The one lesson that the browser keeps, as a bookmark |
 | teacher.tests | The player that the page tests use |
 | tracing.tests | Compares whole drawings on the page |
 

@@ -36,6 +36,10 @@ pub fn Bookmark.follows(self, earlier: Bookmark) -> Bool {
 
 // Saving never turns a lesson back, and never takes the place of another that's unfinished.
 pub fn Bookmark.may_replace(self, kept: Bookmark?) -> Bool {
+  claim if result and kept is some(was) and not @follows(was) {
+    was.is_finished() and was.id != @id
+  }
+
   earlier = kept else return true
   if earlier.id == @id { @follows(earlier) } else { earlier.is_finished() }
 }
