@@ -105,3 +105,14 @@ test "a screen reader is told what a pupil looks like as they're introduced" {
   tab.click("Meet the class")
   expect tab.screen().contains("low, close-set eyes, a long nose, and a wide grin near the nose")
 }
+
+test "without storage, an open page still remembers its classes and their marks" {
+  set_time_limit(120s)
+  tab = open_tab("/?class=small-417")
+  tab.set_storage_full(true)
+  _ = teach_class(tab, "0000 0000 0000 0000")
+  tab.click("Staff room")
+  expect tab.is_visible("You’ve met that class. Here’s a new one.")
+  _ = teach_class(tab, "0000 0000 0000 0000")
+  expect tab.is_visible("All 2 classes")
+}
