@@ -17,9 +17,12 @@ pub Career is Json
 
 // Keeps each class that can be read, and notes a loss unless that's all there was.
 pub fn read_career(text: Str) -> Career? {
-  classes = first_of_each(salvage<Taught>(text))
-  if json.try_decode<Career>(text) is some(whole) and whole.classes == classes { return whole }
-  Career { classes, has_untold_loss: true }
+  whole = json.try_decode<Career>(text) else Career { has_untold_loss: true }
+
+  // A list whose name is damaged reads as an empty one.
+  classes =
+    first_of_each(if whole.classes.is_empty() { salvage<Taught>(text) } else { whole.classes })
+  Career { classes, has_untold_loss: whole.has_untold_loss or classes.size != whole.classes.size }
 }
 
 fn first_of_each(found: [Taught]) -> List<Taught> {

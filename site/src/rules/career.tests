@@ -43,3 +43,9 @@ test "a class that's there twice counts once" {
   expect read_career(json.pretty(json.encode(Career { classes: [first, second] })))
     == Career { classes: [first], has_untold_loss: true }
 }
+
+test "a damaged name for the list costs no class" {
+  class = Taught { id: ClassId { number: 7, size: :small }, marks: out_of(4, [4, 3, 2, 1]) }
+  expect read_career(json.encode(Career { classes: [class] }).replace("classes", "clashes"))
+    == Career { classes: [class], has_untold_loss: true }
+}

@@ -7,7 +7,8 @@ pub data Looks { classes: List<ClassId> = [] }
 pub Looks is Json
 
 pub fn read_looks(text: Str) -> Looks? {
-  json.try_decode<Looks>(text) else Looks { classes: salvage<ClassId>(text) }
+  if json.try_decode<Looks>(text) is some(whole) and not whole.classes.is_empty() { return whole }
+  Looks { classes: salvage<ClassId>(text) }
 }
 
 // Uses up the look at this class. Returns false if it had already gone.
