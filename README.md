@@ -4,9 +4,9 @@ You're the substitute teacher. You get one look at each pupil, and then the levi
 
 1. **Meet** a class of 4, 6 or 8 generated pupils. Take your time, but you can't go back.
 2. **Call the roll.** Pick each pupil out of four faces, by the pointer or the keys 1 to 4. The spell keeps cutting out, so half of the lineups are on the ceiling and half are on the floor.
-3. **Read the report.** It compares upright with upside down, for visitors with a different nose or mouth and for those with different spacing. Your worst mistakes turn slowly the right way up, and any other miss opens from the register.
+3. **Read the report.** It compares upright with upside down, for visitors with a different nose or mouth and for those with different spacing. Your worst mistakes turn slowly the right way up, and any other miss opens from the register, which has one row for each pupil, even on a phone.
 
-The browser keeps the marks of each finished class, and the report can chart them all together. "Challenge a friend" copies a link to the same class. The browser also remembers each class that you've begun, finished or not, and a link to one of those gives you a new class.
+The browser keeps the marks of each finished class, and the report can chart all of its day's together. "Challenge a friend" copies a link to the same class. The browser also remembers each class that you've begun, finished or not, and a link to one of those gives you a new class.
 
 It's written in Stet, whose pages are experimental, and has been tried only in Chromium. It needs Node 22.15 or later to build.
 
@@ -14,6 +14,17 @@ It's written in Stet, whose pages are experimental, and has been tried only in C
     stet test --scripts # the script and some of the tests need Chromium
     stet prove
     stet release        # writes the site to site/dist
+
+## Twins day
+
+On an ordinary day, knowing a face is enough. On twins day, you need its name too. A link to such a class reads `?class=twins-small-417`, which is another class than `small-417`.
+
+- **Twins look the same,** except in nose, mouth or both (a features pair), or in spacing (a spacing pair). A class of 4 has one pair of each kind, a class of 6 adds two pupils without twins, and a class of 8 has two pairs of each kind. Only twins share a haircut or a color of clothes.
+- **They're introduced one straight after the other,** either first, and each nameplate names the other.
+- **A pair shares the lineup of its own kind:** both twins and two visitors, the same four whichever twin is called, either way up. No other lineup holds a classmate. One twin is first called to it upside down, and the other upright. Which twin that is has nothing to do with their names, or with who was introduced first.
+- **The register is read four times, each in a fresh order.** As on an ordinary day, the first call is on the ceiling, and nobody is called twice running. A reading doesn't begin with the twin of whoever was just called either, or you'd know which of the two it must be.
+- **Picking the twin is a miss,** and until the report it looks like any other. The report then counts the mix-ups, out of the calls that showed both twins, and names the twin wherever one is turned over.
+- **Each day has its own totals,** and the two share the one kept lesson.
 
 ## What the browser keeps
 
