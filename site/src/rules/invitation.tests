@@ -39,3 +39,19 @@ test "a link keeps its pupils, its visitors and its order of calls" {
   expect ClassSize.all.map(fingerprint)
     == ["463dc33983d3a826", "33462a5c35c6fc01", "7b2b7757dcf8f302"]
 }
+
+// A kept lesson's answers are places, so if this fails, it comes back with other marks.
+test "a link keeps where its children stand at each call" {
+  fingerprints = ClassSize.all.map(size => {
+    var hash = Sha256()
+    for number in 1..=100 {
+      for call in calls_of(ClassId { number, size }) {
+        hash.add(call.lineup.members.map(spell_out).join(", "))
+      }
+    }
+
+    codec.hex(hash.digest()[..8])
+  })
+
+  expect fingerprints == ["284e3522f20f10da", "20dfd59aee2ffc42", "b373976651e62ef2"]
+}
