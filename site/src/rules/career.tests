@@ -1,5 +1,6 @@
 import json
 import ./playing { out_of }
+import ./roster { Day }
 
 test "saved marks are refused if a class couldn't have earned them" {
   class = Taught { id: ClassId { number: 7, size: :small }, marks: out_of(4, [4, 3, 2, 1]) }
@@ -48,4 +49,15 @@ test "a damaged name for the list costs no class" {
   class = Taught { id: ClassId { number: 7, size: :small }, marks: out_of(4, [4, 3, 2, 1]) }
   expect read_career(json.encode(Career { classes: [class] }).replace("classes", "clashes"))
     == Career { classes: [class], has_untold_loss: true }
+}
+
+test "no damaged character moves a class to the other day" {
+  id = ClassId { number: 7, size: :small, day: each(Day.ordinary, :twins) }
+  class = Taught { id, marks: out_of(4, [4, 3, 2, 1]) }
+  saved = json.encode(Career { classes: [class] })
+  smudge = each("", "x", `"`, ",", "\{", "}")
+  for at in 0..saved.size {
+    career = read_career("{saved[..at]}{smudge}{saved[at + 1..]}") else panic("it reads any text")
+    expect career.classes == [class] or career == Career { has_untold_loss: true }
+  }
 }

@@ -95,7 +95,7 @@ fn call_at(turn: Int, id: ClassId, pupils: [Pupil]) -> Call {
 
   slot = slot_at(id.size, turn)
   pupil = pupils[slot.seat]
-  var rng = id.rng_for_call(turn)
+  var rng = id.rng_for(:call(turn))
   Call {
     seat: slot.seat,
     name: pupil.name,

@@ -13,16 +13,46 @@ pub const last_class_number = 99_999
 
 pub type ClassNumber = Int where 1 <= it <= last_class_number
 
-pub data ClassId { number: ClassNumber, size: ClassSize }
-pub ClassId is Json
+pub type Day = ordinary | twins
 
-// This is more than any class has pupils, so that classes of different sizes share no stream.
-const stream_gap = 100
+pub data ClassId { number: ClassNumber, size: ClassSize, day: Day = :ordinary }
 
-// The random numbers that place the children at this call. Each call has a stream of its own, apart
-// from the one that `enroll` uses.
-pub fn ClassId.rng_for_call(self, turn: Int) -> Rng {
-  random.stream(@number, @size.pupils + (turn + 1) * stream_gap)
+// The day is saved in one word with the size. If it had a field of its own, then damage to that
+// field's name, or a tab that still has an older page, would make a twins class an ordinary one.
+table SavedSize | size: ClassSize | day: Day {
+  small         | :small          | :ordinary
+  medium        | :medium         | :ordinary
+  large         | :large          | :ordinary
+  twins_small   | :small          | :twins
+  twins_medium  | :medium         | :twins
+  twins_large   | :large          | :twins
+}
+
+data SavedId { number: ClassNumber, size: SavedSize }
+pub SavedId is Json
+
+pub ClassId is StandIn {
+  fn stand_in(self) -> SavedId {
+    size = SavedSize.all.first_where(saved => saved.size == @size and saved.day == @day)
+    SavedId { number: @number, size: size else panic("each day has every size") }
+  }
+
+  fn from_stand_in(take saved: SavedId) -> ClassId? {
+    ClassId { number: saved.number, size: saved.size.size, day: saved.size.day }
+  }
+}
+
+// What a class needs random numbers for. At each call, they place the children.
+pub type Purpose = enrolling | call(turn: Int)
+
+// Each purpose has a stream of its own, which no class of another size or day shares.
+pub fn ClassId.rng_for(self, purpose: Purpose) -> Rng {
+  hundreds = match purpose {
+    :enrolling => 0
+    :call(turn) => turn + 1
+  }
+
+  random.stream(@number, 100 * hundreds + 10 * Int(@day) + @size.pupils)
 }
 
 // A pupil has the same visitors on the ceiling as on the floor, so that being upside down is the
@@ -52,7 +82,7 @@ pub fn enroll(id: ClassId) -> List<Pupil> {
   claim result.all_distinct(pupil => pupil.name)
 
   count = id.size.pupils
-  var rng = random.stream(id.number, count)
+  var rng = id.rng_for(:enrolling)
   chosen_names = choose_names(count, edit rng)
   chosen_notes = rng.sample(notes, count)
   haircuts = rng.sample(Haircut.all, count)

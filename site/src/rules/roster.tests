@@ -4,9 +4,13 @@ test "a class's number always gives the same class" (id: ClassId) {
   expect enroll(id) == enroll(id)
 }
 
-test "another number, or another size, gives other children" {
+test "another number, size or day gives other children" {
   children = enroll(ClassId { number: 7, size: :small }).map(pupil => pupil.child)
-  other = each(ClassId { number: 8, size: :small }, ClassId { number: 7, size: :medium })
+  other = each(
+    ClassId { number: 8, size: :small },
+    ClassId { number: 7, size: :medium },
+    ClassId { number: 7, size: :small, day: :twins },
+  )
   expect not enroll(other).any(pupil => children.has(pupil.child))
 }
 
@@ -60,4 +64,12 @@ test "seeing all four faces gives no hint of which one the lineup was made from"
 
   expect is_evenly_spread(by_features, 30 * 30)
   expect is_evenly_spread(by_spacing, 6 * 6 * 6 * 2)
+}
+
+test "an ordinary class is saved as it always was, and a twins class under another word" {
+  size = each(ClassSize.small, :medium, :large)
+  (day, word) = each((Day.ordinary, "{size.name}"), (Day.twins, "twins_{size.name}"))
+  saved = `{"number":417,"size":"` + word + `"}`
+  expect json.encode(ClassId { number: 417, size, day }) == saved
+  expect json.try_decode<ClassId>(saved) == ClassId { number: 417, size, day }
 }
