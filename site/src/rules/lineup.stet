@@ -97,6 +97,14 @@ pub fn Lineup.shuffled(self, edit rng: Rng) -> Lineup {
   Lineup { ..self, members }
 }
 
+// The same four children, with any one of the three visitors as the pupil.
+pub fn Lineup.for_twin(self, edit rng: Rng) -> Lineup {
+  claim result.pupil != @pupil and result.disguise == @disguise and result.members == @members
+
+  own = @members.find(@pupil) else panic("a lineup has its pupil")
+  Lineup { ..self, pupil: @members[other_index(own, lineup_size, edit rng)] }
+}
+
 fn vary_features(pupil: Child, edit rng: Rng) -> List<Child> {
   own = pupil.features
   nose = Nose.all[other_index(Int(own.nose), Nose.all.size, edit rng)]

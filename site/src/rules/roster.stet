@@ -8,6 +8,7 @@ import ./child {
 import ./lineup { Disguise, Lineup }
 import ./names { names, notes }
 import ./schedule { ClassSize }
+import ./twins { neighbor, pair_kind }
 
 pub const last_class_number = 99_999
 
@@ -76,14 +77,49 @@ pub fn Pupil.lineup(self, disguise: Disguise) -> Lineup {
   }
 }
 
-// Returns the pupils in the register's order, which is alphabetical.
+fn Pupil.new(name: Str, note: Str, child: Child, edit rng: Rng) -> Pupil {
+  by_features = Lineup(child, :features, edit rng)
+  by_spacing = Lineup(child, :spacing, edit rng)
+  Pupil { name, note, child, by_features, by_spacing }
+}
+
+// A twin is one of the look-alikes in this pupil's lineup, so the two can share it.
+fn Pupil.twin(self, kind: Disguise, name: Str, note: Str, edit rng: Rng) -> Pupil {
+  claim result.name == name and are_twins(result, self, kind)
+
+  shared = @lineup(kind).for_twin(edit rng)
+  twin = Pupil(name, note, shared.pupil, edit rng)
+  match kind {
+    :features => Pupil { ..twin, by_features: shared }
+    :spacing => Pupil { ..twin, by_spacing: shared }
+  }
+}
+
+spec fn are_twins(one: Pupil, other: Pupil, kind: Disguise) -> Bool {
+  one.child != other.child and one.lineup(kind).members == other.lineup(kind).members
+}
+
+// Twins share a lineup, and nobody else shares a haircut or a color of clothes.
+pub spec fn are_classmates(id: ClassId, pupils: [Pupil], seat: Int, other: Int) -> Bool {
+  if other == neighbor(seat) and pair_kind(id, seat) is some(kind) {
+    are_twins(pupils[seat], pupils[other], kind)
+  } else {
+    pupils[seat].child.hair.cut != pupils[other].child.hair.cut
+      and pupils[seat].child.clothes.cloth != pupils[other].child.clothes.cloth
+  }
+}
+
+// Returns the pupils by seat. On an ordinary day, that's in alphabetical order.
 pub fn enroll(id: ClassId) -> List<Pupil> {
   claim result.size == id.size.pupils
   claim result.all_distinct(pupil => pupil.name)
+  claim every seat in 0..result.size {
+    every earlier in 0..seat { are_classmates(id, result, seat, earlier) }
+  }
 
   count = id.size.pupils
   var rng = id.rng_for(:enrolling)
-  chosen_names = choose_names(count, edit rng)
+  chosen_names = choose_names(count, id.day, edit rng)
   chosen_notes = rng.sample(notes, count)
   haircuts = rng.sample(Haircut.all, count)
   cloths = rng.sample(Cloth.all, count)
@@ -93,25 +129,25 @@ pub fn enroll(id: ClassId) -> List<Pupil> {
     invariant pupils.size == seat
     invariant every earlier, pupil in pupils { pupil.name == chosen_names[earlier] }
 
-    child = invent_child(haircuts[seat], cloths[seat], edit rng)
-    by_features = Lineup(child, :features, edit rng)
-    by_spacing = Lineup(child, :spacing, edit rng)
-    pupils.push(Pupil {
-      name: chosen_names[seat],
-      note: chosen_notes[seat],
-      child,
-      by_features,
-      by_spacing,
-    })
+    (name, note) = (chosen_names[seat], chosen_notes[seat])
+    pupil = if neighbor(seat) < seat and pair_kind(id, seat) is some(kind) {
+      pupils[neighbor(seat)].twin(kind, name, note, edit rng)
+    } else {
+      child = invent_child(haircuts[seat], cloths[seat], edit rng)
+      Pupil(name, note, child, edit rng)
+    }
+
+    pupils.push(pupil)
   }
 
   pupils
 }
 
-fn choose_names(count: Size, edit rng: Rng) -> List<Text> {
+fn choose_names(count: Size, day: Day, edit rng: Rng) -> List<Text> {
   claim result.all_distinct(name => name)
 
-  rng.sample(names, count).sorted()
+  chosen = rng.sample(names, count)
+  if day == :ordinary { chosen.sorted() } else { chosen }
 }
 
 fn invent_child(cut: Haircut, cloth: Cloth, edit rng: Rng) -> Child {

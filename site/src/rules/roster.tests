@@ -14,13 +14,17 @@ test "another number, size or day gives other children" {
   expect not enroll(other).any(pupil => children.has(pupil.child))
 }
 
-test "classmates share no initial, note, haircut or color of clothes" (id: ClassId) {
+test "classmates share no initial or note, and only twins a haircut or a color of clothes" (
+  id: ClassId,
+) {
   pupils = enroll(id)
   for seat, pupil in pupils {
-    for earlier in pupils[..seat] {
-      expect earlier.name[0] < pupil.name[0] and earlier.note != pupil.note
-      expect earlier.child.hair.cut != pupil.child.hair.cut
-      expect earlier.child.clothes.cloth != pupil.child.clothes.cloth
+    for other, earlier in pupils[..seat] {
+      expect earlier.name[0] != pupil.name[0] and earlier.note != pupil.note
+      expect id.day == :twins or earlier.name < pupil.name
+      is_twin = other == neighbor(seat) and pair_kind(id, seat) is not none
+      expect (earlier.child.hair.cut == pupil.child.hair.cut) == is_twin
+      expect (earlier.child.clothes.cloth == pupil.child.clothes.cloth) == is_twin
     }
   }
 }
@@ -45,8 +49,12 @@ test "seeing all four faces gives no hint of which one the lineup was made from"
   set_time_limit(120s)
   size = each(ClassSize.small, :medium, :large)
   var by_features = List<Int>(), by_spacing = List<Int>()
+
+  // A pair's two seats are tried apart, as they share a lineup.
+  (day, sides) = each<(Day, List<Int>)>((:ordinary, [0, 1]), (:twins, [0]), (:twins, [1]))
   for number in 1..=2000 {
-    for pupil in enroll(ClassId { number, size }) {
+    for seat, pupil in enroll(ClassId { number, size, day }) {
+      if not sides.has(seat % 2) { continue }
       Child { features, spacing, .. } = pupil.child
       unlike = pupil.by_features.members
           .map(member => member.features)
