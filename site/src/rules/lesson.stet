@@ -3,7 +3,7 @@ import ./bookmark { Bookmark, Progress }
 import ./child { Child }
 import ./lineup { Lineup, Place }
 import ./roster { ClassId, Pupil, enroll }
-import ./schedule { ClassSize, Condition, Orientation, slot_at }
+import ./schedule { Condition, Orientation, schedule }
 
 pub type Stage = meeting(seat: Int) | levitating | calling | answered | reporting
 
@@ -21,10 +21,10 @@ pub fn Answer.is_right(self) -> Bool { @picked() == @call.lineup.pupil }
 
 // The call is the one that the schedule has for this turn, and its lineup is built round the very
 // child who was introduced by that name, with that child's own visitors.
-spec fn is_faithful(call: Call, turn: Int, size: ClassSize, pupils: [Pupil]) -> Bool {
-  0 <= turn < size.calls()
-    and call.seat == slot_at(size, turn).seat
-    and call.condition() == slot_at(size, turn).condition
+spec fn is_faithful(call: Call, turn: Int, id: ClassId, pupils: [Pupil]) -> Bool {
+  0 <= turn < id.size.calls()
+    and call.seat == schedule(id)[turn].seat
+    and call.condition() == schedule(id)[turn].condition
     and call.seat < pupils.size
     and call.name == pupils[call.seat].name
     and call.lineup.pupil == pupils[call.seat].child
@@ -40,7 +40,7 @@ pub type Lesson {
   claim @pupils.size == @id.size.pupils
   // A name that's called can mean only one child.
   claim @pupils.all_distinct(pupil => pupil.name)
-  claim every turn, answer in @answers { is_faithful(answer.call, turn, @id.size, @pupils) }
+  claim every turn, answer in @answers { is_faithful(answer.call, turn, @id, @pupils) }
   // The pupils and the calls depend on the class alone, so a bookmark can leave them out.
   claim @pupils == enroll(@id)
   claim every turn, answer in @answers { answer.call == call_at(turn, @id, @pupils) }
@@ -83,7 +83,7 @@ pub fn Lesson.turn(self) -> Int {
 }
 
 pub fn Lesson.call(self) -> Call {
-  claim is_faithful(result, @turn(), @id.size, @pupils)
+  claim is_faithful(result, @turn(), @id, @pupils)
 
   call_at(@turn(), @id, @pupils)
 }
@@ -91,9 +91,9 @@ pub fn Lesson.call(self) -> Call {
 // The children take new places at each call, which depend only on the class and the turn.
 fn call_at(turn: Int, id: ClassId, pupils: [Pupil]) -> Call {
   require 0 <= turn < id.size.calls() and pupils.size == id.size.pupils
-  claim is_faithful(result, turn, id.size, pupils)
+  claim is_faithful(result, turn, id, pupils)
 
-  slot = slot_at(id.size, turn)
+  slot = schedule(id)[turn]
   pupil = pupils[slot.seat]
   var rng = id.rng_for(:call(turn))
   Call {

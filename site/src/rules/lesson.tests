@@ -1,5 +1,7 @@
 import ./chance { is_evenly_spread }
 import ./playing { calls_of, count_differences, place_of_pupil, start_calling }
+import ./roster { Day }
+import ./schedule { ClassSize }
 
 test "each pupil is met in turn, and then the class goes up" {
   var lesson = Lesson(ClassId { number: 1, size: :small })
@@ -17,7 +19,7 @@ test "only the pupil's place is a right answer" (id: ClassId, place: Place) {
   var lesson = start_calling(id)
   lesson.point_at(place)
   expect lesson.answers[0].is_right()
-    == (lesson.call().lineup.members[place] == lesson.pupils[0].child)
+    == (lesson.call().lineup.members[place] == lesson.pupils[lesson.call().seat].child)
 }
 
 test "pointing again doesn't change an answer" (id: ClassId) {
@@ -90,8 +92,9 @@ fn order_of(lineup: Lineup) -> Int {
 test "each of the 24 orders is as likely at every call, whatever an earlier call's was" {
   set_time_limit(120s)
   size = each(ClassSize.small, :medium, :large)
+  day = each(Day.ordinary, :twins)
   classes = List.filled_by(1200, index => {
-    calls_of(ClassId { number: index + 1, size }).map(call => order_of(call.lineup))
+    calls_of(ClassId { number: index + 1, size, day }).map(call => order_of(call.lineup))
   })
 
   for turn in 0..size.calls() {

@@ -2,7 +2,7 @@
 import json { Json }
 import ./lesson { Answer, Lesson }
 import ./lineup { Disguise }
-import ./schedule { Condition, Orientation, calls_in, has_a_call_per_pupil }
+import ./schedule { Condition, Orientation }
 
 pub data Tally { right: Int, asked: Int } where 0 <= right <= asked
 pub Tally is Json
@@ -71,29 +71,6 @@ fn count(answers: [Answer], orientation: Orientation, disguise: Disguise) -> Tal
 pub proof fn is_marked_out_of_its_size(lesson: Lesson) {
   require lesson.is_finished()
   claim every tally in mark(lesson.answers).tallies() { tally.asked == lesson.id.size.pupils }
-
-  prove every orientation: Orientation {
-    every disguise: Disguise {
-      mark(lesson.answers).tally(orientation, disguise).asked == lesson.id.size.pupils
-    }
-  } by {
-    asks_as_scheduled(lesson, orientation, disguise, lesson.answers.size)
-    has_a_call_per_pupil(Condition { orientation, disguise }, lesson.id.size)
-  }
-}
-
-proof fn asks_as_scheduled(
-  lesson: Lesson,
-  orientation: Orientation,
-  disguise: Disguise,
-  turns: Int,
-) {
-  require 0 <= turns <= lesson.answers.size
-  claim lesson.answers[..turns].count(
-    answer => answer.call.orientation == orientation and answer.call.lineup.disguise == disguise
-  ) == calls_in(Condition { orientation, disguise }, lesson.id.size, turns)
-
-  if turns > 0 { asks_as_scheduled(lesson, orientation, disguise, turns - 1) }
 }
 
 pub type Finding = flawless | unharmed | spacing_suffered | features_suffered | both_suffered

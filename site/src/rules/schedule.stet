@@ -2,6 +2,8 @@
 // once under each condition, and the report compares the same children every time.
 import json { Json }
 import ./lineup { Disguise }
+import ./roster { ClassId }
+import ./twins { desk_of }
 
 pub type Orientation = upright | inverted
 
@@ -19,10 +21,11 @@ const readings = 4
 
 pub fn ClassSize.calls(self) -> Int { @pupils * readings }
 
-// A seat is a pupil's position in the register.
+// A seat is a pupil's position in the class's list.
 pub data Slot { seat: Int, condition: Condition }
 
-// This is a Latin square, so that practice and forgetting fall evenly on both orientations.
+// This is a Latin square, so that practice and forgetting fall evenly on both orientations. Two
+// who share a desk have the same kind of lineup at each reading, and opposite ways up.
 table condition_for(group: Int, reading: Int) -> (Orientation, Disguise) {
   0 | 0 => (:inverted, :features)
   0 | 1 => (:upright, :spacing)
@@ -42,40 +45,50 @@ table condition_for(group: Int, reading: Int) -> (Orientation, Disguise) {
   _ | _ => (:upright, :features)
 }
 
-pub fn slot_at(size: ClassSize, turn: Int) -> Slot {
-  require 0 <= turn < size.calls()
-  claim 0 <= result.seat < size.pupils
-
-  seat = turn % size.pupils
-  (orientation, disguise) = condition_for(seat % 4, turn / size.pupils)
-  Slot { seat, condition: Condition { orientation, disguise } }
+// An ordinary day's calls, which go round the seats in turn.
+fn in_seat_order(size: ClassSize) -> List<Slot> {
+  List.filled_by(size.calls(), turn => {
+    seat = turn % size.pupils
+    (orientation, disguise) = condition_for(seat % 4, turn / size.pupils)
+    Slot { seat, condition: Condition { orientation, disguise } }
+  })
 }
 
-pub proof fn is_called_once_in_each_condition(size: ClassSize, slot: Slot) {
-  require 0 <= slot.seat < size.pupils
-  claim any turn in 0..size.calls() { slot_at(size, turn) == slot }
-  claim every later in 0..size.calls() {
-    every earlier in 0..later { slot_at(size, earlier) != slot_at(size, later) }
+// Twins day has the same calls, but each reading is shuffled, so a turn can't stand in for a name.
+pub fn schedule(id: ClassId) -> List<Slot> {
+  claim result.size == id.size.calls() and is_permutation(result, in_seat_order(id.size))
+  claim every slot in result { 0 <= slot.seat < id.size.pupils }
+
+  plain = in_seat_order(id.size)
+  if id.day == :ordinary { return plain }
+
+  var rng = id.rng_for(:ordering_calls), slots = List<Slot>()
+  for reading in plain.chunks(id.size.pupils) {
+    var order: List<Slot> = reading
+    rng.shuffle(edit order)
+    opener = order.find_where(slot => may_open_reading(slot, slots.last()))
+    order.swap(0, opener else panic("a reading has two desks, and both ways up"))
+    slots.append(order)
   }
 
-  // The pupil's turns come a whole class apart.
-  (seat, gap) = (slot.seat, size.pupils)
-  prove slot_at(size, seat) == slot
-    or slot_at(size, seat + gap) == slot
-    or slot_at(size, seat + 2 * gap) == slot
-    or slot_at(size, seat + 3 * gap) == slot
+  slots
 }
 
-// How many of the first `turns` calls are in this condition.
-pub spec fn calls_in(condition: Condition, size: ClassSize, turns: Int) -> Int {
-  if turns <= 0 or turns > size.calls() { return 0 }
-  calls_in(condition, size, turns - 1) + Int(slot_at(size, turns - 1).condition == condition)
+// The roll call begins on the ceiling, and nobody is called twice running. Their neighbor can't
+// come next either, or a lineup with both twins could only be for that one.
+fn may_open_reading(slot: Slot, previous: Slot?) -> Bool {
+  match previous {
+    some(last) => desk_of(slot.seat) != desk_of(last.seat)
+    none => slot.condition.orientation == :inverted
+  }
 }
 
-pub proof fn has_a_call_per_pupil(condition: Condition, size: ClassSize) {
-  claim calls_in(condition, size, size.calls()) == size.pupils
+pub proof fn is_called_once_in_each_condition(id: ClassId, slot: Slot) {
+  require 0 <= slot.seat < id.size.pupils
+  claim schedule(id).has(slot)
+  claim schedule(id).all_distinct(other => other)
+}
 
-  prove calls_in(condition, :small, 16) == 4
-  prove calls_in(condition, :medium, 24) == 6
-  prove calls_in(condition, :large, 32) == 8
+pub proof fn has_a_call_per_pupil(condition: Condition, id: ClassId) {
+  claim schedule(id).count(slot => slot.condition == condition) == id.size.pupils
 }
