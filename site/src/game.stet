@@ -8,7 +8,7 @@ import ./rules/lesson { Lesson }
 import ./rules/lineup { Place }
 import ./rules/looks { Looks, read_looks }
 import ./rules/marks { mark }
-import ./rules/roster { ClassId, last_class_number }
+import ./rules/roster { ClassId, Day, last_class_number }
 import ./rules/schedule { ClassSize }
 import ./shelf
 
@@ -51,12 +51,12 @@ action settle() {
 
 pub live is_settling = settle.running
 
-fn draw_class(size: ClassSize) -> ClassId {
-  ClassId { number: 1 + Random.below(last_class_number), size }
+fn draw_class(size: ClassSize, day: Day) -> ClassId {
+  ClassId { number: 1 + Random.below(last_class_number), size, day }
 }
 
-// Begins the class that's wanted, or a new one of this size if there's none or it has been met.
-pub action begin(size: ClassSize, wanted: ClassId? = none) {
+// Begins the class that's wanted, or a new one of this size and day if there's none or it's been met.
+pub action begin(size: ClassSize, day: Day, wanted: ClassId? = none) {
   skip if running
 
   // Another tab may begin a class while the question is open, and that one needs a yes too.
@@ -68,8 +68,8 @@ pub action begin(size: ClassSize, wanted: ClassId? = none) {
     give_up(kept.id)
   }
 
-  var id = wanted else draw_class(size)
-  while not take_first_look(id) { id = draw_class(size) }
+  var id = wanted else draw_class(size, day)
+  while not take_first_look(id) { id = draw_class(size, day) }
   @lesson = Lesson(id)
   keep()
   settle()

@@ -23,7 +23,8 @@ fn read_all(tab: BrowserTab, within: Str, parts: [(Str, Str)]) -> List<Text> {
 
 pub fn member(place: Int) -> Text { ".member:nth-child({place + 1})" }
 
-pub data Teacher { tab: BrowserTab, memory: Map<Text, Sighting> }
+// `twins` has the other name on each nameplate that gave one.
+pub data Teacher { tab: BrowserTab, memory: Map<Text, Sighting>, twins: Map<Text, Text> }
 
 // Starts at the first introduction, and stops at the first call.
 pub fn learn_class(tab: BrowserTab) -> Teacher {
@@ -32,10 +33,14 @@ pub fn learn_class(tab: BrowserTab) -> Teacher {
 
 // Does the same, and calls `study` with each pupil's name while they're being introduced.
 pub fn study_class(tab: BrowserTab, study: fn(Str)) -> Teacher {
-  var memory = Map<Text, Sighting>()
+  var memory = Map<Text, Sighting>(), twins = Map<Text, Text>()
   while tab.count(css(".pupil")) == 1 {
     name = tab.texts(css("h1"))[0]
     memory[name] = look_at(tab, ".pupil")
+    for line in tab.texts(css(".nameplate p")) {
+      if line.strip_prefix("Twin of ") is some(twin) { twins[name] = twin }
+    }
+
     study(name)
     wait(1s)
     tab.click(css("button.primary"))
@@ -44,7 +49,7 @@ pub fn study_class(tab: BrowserTab, study: fn(Str)) -> Teacher {
   wait(1s)
   tab.click("Call the roll")
   wait(1s)
-  Teacher { tab, memory }
+  Teacher { tab, memory, twins }
 }
 
 // Follows a link to a class, and stops at the first call.

@@ -4,7 +4,7 @@ import ./lineup { Place }
 import ./roster { ClassId }
 
 // `places` has where the teacher pointed at each call so far.
-pub type Progress = meeting(seat: Int) | levitating | calling(places: List<Place>)
+pub type Progress = meeting(index: Int) | levitating | calling(places: List<Place>)
 pub Progress is Json
 
 pub data Bookmark { id: ClassId, progress: Progress } where is_reachable(progress, id)
@@ -12,7 +12,7 @@ pub Bookmark is Json { is_saved = true }
 
 fn is_reachable(progress: Progress, id: ClassId) -> Bool {
   match progress {
-    :meeting(seat) => 0 <= seat < id.size.pupils
+    :meeting(index) => 0 <= index < id.size.pupils
     :levitating => true
     :calling(places) => places.size <= id.size.calls()
   }
@@ -27,7 +27,7 @@ pub fn Bookmark.follows(self, earlier: Bookmark) -> Bool {
   if @id != earlier.id { return false }
 
   match (earlier.progress, @progress) {
-    (:meeting(was), :meeting(seat)) => was <= seat
+    (:meeting(was), :meeting(index)) => was <= index
     (:meeting(_), _) | (:levitating, :levitating | :calling(_)) => true
     (:calling(were), :calling(places)) => places.starts_with(were)
     else => false

@@ -5,7 +5,8 @@ import ./lineup { Lineup, Place }
 import ./roster { ClassId, Pupil, enroll }
 import ./schedule { Condition, Orientation, schedule }
 
-pub type Stage = meeting(seat: Int) | levitating | calling | answered | reporting
+// `index` is a position in the class's `introductions`.
+pub type Stage = meeting(index: Int) | levitating | calling | answered | reporting
 
 pub data Call { seat: Int, name: Text, orientation: Orientation, lineup: Lineup }
 
@@ -45,7 +46,7 @@ pub type Lesson {
   claim @pupils == enroll(@id)
   claim every turn, answer in @answers { answer.call == call_at(turn, @id, @pupils) }
   claim match @stage {
-    :meeting(seat) => 0 <= seat < @pupils.size and @answers.is_empty()
+    :meeting(index) => 0 <= index < @pupils.size and @answers.is_empty()
     :levitating => @answers.is_empty()
     :calling => @answers.size < @id.size.calls()
     :answered => 1 <= @answers.size <= @id.size.calls()
@@ -63,7 +64,7 @@ pub fn Lesson.new(id: ClassId) -> Lesson {
 spec fn Lesson.steps_left(self) -> Int {
   unanswered = @id.size.calls() - @answers.size
   match @stage {
-    :meeting(seat) => @pupils.size - seat + 1 + 2 * unanswered
+    :meeting(index) => @pupils.size - index + 1 + 2 * unanswered
     :levitating | :answered => 1 + 2 * unanswered
     :calling | :reporting => 2 * unanswered
   }
@@ -162,7 +163,7 @@ pub fn Lesson.move_on(edit self) {
   }
 
   // There's one look at each pupil: none is left out, and none comes back.
-  claim if @stage is :meeting(seat) { old @stage == :meeting(seat - 1) }
+  claim if @stage is :meeting(index) { old @stage == :meeting(index - 1) }
   claim (@stage == :levitating) == (old @stage == :meeting(@pupils.size - 1))
   claim if old @stage is :meeting(_) { @stage is :meeting(_) | :levitating }
 
@@ -172,7 +173,7 @@ pub fn Lesson.move_on(edit self) {
   }
 
   @stage = match @stage {
-    :meeting(seat) if seat + 1 < @pupils.size => :meeting(seat + 1)
+    :meeting(index) if index + 1 < @pupils.size => :meeting(index + 1)
     :meeting(_) => :levitating
     :levitating | :calling => :calling
     :answered if @answers.size < @id.size.calls() => :calling
@@ -184,7 +185,7 @@ pub fn Lesson.bookmark(self) -> Bookmark {
   claim result.is_finished() == @is_finished()
 
   progress: Progress = match @stage {
-    :meeting(seat) => :meeting(seat)
+    :meeting(index) => :meeting(index)
     :levitating => :levitating
     :calling | :answered | :reporting => :calling(@answers.map(answer => answer.place))
   }
@@ -199,7 +200,7 @@ pub fn Lesson.resume(bookmark: Bookmark) -> Lesson {
   id = bookmark.id
   pupils = enroll(id)
   match bookmark.progress {
-    :meeting(seat) => Lesson { id, pupils, stage: :meeting(seat), answers: [] }
+    :meeting(index) => Lesson { id, pupils, stage: :meeting(index), answers: [] }
     :levitating => Lesson { id, pupils, stage: :levitating, answers: [] }
     :calling(places) => Lesson {
       id,

@@ -44,11 +44,12 @@ pub ClassId is StandIn {
 }
 
 // What a class needs random numbers for. At each call, they place the children.
-pub type Purpose = ordering_calls | enrolling | call(turn: Int)
+pub type Purpose = ordering_introductions | ordering_calls | enrolling | call(turn: Int)
 
 // Each purpose has a stream of its own, which no class of another size or day shares.
 pub fn ClassId.rng_for(self, purpose: Purpose) -> Rng {
   hundreds = match purpose {
+    :ordering_introductions => -2
     :ordering_calls => -1
     :enrolling => 0
     :call(turn) => turn + 1
@@ -142,6 +143,10 @@ pub fn enroll(id: ClassId) -> List<Pupil> {
   }
 
   pupils
+}
+
+pub fn twin_of(id: ClassId, pupils: [Pupil], seat: Int) -> Pupil? {
+  if pair_kind(id, seat) is none { none } else { pupils[neighbor(seat)] }
 }
 
 fn choose_names(count: Size, day: Day, edit rng: Rng) -> List<Text> {

@@ -1,5 +1,5 @@
-// Who is whose twin. Pupils sit two to a desk, and twins share theirs. Nothing shows a pupil's
-// seat on twins day, since it would tell the two apart.
+// Who is whose twin. Pupils sit two to a desk, and twins share theirs. A seat decides which way
+// up each call is, so nothing that the teacher sees may say which twin has which.
 import ./lineup { Disguise }
 import ./roster { ClassId, Day }
 import ./schedule { ClassSize }
@@ -31,4 +31,19 @@ pub spec fn twins_of_a_kind(id: ClassId) -> Int {
 pub proof fn has_equal_pairs_of_each_kind(id: ClassId, kind: Disguise) {
   claim range_list(0, id.size.pupils).count(seat => pair_kind(id, seat) == kind)
     == twins_of_a_kind(id)
+}
+
+// The seats, in the order that their pupils are introduced. On twins day the desks come in any
+// order, and either of a desk's two may be first.
+pub fn introductions(id: ClassId) -> List<Int> {
+  claim is_permutation(result, range_list(0, id.size.pupils))
+  claim every index, seat in result { result[neighbor(index)] == neighbor(seat) }
+
+  count = id.size.pupils
+  if id.day == :ordinary { return List.filled_by(count, seat => seat) }
+
+  var rng = id.rng_for(:ordering_introductions)
+  var firsts = List.filled_by(count / 2, desk => 2 * desk + rng.below(2))
+  rng.shuffle(edit firsts)
+  firsts.flat_map(seat => [seat, neighbor(seat)])
 }

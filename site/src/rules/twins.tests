@@ -40,3 +40,15 @@ test "twins differ above the mouth, at the mouth or both, each a third of the ti
 
   expect is_evenly_spread(outcomes, 2 * 3)
 }
+
+test "the introductions don't say which twin is which, or how a pair differs" {
+  size = each(ClassSize.small, :medium, :large)
+  var outcomes = List<Int>()
+  for number in 1..=1000 {
+    id = ClassId { number, size, day: :twins }
+    (pupils, first) = (enroll(id), introductions(id)[0])
+    outcomes.push(2 * first + Int(pupils[first].name < pupils[neighbor(first)].name))
+  }
+
+  expect is_evenly_spread(outcomes, 2 * size.pupils)
+}

@@ -2,6 +2,8 @@
 import ../art/room { Room }
 import ../game
 import ../rules/lesson { Lesson }
+import ../rules/roster { twin_of }
+import ../rules/twins { introductions }
 import ./furniture { Paper }
 import ./levitation { LevitationPrompt, LevitationScene }
 import ./meeting { MeetingPrompt, MeetingScene }
@@ -32,7 +34,10 @@ fn is_spell_holding(lesson: Lesson) -> Bool {
 
 view Scene(lesson: Lesson) {
   match lesson.stage {
-    :meeting(seat) => <MeetingScene key={seat} pupil={lesson.pupils[seat]}/>
+    :meeting(index) => {
+      seat = introductions(lesson.id)[index]
+      <MeetingScene key={seat} pupil={lesson.pupils[seat]} twin={twin_of(lesson.id, lesson.pupils, seat)}/>
+    }
     :levitating => <LevitationScene pupils={lesson.pupils}/>
     else => <RollCallScene key={lesson.turn()} lesson={lesson}/>
   }
@@ -40,7 +45,7 @@ view Scene(lesson: Lesson) {
 
 view Notes(lesson: Lesson) {
   match lesson.stage {
-    :meeting(seat) => <MeetingPrompt seat={seat} pupils={lesson.pupils.size}/>
+    :meeting(index) => <MeetingPrompt index={index} pupils={lesson.pupils.size}/>
     :levitating => <LevitationPrompt/>
     else => <RollCallPrompt lesson={lesson}/>
   }

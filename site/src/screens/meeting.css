@@ -15,6 +15,7 @@
 
 h1 { font-size: 3.6em; line-height: 1.2; animation: chalk-in 0.7s linear }
 p { font-style: italic; color: var(--gold) }
+.twin { margin-bottom: 0.3em; color: inherit; font-size: 1.3em; font-weight: bold }
 
 @keyframes step-in { from { translate: -12cqw 0; rotate: -5deg; opacity: 0 } }
 @keyframes chalk-in { from { clip-path: inset(0 100% 0 0) } to { clip-path: inset(0) } }

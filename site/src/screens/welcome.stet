@@ -3,7 +3,7 @@ import ../art/figure { Figure }
 import ../game
 import ../rules/bookmark { Bookmark }
 import ../rules/invitation
-import ../rules/roster { ClassId, enroll }
+import ../rules/roster { ClassId, Day, enroll }
 import ../rules/schedule { ClassSize }
 import ../shelf
 import ./furniture { Blackboard }
@@ -23,7 +23,14 @@ pub view WelcomeScene() {
   }
 }
 
+table day_label(day: Day) -> Str {
+  :ordinary => "Ordinary day"
+  :twins => "Twins day"
+}
+
 pub view WelcomeNote() {
+  live code = router.query("class")
+  var day = invitation.read_code(@code else "")?.day else Day.ordinary
   var has_lost_marks = false
 
   task look_for_loss {
@@ -52,15 +59,22 @@ pub view WelcomeNote() {
         ". Others have the " <strong>"same features, spaced differently"</strong>
         ". And don’t let anyone read page 12 aloud."
       </p>
+      if @day == :twins {
+        <p>
+          "P.S. This class has " <strong>"twins"</strong>
+          ", who differ only in those same ways. Both may turn up when you call one, so learn "
+          <strong>"which name goes with which face"</strong> "."
+        </p>
+      }
     </div>
-    <Choices code={router.query("class")}/>
+    <Choices code={@code} day={edit @day}/>
   </div>
 }
 
 view KeptLesson(bookmark: Bookmark) {
   size = bookmark.id.size
   news = match bookmark.progress {
-    :meeting(seat) => "Your lesson had got to pupil {seat + 1} of {size.pupils}."
+    :meeting(index) => "Your lesson had got to pupil {index + 1} of {size.pupils}."
     :levitating => "Your lesson had got to the levitation."
     :calling(_) if bookmark.is_finished() => "You answered all {size.calls()} calls."
     :calling(places) => "Your lesson had got to call {places.size + 1} of {size.calls()}."
@@ -76,10 +90,10 @@ view KeptLesson(bookmark: Bookmark) {
   </div>
 }
 
-view Choices(code: Text?) {
+view Choices(code: Text?, edit day: Day) {
   live sent = invitation.read_code(code else "")
   var size = @sent?.size else ClassSize.small
-  live is_invited = @sent is some(id) and id.size == @size and not game.has_met(id)
+  live is_invited = @sent is some(id) and id.size == @size and id.day == @day and not game.has_met(id)
   live unfinished = if shelf.bookmark is some(kept) and not kept.is_finished() {
     some(kept.id)
   } else {
@@ -87,7 +101,7 @@ view Choices(code: Text?) {
   }
 
   fn begin() {
-    game.begin(@size, wanted: if @is_invited { @sent } else { none })
+    game.begin(@size, @day, wanted: if @is_invited { @sent } else { none })
   }
 
   <div class="choices">
@@ -100,6 +114,11 @@ view Choices(code: Text?) {
     } else if code is not none and @sent is none {
       <p class="invitation">"That link is damaged. Here’s a new class."</p>
     }
+    <div class="segmented" role="group" aria-label="Day">
+      for choice in Day.all {
+        <button aria-pressed={choice == @day} on.click={@day = choice}>{day_label(choice)}</button>
+      }
+    </div>
     <div class="segmented" role="group" aria-label="Class size">
       for choice in ClassSize.all {
         <button aria-pressed={choice == @size} on.click={@size = choice}>
