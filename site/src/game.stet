@@ -55,7 +55,8 @@ fn draw_class(size: ClassSize, day: Day) -> ClassId {
   ClassId { number: 1 + Random.below(last_class_number), size, day }
 }
 
-// Begins the class that's wanted, or a new one of this size and day if there's none or it's been met.
+// Begins the class that's wanted, or a new one of this size and day if there's none or it's been
+// met.
 pub action begin(size: ClassSize, day: Day, wanted: ClassId? = none) {
   skip if running
 

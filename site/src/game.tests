@@ -45,7 +45,8 @@ type Interruption = reload | new_tab | taking_turns | frozen_tab
 test "a lesson that's interrupted at every step shows just what an unbroken one does" {
   set_time_limit(300s)
   interruption = each(Interruption.reload, :new_tab, :taking_turns, :frozen_tab)
-  (code, steps) = each(("small-417", 4 + 1 + 16), ("large-52", 8 + 1 + 32))
+  (code, steps) =
+    each(("small-417", 4 + 1 + 16), ("large-52", 8 + 1 + 32), ("twins-small-417", 4 + 1 + 16))
   unbroken = open_tab("/?class={code}", browser: "unbroken")
   unbroken.click("Meet the class")
   var tab = open_tab("/?class={code}")

@@ -122,3 +122,20 @@ pub fn press_keys(tab: BrowserTab, keys: Str) {
     wait(2s)
   }
 }
+
+// Where the twin of the pupil who's called is standing, if they're in the lineup.
+pub fn Teacher.find_twin(self) -> Int? {
+  twin = try @twins.get(@name_called())
+  @lineup().find(@memory.get(twin) else panic("a twin is a pupil"))
+}
+
+pub fn Teacher.find_visitor(self) -> Int {
+  pupils = @memory.values()
+  @lineup().find_where(seen => not pupils.has(seen)) else panic("a lineup has visitors")
+}
+
+// The bar that this call counts under, from 0 to 3, in the chart's order.
+pub fn Teacher.bar(self) -> Int {
+  is_by_spacing = @lineup().all(seen => seen.features == @pupil_called().features)
+  2 * Int(is_by_spacing) + @tab.count(css(".lineup.inverted"))
+}

@@ -1,6 +1,6 @@
 // Plays twins day on the page, from the welcome screen to the report.
-import test_tabs { BrowserTab, css, open_tab }
-import ./teacher { follow_link, learn_class }
+import test_tabs { BrowserTab, css, open_tab, wait }
+import ./teacher { Sighting, follow_link, learn_class, member }
 
 with test_tabs
 
@@ -61,4 +61,73 @@ test "the two days share one kept lesson, and meeting a class doesn't use up its
   expect learn_class(tab).memory == follow_link(second, browser: "friend").memory
   tab.visit("/?class={first}")
   expect tab.is_visible("You’ve met that class. Here’s a new one.")
+}
+
+test "a pair's lineup draws the same four whichever twin is called, and no other has a classmate" {
+  set_time_limit(120s)
+  (code, calls, of_each) =
+    each(("twins-small-417", 16, 2), ("twins-medium-417", 24, 2), ("twins-large-52", 32, 4))
+  teacher = follow_link(code)
+  var shared_bars = List<Int>(), fours = Map<Text, List<Sighting>>()
+  for _ in 0..calls {
+    (name, lineup) = (teacher.name_called(), teacher.lineup())
+    present = teacher.memory.values().sum(pupil => lineup.count(seen => seen == pupil))
+    expect present == if teacher.find_twin() is none { 1 } else { 2 }
+    if teacher.find_twin() is not none {
+      shared_bars.push(teacher.bar())
+      pair = min(name, teacher.twins.get(name) else panic("it's a twin"))
+      expect fours.get_or_insert(pair, lineup).all(seen => lineup.has(seen))
+    }
+
+    teacher.answer("0")
+  }
+
+  expect [0, 1, 2, 3].all(bar => shared_bars.count(shared => shared == bar) == of_each)
+  expect teacher.tab.texts(css("h1")) == ["You got {calls} of {calls} calls right."]
+}
+
+test "until the report, a twin who's picked can't be told from a visitor" {
+  set_time_limit(120s)
+  (by_twin, by_visitor) =
+    (follow_link("twins-small-417"), follow_link("twins-small-417", browser: "friend"))
+  for _ in 0..16 {
+    name = by_twin.name_called()
+    by_twin.tab.click(css(member(by_twin.find_twin() else by_twin.find_visitor())))
+    by_visitor.tab.click(css(member(by_visitor.find_visitor())))
+    for tab in [by_twin.tab, by_visitor.tab] {
+      expect tab.texts(css(".picked")) == ["Not me!"]
+      expect tab.texts(css(".prompt :is(h2, p)"))
+        == ["That isn’t {name}.", "You’ve marked the wrong child present."]
+      expect not tab.screen().replace("class=twins", "").lower_ascii().contains("twin")
+    }
+
+    wait(2s)
+  }
+}
+
+test "everyone with a link gets the same fresh orders, whatever they answer, and after a reload" {
+  set_time_limit(120s)
+  first = follow_link("twins-large-52")
+  var calls = List<(Text, Int, List<Sighting>)>()
+  for _ in 0..32 {
+    calls.push((first.name_called(), first.bar(), first.lineup()))
+    first.answer("0")
+  }
+
+  readings = calls.map(call => call.0).chunks(8).list()
+  expect readings.all(names => names.sorted() == first.memory.keys().sorted())
+  expect readings.any(names => names != readings[0])
+
+  second = follow_link("twins-large-52", browser: "friend")
+  for turn, call in calls {
+    if turn == 5 {
+      second.tab.visit("/")
+      second.tab.click("Carry on")
+      expect second.tab.is_visible("Call 6 of 32")
+      wait(1s)
+    }
+
+    expect (second.name_called(), second.bar(), second.lineup()) == call
+    second.answer("1")
+  }
 }

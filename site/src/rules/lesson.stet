@@ -2,16 +2,21 @@
 import ./bookmark { Bookmark, Progress }
 import ./child { Child }
 import ./lineup { Lineup, Place }
-import ./roster { ClassId, Pupil, enroll }
+import ./roster { ClassId, Pupil, Twin, enroll, twin_of }
 import ./schedule { Condition, Orientation, schedule }
+import ./twins { neighbor, pair_kind }
 
 // `index` is a position in the class's `introductions`.
 pub type Stage = meeting(index: Int) | levitating | calling | answered | reporting
 
-pub data Call { seat: Int, name: Text, orientation: Orientation, lineup: Lineup }
+pub data Call { seat: Int, name: Text, twin: Twin?, orientation: Orientation, lineup: Lineup }
 
 pub fn Call.condition(self) -> Condition {
   Condition { orientation: @orientation, disguise: @lineup.disguise }
+}
+
+pub fn Call.shows_both_twins(self) -> Bool {
+  @twin is some(twin) and @lineup.members.has(twin.child)
 }
 
 pub data Answer { call: Call, place: Place }
@@ -28,6 +33,7 @@ spec fn is_faithful(call: Call, turn: Int, id: ClassId, pupils: [Pupil]) -> Bool
     and call.condition() == schedule(id)[turn].condition
     and call.seat < pupils.size
     and call.name == pupils[call.seat].name
+    and call.twin == twin_of(id, pupils, call.seat)
     and call.lineup.pupil == pupils[call.seat].child
     and is_permutation(call.lineup.members, pupils[call.seat].lineup(call.lineup.disguise).members)
 }
@@ -100,6 +106,7 @@ fn call_at(turn: Int, id: ClassId, pupils: [Pupil]) -> Call {
   Call {
     seat: slot.seat,
     name: pupil.name,
+    twin: twin_of(id, pupils, slot.seat),
     orientation: slot.condition.orientation,
     lineup: pupil.lineup(slot.condition.disguise).shuffled(edit rng),
   }
@@ -110,6 +117,27 @@ pub proof fn has_same_visitors_either_way_up(lesson: Lesson, one: Answer, other:
   require one.call.seat == other.call.seat
   require one.call.lineup.disguise == other.call.lineup.disguise
   claim is_permutation(one.call.lineup.members, other.call.lineup.members)
+}
+
+// A pair's own lineup has each twin exactly once, as introduced. No other lineup has a classmate.
+pub proof fn shows_no_classmate_but_a_twin(lesson: Lesson, answer: Answer, seat: Int) {
+  require lesson.answers.has(answer) and 0 <= seat < lesson.pupils.size
+
+  spec call = answer.call
+  spec is_shared = pair_kind(lesson.id, call.seat) == call.lineup.disguise
+  claim call.lineup.members.count(member => member == lesson.pupils[seat].child)
+    == Int(seat == call.seat or (is_shared and seat == neighbor(call.seat)))
+  claim call.shows_both_twins() == is_shared
+}
+
+// Only the name settles which twin is wanted. Whoever else is called to a lineup that has a pupil
+// in it, it's the same four children, and the right answer is another child, with another name.
+pub proof fn shows_the_same_four_for_either_twin(lesson: Lesson, one: Answer, other: Answer) {
+  require lesson.answers.has(one) and lesson.answers.has(other)
+  require one.call.seat != other.call.seat and one.call.lineup.members.has(other.call.lineup.pupil)
+  require one.call.lineup.disguise == other.call.lineup.disguise
+  claim is_permutation(one.call.lineup.members, other.call.lineup.members)
+  claim one.call.lineup.pupil != other.call.lineup.pupil and one.call.name != other.call.name
 }
 
 pub proof fn never_repeats_a_call(lesson: Lesson) {

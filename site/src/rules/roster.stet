@@ -145,8 +145,11 @@ pub fn enroll(id: ClassId) -> List<Pupil> {
   pupils
 }
 
-pub fn twin_of(id: ClassId, pupils: [Pupil], seat: Int) -> Pupil? {
-  if pair_kind(id, seat) is none { none } else { pupils[neighbor(seat)] }
+pub data Twin { name: Text, child: Child }
+
+pub fn twin_of(id: ClassId, pupils: [Pupil], seat: Int) -> Twin? {
+  if pair_kind(id, seat) is none { return none }
+  Twin { name: pupils[neighbor(seat)].name, child: pupils[neighbor(seat)].child }
 }
 
 fn choose_names(count: Size, day: Day, edit rng: Rng) -> List<Text> {

@@ -1,5 +1,6 @@
 import ./chance { is_evenly_spread }
-import ./child { Child }
+import ./child { Child, Haircut }
+import ./playing { calls_of }
 import ./roster { ClassNumber, enroll }
 
 // Finds the twins by their looks alone.
@@ -51,4 +52,29 @@ test "the introductions don't say which twin is which, or how a pair differs" {
   }
 
   expect is_evenly_spread(outcomes, 2 * size.pupils)
+}
+
+// Later calls to a lineup can be worked out from its first verdict, as README.md says.
+test "without the name, a pair's first call is a toss-up, whichever way up it is" {
+  set_time_limit(120s)
+  size = each(ClassSize.small, :medium, :large)
+  var outcomes = List<Int>()
+  for number in 1..=500 {
+    id = ClassId { number, size, day: :twins }
+    (pupils, order) = (enroll(id), introductions(id))
+    var seen = Set<Haircut>()
+    for call in calls_of(id).filter(call => call.shows_both_twins()) {
+      cut = call.lineup.pupil.hair.cut
+      if seen.has(cut) { continue }
+      seen.add(cut)
+      met_first = order.first_where(seat => pupils[seat].child.hair.cut == cut)
+      is_inverted = call.orientation == :inverted
+      outcomes.push(Int(met_first == call.seat) + 2 * Int(is_inverted))
+    }
+  }
+
+  // The roll call begins on the ceiling, so the two ways up aren't equally common.
+  for way_up in [0, 1] {
+    expect is_evenly_spread(outcomes.filter(it => it / 2 == way_up).map(it => it % 2), 2)
+  }
 }

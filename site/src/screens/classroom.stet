@@ -36,7 +36,11 @@ view Scene(lesson: Lesson) {
   match lesson.stage {
     :meeting(index) => {
       seat = introductions(lesson.id)[index]
-      <MeetingScene key={seat} pupil={lesson.pupils[seat]} twin={twin_of(lesson.id, lesson.pupils, seat)}/>
+      <MeetingScene
+        key={seat}
+        pupil={lesson.pupils[seat]}
+        twin={twin_of(lesson.id, lesson.pupils, seat)}
+      />
     }
     :levitating => <LevitationScene pupils={lesson.pupils}/>
     else => <RollCallScene key={lesson.turn()} lesson={lesson}/>

@@ -1,10 +1,10 @@
 import ../art/figure { Figure }
 import ../game
-import ../rules/roster { Pupil }
+import ../rules/roster { Pupil, Twin }
 import ../rules/wording
 import ./furniture { Blackboard, Prompt }
 
-pub view MeetingScene(pupil: Pupil, twin: Pupil?) {
+pub view MeetingScene(pupil: Pupil, twin: Twin?) {
   <div class="meeting">
     <div class="pupil" role="img" aria-label="{pupil.name}: {wording.describe(pupil.child)}">
       <Figure child={pupil.child}/>

@@ -29,7 +29,9 @@ pub view Report(lesson: Lesson) {
       </hgroup>
       <div class="row">
         <ShareButton id={lesson.id}/>
-        <button class="primary" on.click={game.begin(lesson.id.size, lesson.id.day)}>"Teach another class"</button>
+        <button class="primary" on.click={game.begin(lesson.id.size, lesson.id.day)}>
+          "Teach another class"
+        </button>
       </div>
     </header>
     <Blackboard class="marks">

@@ -3,6 +3,7 @@ import ../art/figure { Figure }
 import ../game
 import ../rules/lesson { Answer, Lesson }
 import ../rules/lineup { lineup_size }
+import ../rules/roster { Day }
 import ../rules/wording
 import ./furniture { Prompt }
 
@@ -34,7 +35,7 @@ pub view RollCallScene(lesson: Lesson) {
       >
         <span class="body"><Figure child={member}/></span>
         if @answer is some(answer) and answer.place == place {
-          <Reply answer={answer} turn={lesson.turn()}/>
+          <Reply answer={answer} turn={lesson.turn()} day={lesson.id.day}/>
         } else {
           <span class="tag">"{place + 1}"</span>
         }
@@ -43,12 +44,14 @@ pub view RollCallScene(lesson: Lesson) {
   </div>
 }
 
-// A wrong answer doesn't show who was right, since that would be a second look.
-view Reply(answer: Answer, turn: Int) {
+// A wrong answer doesn't show who was right, since that would be a second look. Nor does it say
+// whether that was a twin or a visitor.
+view Reply(answer: Answer, turn: Int, day: Day) {
   if answer.is_right() {
     <span class="tag right"><Icon name={icons.check}/>{replies[turn % replies.size]}</span>
   } else {
-    <span class="tag wrong"><Icon name={icons.x}/>{protests[turn % protests.size]}</span>
+    protest = if day == :twins { "Not me!" } else { protests[turn % protests.size] }
+    <span class="tag wrong"><Icon name={icons.x}/>{protest}</span>
   }
 }
 
@@ -57,6 +60,8 @@ pub view RollCallPrompt(lesson: Lesson) {
   (heading, advice) = match lesson.fresh_answer() {
     none => ("Which one is {name}?", "Pick a face, or press 1 to 4.")
     some(answer) if answer.is_right() => ("That’s {name}.", "Marked present.")
+    some(_) if lesson.id.day == :twins =>
+      ("That isn’t {name}.", "You’ve marked the wrong child present.")
     some(_) => ("That isn’t {name}.", "You’ve marked a visitor present.")
   }
 

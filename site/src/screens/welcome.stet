@@ -25,7 +25,7 @@ pub view WelcomeScene() {
 
 table day_label(day: Day) -> Str {
   :ordinary => "Ordinary day"
-  :twins => "Twins day"
+  :twins    => "Twins day"
 }
 
 pub view WelcomeNote() {
@@ -93,7 +93,8 @@ view KeptLesson(bookmark: Bookmark) {
 view Choices(code: Text?, edit day: Day) {
   live sent = invitation.read_code(code else "")
   var size = @sent?.size else ClassSize.small
-  live is_invited = @sent is some(id) and id.size == @size and id.day == @day and not game.has_met(id)
+  live is_invited =
+    @sent is some(id) and id.size == @size and id.day == @day and not game.has_met(id)
   live unfinished = if shelf.bookmark is some(kept) and not kept.is_finished() {
     some(kept.id)
   } else {
