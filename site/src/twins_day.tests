@@ -1,6 +1,6 @@
 // Plays twins day on the page, from the welcome screen to the report.
 import test_tabs { BrowserTab, css, open_tab, wait }
-import ./teacher { Sighting, follow_link, learn_class, member }
+import ./teacher { Sighting, Teacher, follow_link, learn_class, member }
 
 with test_tabs
 
@@ -130,4 +130,59 @@ test "everyone with a link gets the same fresh orders, whatever they answer, and
     expect (second.name_called(), second.bar(), second.lineup()) == call
     second.answer("1")
   }
+}
+
+const all_right = "0000 0000 0000 0000"
+
+// Picks the other twin at each call that shows both, and gets the rest right.
+fn mix_up_twins(teacher: Teacher) {
+  while teacher.tab.count(css(".lineup")) == 1 {
+    teacher.pick(teacher.find_twin() else teacher.find(0))
+  }
+}
+
+fn totals_offered(tab: BrowserTab) -> List<Text> { tab.texts(css(".marks [role=tab]")) }
+
+test "a report totals only its own day's classes, once there are two" {
+  set_time_limit(120s)
+  for code in ["small-1", "small-2"] { follow_link(code).answer(all_right) }
+  tab = open_tab("/?class=twins-small-1", browser: "own")
+  expect tab.is_visible(invited)
+  tab.click("Meet the class")
+  mix_up_twins(learn_class(tab))
+  expect tab.is_visible("You got 8 of 16 calls right.") and totals_offered(tab) == []
+
+  tab.click("Teach another class")
+  another = learn_class(tab)
+  expect another.memory.size == 4 and another.twins.size == 4
+  another.answer(all_right)
+  tab.click("All 2 twins classes")
+  expect tab.texts(css(".count")) == List.filled(4, "6 of 8")
+
+  last = follow_link("small-3")
+  last.answer(all_right)
+  expect totals_offered(last.tab) == ["This class", "All 3 classes"]
+  last.tab.click("All 3 classes")
+  expect last.tab.texts(css(".count")) == List.filled(4, "12 of 12")
+}
+
+test "a damaged twins class is dropped with the same notices, and never counts as an ordinary one" {
+  set_time_limit(120s)
+  follow_link("twins-small-1").answer(all_right)
+  tab = follow_link("twins-small-2").tab
+  for key in ["career", "lesson"] {
+    saved = tab.stored(:local, key) else panic("it was saved")
+    tab.store(:local, key, saved.replace("twins", "twxns"), is_heard: false)
+  }
+
+  tab.reload()
+  expect tab.texts(css(".loss")) == [
+    "Some saved marks couldn’t be read.",
+    "Your saved lesson couldn’t be read, so it’s been dropped.",
+  ]
+
+  ordinary = follow_link("small-2")
+  ordinary.answer(all_right)
+  expect ordinary.tab.is_visible("You got 16 of 16 calls right.")
+    and totals_offered(ordinary.tab) == []
 }

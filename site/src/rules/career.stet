@@ -2,7 +2,7 @@
 import json { Json }
 import ./lineup { Disguise }
 import ./marks { Comparison, Marks, Tally }
-import ./roster { ClassId }
+import ./roster { ClassId, Day }
 import ./salvage { salvage }
 import ./schedule { Orientation }
 
@@ -54,6 +54,9 @@ pub fn Career.add(edit self, class: Taught) {
   if not @has_taught(class.id) { @classes.push(class) }
 }
 
+// How many of this day's classes have been finished.
+pub fn Career.count(self, day: Day) -> Int { @classes.count(class => class.id.day == day) }
+
 // It has every class's right answers in this condition, out of all the pupils who were taught.
 spec fn is_true_total(
   tally: Tally,
@@ -65,25 +68,35 @@ spec fn is_true_total(
     and tally.asked == classes.sum(class => class.id.size.pupils)
 }
 
-pub fn Career.marks(self) -> Marks {
+// The totals of this day's classes, and of no others.
+pub fn Career.marks(self, day: Day) -> Marks {
   claim every orientation: Orientation {
     every disguise: Disguise {
-      is_true_total(result.tally(orientation, disguise), @classes, orientation, disguise)
+      is_true_total(
+        result.tally(orientation, disguise),
+        @classes.filter(class => class.id.day == day),
+        orientation,
+        disguise,
+      )
     }
   }
 
-  Marks { features: @compare(:features), spacing: @compare(:spacing) }
+  classes = @classes.filter(class => class.id.day == day)
+  Marks { features: compare(classes, :features), spacing: compare(classes, :spacing) }
 }
 
-fn Career.compare(self, disguise: Disguise) -> Comparison {
-  Comparison { upright: @total(:upright, disguise), inverted: @total(:inverted, disguise) }
+fn compare(classes: [Taught], disguise: Disguise) -> Comparison {
+  Comparison {
+    upright: total(classes, :upright, disguise),
+    inverted: total(classes, :inverted, disguise),
+  }
 }
 
-fn Career.total(self, orientation: Orientation, disguise: Disguise) -> Tally {
-  claim is_true_total(result, @classes, orientation, disguise)
+fn total(classes: [Taught], orientation: Orientation, disguise: Disguise) -> Tally {
+  claim is_true_total(result, classes, orientation, disguise)
 
   Tally {
-    right: @classes.sum(class => class.marks.tally(orientation, disguise).right),
-    asked: @classes.sum(class => class.marks.tally(orientation, disguise).asked),
+    right: classes.sum(class => class.marks.tally(orientation, disguise).right),
+    asked: classes.sum(class => class.marks.tally(orientation, disguise).asked),
   }
 }

@@ -1,6 +1,5 @@
 import json
 import ./playing { out_of }
-import ./roster { Day }
 
 test "saved marks are refused if a class couldn't have earned them" {
   class = Taught { id: ClassId { number: 7, size: :small }, marks: out_of(4, [4, 3, 2, 1]) }

@@ -3,6 +3,7 @@ import ../game
 import ../rules/lesson { Answer, Lesson }
 import ../rules/marks { Finding, Marks, mark }
 import ../rules/mistakes { worst_mistakes }
+import ../rules/roster { Day }
 import ./chart { Chart }
 import ./furniture { Blackboard, Paper }
 import ./register { Register }
@@ -36,8 +37,8 @@ pub view Report(lesson: Lesson) {
     </header>
     <Blackboard class="marks">
       <h2>"How often you knew them"</h2>
-      if game.career.classes.size > 1 {
-        <ResultsSoFar latest={mark(lesson.answers)}/>
+      if game.career.count(lesson.id.day) > 1 {
+        <ResultsSoFar latest={mark(lesson.answers)} day={lesson.id.day}/>
       } else {
         <Results marks={mark(lesson.answers)}/>
       }
@@ -58,8 +59,9 @@ pub view Report(lesson: Lesson) {
 
 type Span = this_class | all_classes
 
-view ResultsSoFar(latest: Marks) {
+view ResultsSoFar(latest: Marks, day: Day) {
   var span = Span.this_class
+  live classes = if day == :twins { "twins classes" } else { "classes" }
 
   <tabs.Tabs
     id="span"
@@ -69,11 +71,14 @@ view ResultsSoFar(latest: Marks) {
     on.select={@span = value}
   >
     view label(choice) {
-      if choice == :this_class { "This class" } else { "All {game.career.classes.size} classes" }
+      if choice == :this_class { "This class" } else { "All {game.career.count(day)} {@classes}" }
     }
   </tabs.Tabs>
   <tabs.Panel id="span">
-    <Results key={@span} marks={if @span == :this_class { latest } else { game.career.marks() }}/>
+    <Results
+      key={@span}
+      marks={if @span == :this_class { latest } else { game.career.marks(day) }}
+    />
   </tabs.Panel>
 }
 
