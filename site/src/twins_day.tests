@@ -1,6 +1,6 @@
 // Plays twins day on the page, from the welcome screen to the report.
-import test_tabs { BrowserTab, css, open_tab, wait }
-import ./teacher { Sighting, Teacher, follow_link, learn_class, member }
+import test_tabs { BrowserTab, css, open_tab, role, wait }
+import ./teacher { Sighting, Teacher, follow_link, learn_class, look_at, member }
 
 with test_tabs
 
@@ -132,6 +132,7 @@ test "everyone with a link gets the same fresh orders, whatever they answer, and
   }
 }
 
+const no_mix_ups = "You mixed up twins in 0 of 8 calls: 0 upright, 0 upside down."
 const all_right = "0000 0000 0000 0000"
 
 // Picks the other twin at each call that shows both, and gets the rest right.
@@ -157,7 +158,9 @@ test "a report totals only its own day's classes, once there are two" {
   expect another.memory.size == 4 and another.twins.size == 4
   another.answer(all_right)
   tab.click("All 2 twins classes")
-  expect tab.texts(css(".count")) == List.filled(4, "6 of 8")
+  expect tab.texts(css(".count")) == List.filled(4, "6 of 8") and tab.texts(css(".mix-ups")) == []
+  tab.click("This class")
+  expect tab.texts(css(".mix-ups")) == [no_mix_ups]
 
   last = follow_link("small-3")
   last.answer(all_right)
@@ -185,4 +188,93 @@ test "a damaged twins class is dropped with the same notices, and never counts a
   ordinary.answer(all_right)
   expect ordinary.tab.is_visible("You got 16 of 16 calls right.")
     and totals_offered(ordinary.tab) == []
+}
+
+test "a teacher who gets all right mixed up nobody, and can pass the class on" {
+  set_time_limit(120s)
+  teacher = follow_link("twins-small-417")
+  teacher.answer(all_right)
+  tab = teacher.tab
+  expect tab.is_visible("You got 16 of 16 calls right.")
+    and tab.texts(css(".mix-ups")) == [no_mix_ups]
+  tab.click("Challenge a friend")
+  expect tab.copied()?.ends_with("/?class=twins-small-417") == true
+}
+
+test "each mix-up is a miss, and the report names the twin who was picked" {
+  set_time_limit(120s)
+  teacher = follow_link("twins-small-417")
+  mix_up_twins(teacher)
+  tab = teacher.tab
+  expect tab.is_visible("You got 8 of 16 calls right.")
+  expect tab.texts(css(".count")) == List.filled(4, "2 of 4")
+  expect tab.texts(css(".finding")) == ["You did at least as well upside down as upright."]
+  expect tab.texts(css(".mix-ups"))
+    == ["You mixed up twins in 8 of 8 calls: 4 upright, 4 upside down."]
+
+  worst = tab.texts(role(:tab))
+  expect worst.size == 3
+  for label in worst {
+    tab.click(label)
+    expect_twin_picked(teacher, label[3..], ".mistakes")
+  }
+
+  names = teacher.memory.keys().sorted()
+  expect names != teacher.memory.keys() and tab.count(css("tbody tr")) == 4
+  for index, name in names {
+    (row, twin) =
+      ("tbody tr:nth-of-type({index + 1})", teacher.twins.get(name) else panic("it's a twin"))
+    is_by_spacing = teacher.memory.get(name)?.features == teacher.memory.get(twin)?.features
+    marks = if is_by_spacing {
+      "Found Found Mixed up Mixed up"
+    } else {
+      "Mixed up Mixed up Found Found"
+    }
+
+    expect tab.texts(css(row)) == ["{name} Twin of {twin} {marks} 2 of 4"]
+    expect look_at(tab, row) == teacher.memory.get(name)
+    for way_up in ["upright", "inverted"] {
+      tab.click("Mixed up {name}: {if is_by_spacing { "Spacing" } else { "Features" }}, {way_up}")
+      expect_twin_picked(teacher, name, "dialog")
+      tab.click("Close")
+    }
+  }
+}
+
+fn expect_twin_picked(teacher: Teacher, name: Str, within: Str) {
+  twin = teacher.twins.get(name) else panic("it's a twin")
+  expect teacher.tab.texts(css("{within} figcaption")) == ["You picked {twin}", "The real {name}"]
+  expect look_at(teacher.tab, "{within} .visitor") == teacher.memory.get(twin)
+}
+
+fn pick_wrongly(teacher: Teacher, place: Int) {
+  teacher.tab.click(css(member(place)))
+  expect teacher.tab.texts(css(".picked")) == ["Not me!"]
+  wait(2s)
+}
+
+test "a visitor who's picked beside both twins is a plain miss" {
+  set_time_limit(120s)
+  teacher = follow_link("twins-medium-417")
+  tab = teacher.tab
+  var has_picked_visitor = false
+  for _ in 0..24 {
+    match (teacher.find_twin(), teacher.bar()) {
+      (some(twin), 3) => pick_wrongly(teacher, twin)
+      (some(_), 0) if not has_picked_visitor => {
+        pick_wrongly(teacher, teacher.find_visitor())
+        has_picked_visitor = true
+      }
+      else => teacher.answer("0")
+    }
+  }
+
+  expect tab.is_visible("You got 21 of 24 calls right.")
+  expect tab.texts(css(".count")) == ["5 of 6", "6 of 6", "6 of 6", "4 of 6"]
+  expect tab.texts(css(".mix-ups"))
+    == ["You mixed up twins in 2 of 8 calls: 0 upright, 2 upside down."]
+  expect tab.texts(css("tbody button")).sorted() == ["Missed", "Mixed up", "Mixed up"]
+  expect tab.count(role(:tab)) == 2 and tab.count(css(".who small")) == 4
+  tab.click(css("tbody button", text: "Missed"))
+  expect tab.texts(css("dialog .visitor figcaption")) == ["You picked"]
 }

@@ -25,6 +25,12 @@ pub fn Answer.picked(self) -> Child { @call.lineup.members[@place] }
 
 pub fn Answer.is_right(self) -> Bool { @picked() == @call.lineup.pupil }
 
+// The name of the pupil's twin, if that's who was picked.
+pub fn Answer.twin_picked(self) -> Text? {
+  twin = try @call.twin
+  if @picked() == twin.child { twin.name } else { none }
+}
+
 // The call is the one that the schedule has for this turn, and its lineup is built round the very
 // child who was introduced by that name, with that child's own visitors.
 spec fn is_faithful(call: Call, turn: Int, id: ClassId, pupils: [Pupil]) -> Bool {
@@ -138,6 +144,19 @@ pub proof fn shows_the_same_four_for_either_twin(lesson: Lesson, one: Answer, ot
   require one.call.lineup.disguise == other.call.lineup.disguise
   claim is_permutation(one.call.lineup.members, other.call.lineup.members)
   claim one.call.lineup.pupil != other.call.lineup.pupil and one.call.name != other.call.name
+}
+
+// A mix-up is a miss, at a call that showed both twins, and it's named for the child who was
+// picked.
+pub proof fn names_who_was_picked(lesson: Lesson, answer: Answer) {
+  require lesson.answers.has(answer)
+  claim if answer.twin_picked() is some(name) {
+    not answer.is_right()
+      and answer.call.shows_both_twins()
+      and any pupil in lesson.pupils { pupil.name == name and pupil.child == answer.picked() }
+  } else {
+    answer.is_right() or every pupil in lesson.pupils { pupil.child != answer.picked() }
+  }
 }
 
 pub proof fn never_repeats_a_call(lesson: Lesson) {

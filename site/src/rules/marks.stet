@@ -3,6 +3,7 @@ import json { Json }
 import ./lesson { Answer, Lesson }
 import ./lineup { Disguise }
 import ./schedule { Condition, Orientation }
+import ./twins { twins_of_a_kind }
 
 pub data Tally { right: Int, asked: Int } where 0 <= right <= asked
 pub Tally is Json
@@ -71,6 +72,35 @@ fn count(answers: [Answer], orientation: Orientation, disguise: Disguise) -> Tal
 pub proof fn is_marked_out_of_its_size(lesson: Lesson) {
   require lesson.is_finished()
   claim every tally in mark(lesson.answers).tallies() { tally.asked == lesson.id.size.pupils }
+}
+
+// Twins make no bar harder than another.
+pub proof fn shows_twins_equally_in_each_bar(lesson: Lesson, condition: Condition) {
+  require lesson.is_finished()
+  claim lesson.answers.count(
+    answer => answer.call.condition() == condition and answer.call.shows_both_twins()
+  ) == twins_of_a_kind(lesson.id)
+}
+
+// How often the wrong twin was picked, out of the calls that showed both.
+pub data MixUps { upright: Int, inverted: Int, calls: Int }
+
+pub fn count_mix_ups(answers: [Answer]) -> MixUps {
+  claim result.calls == answers.count(answer => answer.call.shows_both_twins())
+  claim result.upright == answers.count(answer => is_mix_up(answer, :upright))
+  claim result.inverted == answers.count(answer => is_mix_up(answer, :inverted))
+
+  mixed_up = answers.filter(answer => answer.twin_picked() is not none)
+  MixUps {
+    upright: mixed_up.count(answer => answer.call.orientation == :upright),
+    inverted: mixed_up.count(answer => answer.call.orientation == :inverted),
+    calls: answers.count(answer => answer.call.shows_both_twins()),
+  }
+}
+
+spec fn is_mix_up(answer: Answer, orientation: Orientation) -> Bool {
+  answer.call.orientation == orientation
+    and answer.call.twin?.child == answer.call.lineup.members[answer.place]
 }
 
 pub type Finding = flawless | unharmed | spacing_suffered | features_suffered | both_suffered

@@ -6,6 +6,7 @@ import widgets/dialog
 import ../art/portrait { Portrait }
 import ../rules/lesson { Answer, Lesson }
 import ../rules/lineup { Disguise }
+import ../rules/roster { twin_of }
 import ../rules/schedule { Condition, Orientation }
 import ./turntable { Turntable }
 
@@ -20,11 +21,13 @@ data Entry { seat: Int, name: Text, right: Int }
 Entry is fields.Fields
 
 fn entries(lesson: Lesson) -> List<Entry> {
-  List.filled_by(lesson.pupils.size, seat => Entry {
-    seat,
-    name: lesson.pupils[seat].name,
-    right: lesson.answers.count(answer => answer.call.seat == seat and answer.is_right()),
-  })
+  List
+    .filled_by(lesson.pupils.size, seat => Entry {
+      seat,
+      name: lesson.pupils[seat].name,
+      right: lesson.answers.count(answer => answer.call.seat == seat and answer.is_right()),
+    })
+    .sorted_by(entry => entry.name)
 }
 
 fn columns() -> List<data_table.Column> {
@@ -51,7 +54,15 @@ pub view Register(lesson: Lesson) {
         answer = answer_under(heading, entry.seat, lesson.answers) else return
         <Mark answer={answer} heading={heading} on.open={@opened = answer}/>
       } else if field == "name" {
-        <div class="who"><Portrait child={lesson.pupils[entry.seat].child}/>{entry.name}</div>
+        <div class="who">
+          <Portrait child={lesson.pupils[entry.seat].child}/>
+          <div>
+            {entry.name}
+            if twin_of(lesson.id, lesson.pupils, entry.seat) is some(twin) {
+              " " <small>"Twin of {twin.name}"</small>
+            }
+          </div>
+        </div>
       } else {
         "{entry.right} of {Heading.all.size}"
       }
@@ -74,12 +85,17 @@ view Mark(answer: Answer, heading: Heading, on.open) {
   if answer.is_right() {
     <span class="found"><Icon name={icons.check}/>"Found"</span>
   } else {
+    (word, icon) = if answer.twin_picked() is none {
+      ("Missed", icons.x)
+    } else {
+      ("Mixed up", icons.arrow_left_right)
+    }
     <button
       class="link missed"
-      aria-label="Missed {answer.call.name}: {heading.label}"
+      aria-label="{word} {answer.call.name}: {heading.label}"
       on.click={on.open()}
     >
-      <Icon name={icons.x}/>"Missed"
+      <Icon name={icon}/>{word}
     </button>
   }
 }

@@ -18,6 +18,7 @@ hgroup p { color: inherit; font: italic 1.1rem var(--font-heading) }
 h1 { font-size: clamp(1.6rem, 4vw, 2.5rem); outline: none; scroll-margin-top: 8rem }
 
 .marks, .results { display: grid; align-content: start; gap: 0.6rem }
+.mix-ups { font: 1.1rem / 1.25 var(--font-heading) }
 .finding { color: var(--gold); font: italic 1.3rem / 1.25 var(--font-heading) }
 .aside { font-size: 0.9rem; opacity: 0.85 }
 

@@ -1,7 +1,7 @@
 import widgets/tabs
 import ../game
 import ../rules/lesson { Answer, Lesson }
-import ../rules/marks { Finding, Marks, mark }
+import ../rules/marks { Finding, Marks, MixUps, count_mix_ups, mark }
 import ../rules/mistakes { worst_mistakes }
 import ../rules/roster { Day }
 import ./chart { Chart }
@@ -20,6 +20,7 @@ table remark(finding: Finding) -> Str {
 
 pub view Report(lesson: Lesson) {
   live right = lesson.answers.count(answer => answer.is_right())
+  live mix_ups = if lesson.id.day == :twins { some(count_mix_ups(lesson.answers)) } else { none }
   live mistakes = worst_mistakes(lesson)
 
   <div class="report" class.arriving={game.is_settling}>
@@ -38,9 +39,9 @@ pub view Report(lesson: Lesson) {
     <Blackboard class="marks">
       <h2>"How often you knew them"</h2>
       if game.career.count(lesson.id.day) > 1 {
-        <ResultsSoFar latest={mark(lesson.answers)} day={lesson.id.day}/>
+        <ResultsSoFar latest={mark(lesson.answers)} mix_ups={@mix_ups} day={lesson.id.day}/>
       } else {
-        <Results marks={mark(lesson.answers)}/>
+        <Results marks={mark(lesson.answers)} mix_ups={@mix_ups}/>
       }
     </Blackboard>
     <Paper class="mistakes">
@@ -59,7 +60,7 @@ pub view Report(lesson: Lesson) {
 
 type Span = this_class | all_classes
 
-view ResultsSoFar(latest: Marks, day: Day) {
+view ResultsSoFar(latest: Marks, mix_ups: MixUps?, day: Day) {
   var span = Span.this_class
   live classes = if day == :twins { "twins classes" } else { "classes" }
 
@@ -75,16 +76,22 @@ view ResultsSoFar(latest: Marks, day: Day) {
     }
   </tabs.Tabs>
   <tabs.Panel id="span">
-    <Results
-      key={@span}
-      marks={if @span == :this_class { latest } else { game.career.marks(day) }}
-    />
+    match @span {
+      :this_class => <Results marks={latest} mix_ups={mix_ups}/>
+      :all_classes => <Results marks={game.career.marks(day)}/>
+    }
   </tabs.Panel>
 }
 
-view Results(marks: Marks) {
+view Results(marks: Marks, mix_ups: MixUps? = none) {
   <div class="results">
     <Chart marks={marks}/>
+    if mix_ups is some(mixed) {
+      <p class="mix-ups">
+        "You mixed up twins in {mixed.upright + mixed.inverted} of {mixed.calls} calls: "
+        "{mixed.upright} upright, {mixed.inverted} upside down."
+      </p>
+    }
     <p class="finding">{remark(marks.finding())}</p>
     <p class="aside">
       "In experiments, turning a face over usually hurts spacing more than features. "

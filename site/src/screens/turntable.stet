@@ -45,7 +45,13 @@ pub view Turntable(id: Literal, mistake: Answer) {
             for change in @changes if @is_upright { <Guide difference={change} pupil={@pupil}/> }
           </Portrait>
           <figcaption>
-            if is_pupil { "The real {mistake.call.name}" } else { "You picked" }
+            if is_pupil {
+              "The real {mistake.call.name}"
+            } else if mistake.twin_picked() is some(twin) {
+              "You picked {twin}"
+            } else {
+              "You picked"
+            }
           </figcaption>
         </figure>
       }
