@@ -159,7 +159,8 @@ test "a second tab can't mend a miss, and the class counts once" {
   press_keys(second, "331 4234 4421 2124")
   for tab in [first, second] {
     expect tab.texts(css("h1")) == ["You got 15 of 16 calls right."]
-    expect tab.is_visible("Missed Gus: Features, inverted") and tab.texts(role(:tab)) == ["1. Gus"]
+    expect tab.is_visible("Missed Gus: Nose or mouth, upside down")
+      and tab.texts(role(:tab)) == ["1. Gus"]
   }
 
   expect counted(first) == [417]

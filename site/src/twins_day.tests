@@ -233,8 +233,9 @@ test "each mix-up is a miss, and the report names the twin who was picked" {
 
     expect tab.texts(css(row)) == ["{name} Twin of {twin} {marks} 2 of 4"]
     expect look_at(tab, row) == teacher.memory.get(name)
-    for way_up in ["upright", "inverted"] {
-      tab.click("Mixed up {name}: {if is_by_spacing { "Spacing" } else { "Features" }}, {way_up}")
+    kind = if is_by_spacing { "Spacing" } else { "Nose or mouth" }
+    for way_up in ["upright", "upside down"] {
+      tab.click("Mixed up {name}: {kind}, {way_up}")
       expect_twin_picked(teacher, name, "dialog")
       tab.click("Close")
     }

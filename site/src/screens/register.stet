@@ -10,11 +10,11 @@ import ../rules/roster { twin_of }
 import ../rules/schedule { Condition, Orientation }
 import ./turntable { Turntable }
 
-table Heading       | label: Str           | orientation: Orientation | disguise: Disguise {
-  features_upright  | "Features, upright"  | :upright                 | :features
-  features_inverted | "Features, inverted" | :inverted                | :features
-  spacing_upright   | "Spacing, upright"   | :upright                 | :spacing
-  spacing_inverted  | "Spacing, inverted"  | :inverted                | :spacing
+table Heading       | label: Str                   | orientation: Orientation | disguise: Disguise {
+  features_upright  | "Nose or mouth, upright"     | :upright                 | :features
+  features_inverted | "Nose or mouth, upside down" | :inverted                | :features
+  spacing_upright   | "Spacing, upright"           | :upright                 | :spacing
+  spacing_inverted  | "Spacing, upside down"       | :inverted                | :spacing
 }
 
 data Entry { seat: Int, name: Text, right: Int }

@@ -8,6 +8,14 @@ test "the register has each pupil's four answers, and opens any mistake" {
   set_time_limit(120s)
   tab = open_tab("/")
   names = teach_class(tab, "1021 1200 0001 1000")
+  expect tab.texts(css("thead th")) == [
+    "Pupil",
+    "Nose or mouth, upright",
+    "Nose or mouth, upside down",
+    "Spacing, upright",
+    "Spacing, upside down",
+    "Right",
+  ]
   expect tab.texts(css("tbody tr")) == [
     "{names[0]} Found Missed Missed Missed 1 of 4",
     "{names[1]} Found Found Found Missed 3 of 4",
@@ -21,7 +29,7 @@ test "the register has each pupil's four answers, and opens any mistake" {
   expect look_at(tab, "dialog .real") == look_at(tab, "tbody tr:nth-of-type(4)")
   tab.click("Close")
 
-  tab.click("Missed {names[0]}: Features, inverted")
+  tab.click("Missed {names[0]}: Nose or mouth, upside down")
   expect tab.is_visible(role(:dialog)) and tab.count(css("dialog .guide")) == 0
   tab.press("escape")
   expect not tab.is_visible(role(:dialog))

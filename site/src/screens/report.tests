@@ -139,8 +139,8 @@ test "the report shows who was picked, and knows a lineup that came back" {
   expect tab.texts(role(:tab)) == ["1. Pia", "2. Gus"]
   expect look_at(tab, ".visitor") == taken_for_pia
 
-  for orientation in ["inverted", "upright"] {
-    tab.click("Missed Gus: Features, {orientation}")
+  for orientation in ["upside down", "upright"] {
+    tab.click("Missed Gus: Nose or mouth, {orientation}")
     expect tab.texts(css("dialog .visitor figcaption")) == ["You picked"]
     expect look_at(tab, "dialog .visitor") == taken_for_gus
     wait(8s)

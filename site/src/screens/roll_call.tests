@@ -55,8 +55,8 @@ test "every stroke of a pupil is as introduced, and a visitor's differ in just o
   for seat, name in tracings.keys() {
     pupil = tracings.get(name) else panic("it's a key")
     expect pupil.differences(tab, "tbody tr:nth-of-type({seat + 1})") == []
-    for (heading, aspect) in [("Features", Aspect.features), ("Spacing", Aspect.spacing)] {
-      tab.click("Missed {name}: {heading}, inverted")
+    for (heading, aspect) in [("Nose or mouth", Aspect.features), ("Spacing", Aspect.spacing)] {
+      tab.click("Missed {name}: {heading}, upside down")
       expect pupil.differences(tab, "dialog .real") == []
       expect pupil.differences(tab, "dialog .visitor") == [aspect]
       tab.click("Close")
