@@ -25,4 +25,6 @@ p { font-style: italic; color: var(--gold) }
   .pupil { width: min(48cqh, 80cqw) }
   .nameplate { width: 88cqw; min-height: 0; margin: 3cqh 0 0; padding-block: 1cqh; font-size: min(3.2cqh, 4.2cqw) }
   h1 { font-size: 3em }
+  h1:has(+ .twin) { font-size: 2.3em }
+  .twin { margin: 0; font-size: 1.15em; line-height: 1.1 }
 }
