@@ -48,7 +48,7 @@ pub view Register(lesson: Lesson) {
   var opened: Answer? = none
   live table = data_table.table(entries(lesson), entry => entry.name, columns())
 
-  <data_table.Table table={@table} label="The register">
+  <data_table.Table table={@table} label="The register" cards={false} class="entries">
     view cell(entry, field) {
       if Heading.from_name(field) is some(heading) {
         answer = answer_under(heading, entry.seat, lesson.answers) else return

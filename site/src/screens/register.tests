@@ -1,5 +1,5 @@
 import test_tabs { css, open_tab, role }
-import ../teacher { look_at, teach_class }
+import ../teacher { follow_link, look_at, teach_class }
 
 with test_tabs
 
@@ -33,4 +33,58 @@ test "the register has each pupil's four answers, and opens any mistake" {
   expect tab.is_visible(role(:dialog)) and tab.count(css("dialog .guide")) == 0
   tab.press("escape")
   expect not tab.is_visible(role(:dialog))
+}
+
+test "a register of eight fits on a phone's screen, and a tap opens any miss" {
+  set_time_limit(300s)
+  (code, words) = each<(Text, List<Text>)>(
+    ("large-52", ["Found", "Missed"]),
+    ("twins-large-52", ["Found", "Missed", "Mixed up"]),
+  )
+  teacher = follow_link(code)
+  tab = teacher.tab
+  for turn in 0..32 {
+    if turn % 3 == 0 {
+      teacher.pick(teacher.find_twin() else teacher.find_visitor())
+    } else {
+      teacher.answer("0")
+    }
+  }
+
+  // Each kind of mark has a word of its own, so color isn't needed.
+  tab.resize(390, 760)
+  expect Set.of(tab.texts(css(".found, .missed"))) == Set.of(words)
+  expect tab.screen().contains("upside down")
+    and not tab.screen().lower_ascii().contains("inverted")
+
+  // The layout changes between the second and third of these.
+  for width in [1280, 930, 920, 600, 360, 390] {
+    tab.resize(width, 760)
+    expect ["html", ".entries"].all(part => not tab.overflows_horizontally(css(part)))
+    for row in 1..=8 {
+      cells = tab.bounding_boxes(css("tbody tr:nth-of-type({row}) > *"))
+      expect cells.size == 6 and cells.all(cell => cell.y == cells[0].y)
+    }
+  }
+
+  expect tab.bounding_box(css(".register")).height <= 760.0
+  for column in 1..=6 {
+    expect tab.is_visible(css("th:nth-child({column})"))
+      and not tab.overflows_horizontally(css("th:nth-child({column})"))
+  }
+
+  var opened = 0
+  for row, name in teacher.memory.keys().sorted() {
+    for column in 2..=5 {
+      miss = css("tbody tr:nth-of-type({row + 1}) > :nth-child({column}) button")
+      if tab.count(miss) == 0 { continue }
+      expect min(tab.bounding_box(miss).width, tab.bounding_box(miss).height) >= 44.0
+      tab.tap(miss)
+      expect tab.is_visible("That wasn’t {name}")
+      tab.tap("Close")
+      opened += 1
+    }
+  }
+
+  expect opened == 11
 }

@@ -30,3 +30,8 @@ h1 { font-size: clamp(1.6rem, 4vw, 2.5rem); outline: none; scroll-margin-top: 8r
 @media (width < 58rem) {
   .report { grid-template-columns: minmax(0, 42rem) }
 }
+
+@media (width < 30rem) {
+  .report .register { padding-inline: 0.4rem }
+  .register > :is(h2, p) { padding-inline: 0.5rem }
+}
