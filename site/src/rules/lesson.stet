@@ -1,9 +1,9 @@
 // One class, from the first introduction to the report. A lesson only ever moves forward.
 import ./bookmark { Bookmark, Progress }
 import ./child { Child }
-import ./lineup { Lineup, Place }
-import ./roster { ClassId, Pupil, Twin, enroll, twin_of }
-import ./schedule { Condition, Orientation, schedule }
+import ./lineup { Disguise, Lineup, Place }
+import ./roster { ClassId, Pupil, Twin, are_classmates, enroll, twin_of }
+import ./schedule { Condition, Orientation, is_called_once_in_each_condition, schedule }
 import ./twins { neighbor, pair_kind }
 
 // `index` is a position in the class's `introductions`.
@@ -37,7 +37,8 @@ spec fn is_faithful(call: Call, turn: Int, id: ClassId, pupils: [Pupil]) -> Bool
   0 <= turn < id.size.calls()
     and call.seat == schedule(id)[turn].seat
     and call.condition() == schedule(id)[turn].condition
-    and call.seat < pupils.size
+    and pupils.size == id.size.pupils
+    and 0 <= call.seat < pupils.size
     and call.name == pupils[call.seat].name
     and call.twin == twin_of(id, pupils, call.seat)
     and call.lineup.pupil == pupils[call.seat].child
@@ -125,6 +126,23 @@ pub proof fn has_same_visitors_either_way_up(lesson: Lesson, one: Answer, other:
   claim is_permutation(one.call.lineup.members, other.call.lineup.members)
 }
 
+// Who else in the class a pupil's lineup of this kind has.
+proof fn has_only_a_twin(lesson: Lesson, seat: Int, other: Int, disguise: Disguise) {
+  require 0 <= seat < lesson.pupils.size and 0 <= other < lesson.pupils.size and seat != other
+
+  spec members = lesson.pupils[seat].lineup(disguise).members
+  spec is_pair = other == neighbor(seat) and pair_kind(lesson.id, seat) == disguise
+  claim lesson.pupils[seat].child != lesson.pupils[other].child
+  claim members.count(member => member == lesson.pupils[other].child) == Int(is_pair)
+  claim if is_pair { members == lesson.pupils[other].lineup(disguise).members }
+
+  prove are_classmates(lesson.id, lesson.pupils, max(seat, other), min(seat, other))
+  prove are_classmates(lesson.id, lesson.pupils, seat, other)
+  if other == neighbor(seat) and pair_kind(lesson.id, seat) is some(kind) {
+    prove lesson.pupils[seat].lineup(kind).members.has(lesson.pupils[other].child)
+  }
+}
+
 // A pair's own lineup has each twin exactly once, as introduced. No other lineup has a classmate.
 pub proof fn shows_no_classmate_but_a_twin(lesson: Lesson, answer: Answer, seat: Int) {
   require lesson.answers.has(answer) and 0 <= seat < lesson.pupils.size
@@ -134,6 +152,22 @@ pub proof fn shows_no_classmate_but_a_twin(lesson: Lesson, answer: Answer, seat:
   claim call.lineup.members.count(member => member == lesson.pupils[seat].child)
     == Int(seat == call.seat or (is_shared and seat == neighbor(call.seat)))
   claim call.shows_both_twins() == is_shared
+
+  prove 0 <= call.seat < lesson.pupils.size
+    and is_permutation(
+      call.lineup.members,
+      lesson.pupils[call.seat].lineup(call.lineup.disguise).members,
+    )
+  prove call.twin == twin_of(lesson.id, lesson.pupils, call.seat)
+    and call.lineup.pupil == lesson.pupils[call.seat].child
+  if seat != call.seat {
+    has_only_a_twin(lesson, call.seat, seat, call.lineup.disguise)
+  }
+
+  has_only_a_twin(lesson, call.seat, neighbor(call.seat), call.lineup.disguise)
+  spec beside = lesson.pupils[neighbor(call.seat)].child
+  prove call.lineup.members.count(member => member == beside) == Int(is_shared)
+  prove call.lineup.members.has(beside) == is_shared
 }
 
 // Only the name settles which twin is wanted. Whoever else is called to a lineup that has a pupil
@@ -144,6 +178,9 @@ pub proof fn shows_the_same_four_for_either_twin(lesson: Lesson, one: Answer, ot
   require one.call.lineup.disguise == other.call.lineup.disguise
   claim is_permutation(one.call.lineup.members, other.call.lineup.members)
   claim one.call.lineup.pupil != other.call.lineup.pupil and one.call.name != other.call.name
+
+  shows_no_classmate_but_a_twin(lesson, one, other.call.seat)
+  has_only_a_twin(lesson, one.call.seat, other.call.seat, one.call.lineup.disguise)
 }
 
 // A mix-up is a miss, at a call that showed both twins, and it's named for the child who was
@@ -157,6 +194,15 @@ pub proof fn names_who_was_picked(lesson: Lesson, answer: Answer) {
   } else {
     answer.is_right() or every pupil in lesson.pupils { pupil.child != answer.picked() }
   }
+
+  has_only_a_twin(lesson, answer.call.seat, neighbor(answer.call.seat), answer.call.lineup.disguise)
+  prove every seat in 0..lesson.pupils.size {
+    lesson.pupils[seat].child != answer.picked()
+      or seat == answer.call.seat
+      or (seat == neighbor(answer.call.seat) and pair_kind(lesson.id, answer.call.seat) is not none)
+  } by {
+    shows_no_classmate_but_a_twin(lesson, answer, seat)
+  }
 }
 
 pub proof fn never_repeats_a_call(lesson: Lesson) {
@@ -167,6 +213,8 @@ pub proof fn never_repeats_a_call(lesson: Lesson) {
         or answer.call.condition() != other.call.condition()
     }
   }
+
+  is_called_once_in_each_condition(lesson.id, schedule(lesson.id)[0])
 }
 
 // The answer that has just been given, until the lesson moves on.

@@ -1,8 +1,11 @@
 // The figures in the closing report.
 import json { Json }
-import ./lesson { Answer, Lesson }
+import ./lesson { Answer, Lesson, shows_no_classmate_but_a_twin }
 import ./lineup { Disguise }
-import ./schedule { Condition, Orientation }
+import ./schedule {
+  Condition, Orientation, Slot, has_a_call_per_pupil, has_a_shared_call_per_twin, is_shared,
+  schedule,
+}
 import ./twins { twins_of_a_kind }
 
 pub data Tally { right: Int, asked: Int } where 0 <= right <= asked
@@ -72,6 +75,23 @@ fn count(answers: [Answer], orientation: Orientation, disguise: Disguise) -> Tal
 pub proof fn is_marked_out_of_its_size(lesson: Lesson) {
   require lesson.is_finished()
   claim every tally in mark(lesson.answers).tallies() { tally.asked == lesson.id.size.pupils }
+
+  prove every orientation: Orientation {
+    every disguise: Disguise {
+      mark(lesson.answers).tally(orientation, disguise).asked == lesson.id.size.pupils
+    }
+  } by {
+    asks_as_scheduled(lesson)
+    has_a_call_per_pupil(Condition { orientation, disguise }, lesson.id)
+  }
+}
+
+proof fn asks_as_scheduled(lesson: Lesson) {
+  require lesson.is_finished()
+  claim lesson.answers.map(answer => Slot {
+    seat: answer.call.seat,
+    condition: answer.call.condition(),
+  }) == schedule(lesson.id)
 }
 
 // Twins make no bar harder than another.
@@ -80,6 +100,15 @@ pub proof fn shows_twins_equally_in_each_bar(lesson: Lesson, condition: Conditio
   claim lesson.answers.count(
     answer => answer.call.condition() == condition and answer.call.shows_both_twins()
   ) == twins_of_a_kind(lesson.id)
+
+  asks_as_scheduled(lesson)
+  has_a_shared_call_per_twin(condition, lesson.id)
+  prove every answer in lesson.answers {
+    answer.call.shows_both_twins()
+      == is_shared(lesson.id, Slot { seat: answer.call.seat, condition: answer.call.condition() })
+  } by {
+    shows_no_classmate_but_a_twin(lesson, answer, 0)
+  }
 }
 
 // How often the wrong twin was picked, out of the calls that showed both.

@@ -88,6 +88,7 @@ fn Pupil.new(name: Str, note: Str, child: Child, edit rng: Rng) -> Pupil {
 // A twin is one of the look-alikes in this pupil's lineup, so the two can share it.
 fn Pupil.twin(self, kind: Disguise, name: Str, note: Str, edit rng: Rng) -> Pupil {
   claim result.name == name and are_twins(result, self, kind)
+  claim result.child.hair == @child.hair and result.child.clothes == @child.clothes
 
   shared = @lineup(kind).for_twin(edit rng)
   twin = Pupil(name, note, shared.pupil, edit rng)
@@ -111,6 +112,11 @@ pub spec fn are_classmates(id: ClassId, pupils: [Pupil], seat: Int, other: Int) 
   }
 }
 
+// The seat whose haircut and clothes this pupil has.
+spec fn outfit_of(id: ClassId, seat: Int) -> Int {
+  if pair_kind(id, seat) is none { seat } else { min(seat, neighbor(seat)) }
+}
+
 // Returns the pupils by seat. On an ordinary day, that's in alphabetical order.
 pub fn enroll(id: ClassId) -> List<Pupil> {
   claim result.size == id.size.pupils
@@ -130,6 +136,16 @@ pub fn enroll(id: ClassId) -> List<Pupil> {
   for seat in 0..count {
     invariant pupils.size == seat
     invariant every earlier, pupil in pupils { pupil.name == chosen_names[earlier] }
+    invariant every earlier, pupil in pupils {
+      pupil.child.hair.cut == haircuts[outfit_of(id, earlier)]
+        and pupil.child.clothes.cloth == cloths[outfit_of(id, earlier)]
+    }
+
+    invariant every later, pupil in pupils {
+      if later % 2 == 1 and pair_kind(id, later) is some(kind) {
+        are_twins(pupil, pupils[later - 1], kind)
+      }
+    }
 
     (name, note) = (chosen_names[seat], chosen_notes[seat])
     pupil = if neighbor(seat) < seat and pair_kind(id, seat) is some(kind) {
@@ -148,6 +164,8 @@ pub fn enroll(id: ClassId) -> List<Pupil> {
 pub data Twin { name: Text, child: Child }
 
 pub fn twin_of(id: ClassId, pupils: [Pupil], seat: Int) -> Twin? {
+  require pupils.size == id.size.pupils and 0 <= seat < pupils.size
+
   if pair_kind(id, seat) is none { return none }
   Twin { name: pupils[neighbor(seat)].name, child: pupils[neighbor(seat)].child }
 }

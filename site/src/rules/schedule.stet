@@ -1,9 +1,10 @@
 // The order of the roll call. The register is read four times over, so that each pupil is called
 // once under each condition, and the report compares the same children every time.
 import json { Json }
+import random { Rng }
 import ./lineup { Disguise }
 import ./roster { ClassId }
-import ./twins { desk_of }
+import ./twins { desk_of, pair_kind, twins_of_a_kind }
 
 pub type Orientation = upright | inverted
 
@@ -45,17 +46,23 @@ table condition_for(group: Int, reading: Int) -> (Orientation, Disguise) {
   _ | _ => (:upright, :features)
 }
 
-// An ordinary day's calls, which go round the seats in turn.
+// An ordinary day's calls go round the seats in turn.
+fn slot_at(size: ClassSize, turn: Int) -> Slot {
+  require 0 <= turn < size.calls()
+  claim 0 <= result.seat < size.pupils
+
+  seat = turn % size.pupils
+  (orientation, disguise) = condition_for(seat % 4, turn / size.pupils)
+  Slot { seat, condition: Condition { orientation, disguise } }
+}
+
 fn in_seat_order(size: ClassSize) -> List<Slot> {
-  List.filled_by(size.calls(), turn => {
-    seat = turn % size.pupils
-    (orientation, disguise) = condition_for(seat % 4, turn / size.pupils)
-    Slot { seat, condition: Condition { orientation, disguise } }
-  })
+  List.filled_by(size.calls(), turn => slot_at(size, turn))
 }
 
 // Twins day has the same calls, but each reading is shuffled, so a turn can't stand in for a name.
 pub fn schedule(id: ClassId) -> List<Slot> {
+  claim never panics
   claim result.size == id.size.calls() and is_permutation(result, in_seat_order(id.size))
   claim every slot in result { 0 <= slot.seat < id.size.pupils }
 
@@ -63,15 +70,28 @@ pub fn schedule(id: ClassId) -> List<Slot> {
   if id.day == :ordinary { return plain }
 
   var rng = id.rng_for(:ordering_calls), slots = List<Slot>()
-  for reading in plain.chunks(id.size.pupils) {
-    var order: List<Slot> = reading
-    rng.shuffle(edit order)
-    opener = order.find_where(slot => may_open_reading(slot, slots.last()))
-    order.swap(0, opener else panic("a reading has two desks, and both ways up"))
-    slots.append(order)
+  for reading in 0..readings {
+    invariant slots.size == reading * id.size.pupils
+    invariant is_permutation(slots, plain[..slots.size])
+
+    in_order = plain[slots.size..slots.size + id.size.pupils]
+    prove may_open_reading(in_order[0], slots.last()) or may_open_reading(in_order[2], slots.last())
+    slots.append(shuffle_reading(in_order, slots.last(), edit rng))
   }
 
   slots
+}
+
+fn shuffle_reading(reading: [Slot], previous: Slot?, edit rng: Rng) -> List<Slot> {
+  require reading.any(slot => may_open_reading(slot, previous))
+  claim never panics
+  claim is_permutation(result, reading)
+
+  var order: List<Slot> = reading
+  rng.shuffle(edit order)
+  opener = order.find_where(slot => may_open_reading(slot, previous))
+  order.swap(0, opener else panic("a shuffle loses no call"))
+  order
 }
 
 // The roll call begins on the ceiling, and nobody is called twice running. Their neighbor can't
@@ -87,8 +107,62 @@ pub proof fn is_called_once_in_each_condition(id: ClassId, slot: Slot) {
   require 0 <= slot.seat < id.size.pupils
   claim schedule(id).has(slot)
   claim schedule(id).all_distinct(other => other)
+
+  // In seat order, the pupil's turns come a whole class apart.
+  (plain, seat, gap) = (in_seat_order(id.size), slot.seat, id.size.pupils)
+  prove plain[seat] == slot
+    or plain[seat + gap] == slot
+    or plain[seat + 2 * gap] == slot
+    or plain[seat + 3 * gap] == slot
+  prove plain.has(slot)
+  prove plain.all_distinct(other => other)
+}
+
+// How many of the first `turns` calls in seat order are in this condition.
+spec fn calls_in(condition: Condition, size: ClassSize, turns: Int) -> Int {
+  if turns <= 0 or turns > size.calls() { return 0 }
+  calls_in(condition, size, turns - 1) + Int(slot_at(size, turns - 1).condition == condition)
 }
 
 pub proof fn has_a_call_per_pupil(condition: Condition, id: ClassId) {
   claim schedule(id).count(slot => slot.condition == condition) == id.size.pupils
+
+  plain = in_seat_order(id.size)
+  prove calls_in(condition, :small, 16) == 4
+  prove calls_in(condition, :medium, 24) == 6
+  prove calls_in(condition, :large, 32) == 8
+  prove every turns in 0..=plain.size {
+    plain[..turns].count(slot => slot.condition == condition) == calls_in(condition, id.size, turns)
+  }
+
+  prove plain[..plain.size].count(slot => slot.condition == condition) == id.size.pupils
+}
+
+// Whether this call is to the lineup that its pupil shares with a twin.
+pub spec fn is_shared(id: ClassId, slot: Slot) -> Bool {
+  pair_kind(id, slot.seat) == slot.condition.disguise
+}
+
+spec fn shared_calls_in(condition: Condition, id: ClassId, turns: Int) -> Int {
+  if turns <= 0 or turns > id.size.calls() { return 0 }
+  slot = slot_at(id.size, turns - 1)
+  shared_calls_in(condition, id, turns - 1)
+    + Int(slot.condition == condition and is_shared(id, slot))
+}
+
+pub proof fn has_a_shared_call_per_twin(condition: Condition, id: ClassId) {
+  claim schedule(id).count(slot => slot.condition == condition and is_shared(id, slot))
+    == twins_of_a_kind(id)
+
+  plain = in_seat_order(id.size)
+  prove shared_calls_in(condition, ClassId { ..id, size: :small }, 16) == 2 * Int(id.day)
+  prove shared_calls_in(condition, ClassId { ..id, size: :medium }, 24) == 2 * Int(id.day)
+  prove shared_calls_in(condition, ClassId { ..id, size: :large }, 32) == 4 * Int(id.day)
+  prove every turns in 0..=plain.size {
+    plain[..turns].count(slot => slot.condition == condition and is_shared(id, slot))
+      == shared_calls_in(condition, id, turns)
+  }
+
+  prove plain[..plain.size].count(slot => slot.condition == condition and is_shared(id, slot))
+    == twins_of_a_kind(id)
 }

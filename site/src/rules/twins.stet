@@ -36,14 +36,32 @@ pub proof fn has_equal_pairs_of_each_kind(id: ClassId, kind: Disguise) {
 // The seats, in the order that their pupils are introduced. On twins day the desks come in any
 // order, and either of a desk's two may be first.
 pub fn introductions(id: ClassId) -> List<Int> {
-  claim is_permutation(result, range_list(0, id.size.pupils))
+  claim result.size == id.size.pupils and result.all_distinct(seat => seat)
+  claim every seat in result { 0 <= seat < id.size.pupils }
+  claim if id.day == :ordinary {
+    every index, seat in result { seat == index }
+  }
+
   claim every index, seat in result { result[neighbor(index)] == neighbor(seat) }
 
   count = id.size.pupils
   if id.day == :ordinary { return List.filled_by(count, seat => seat) }
 
   var rng = id.rng_for(:ordering_introductions)
-  var firsts = List.filled_by(count / 2, desk => 2 * desk + rng.below(2))
-  rng.shuffle(edit firsts)
-  firsts.flat_map(seat => [seat, neighbor(seat)])
+  var desks = List.filled_by(count / 2, desk => desk), seats = List<Int>()
+  rng.shuffle(edit desks)
+  prove desks.all_distinct(desk => desk)
+  for at, desk in desks {
+    invariant seats.size == 2 * at
+    invariant every index, seat in seats {
+      seat >= 0
+        and desk_of(seat) == desks[desk_of(index)]
+        and seats[neighbor(index)] == neighbor(seat)
+    }
+
+    first = 2 * desk + rng.below(2)
+    seats.extend([first, neighbor(first)])
+  }
+
+  seats
 }
