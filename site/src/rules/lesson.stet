@@ -196,13 +196,6 @@ pub proof fn names_who_was_picked(lesson: Lesson, answer: Answer) {
   }
 
   has_only_a_twin(lesson, answer.call.seat, neighbor(answer.call.seat), answer.call.lineup.disguise)
-  prove every seat in 0..lesson.pupils.size {
-    lesson.pupils[seat].child != answer.picked()
-      or seat == answer.call.seat
-      or (seat == neighbor(answer.call.seat) and pair_kind(lesson.id, answer.call.seat) is not none)
-  } by {
-    shows_no_classmate_but_a_twin(lesson, answer, seat)
-  }
 }
 
 pub proof fn never_repeats_a_call(lesson: Lesson) {

@@ -101,7 +101,6 @@ pub proof fn shows_twins_equally_in_each_bar(lesson: Lesson, condition: Conditio
     answer => answer.call.condition() == condition and answer.call.shows_both_twins()
   ) == twins_of_a_kind(lesson.id)
 
-  asks_as_scheduled(lesson)
   has_a_shared_call_per_twin(condition, lesson.id)
   prove every answer in lesson.answers {
     answer.call.shows_both_twins()

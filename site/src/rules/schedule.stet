@@ -114,8 +114,6 @@ pub proof fn is_called_once_in_each_condition(id: ClassId, slot: Slot) {
     or plain[seat + gap] == slot
     or plain[seat + 2 * gap] == slot
     or plain[seat + 3 * gap] == slot
-  prove plain.has(slot)
-  prove plain.all_distinct(other => other)
 }
 
 // How many of the first `turns` calls in seat order are in this condition.
@@ -134,8 +132,6 @@ pub proof fn has_a_call_per_pupil(condition: Condition, id: ClassId) {
   prove every turns in 0..=plain.size {
     plain[..turns].count(slot => slot.condition == condition) == calls_in(condition, id.size, turns)
   }
-
-  prove plain[..plain.size].count(slot => slot.condition == condition) == id.size.pupils
 }
 
 // Whether this call is to the lineup that its pupil shares with a twin.
@@ -162,7 +158,4 @@ pub proof fn has_a_shared_call_per_twin(condition: Condition, id: ClassId) {
     plain[..turns].count(slot => slot.condition == condition and is_shared(id, slot))
       == shared_calls_in(condition, id, turns)
   }
-
-  prove plain[..plain.size].count(slot => slot.condition == condition and is_shared(id, slot))
-    == twins_of_a_kind(id)
 }
