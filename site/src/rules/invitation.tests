@@ -3,6 +3,7 @@ import sha256 { Sha256 }
 import ./child { Child }
 import ./playing { calls_of }
 import ./roster { enroll }
+import ./twins { introductions }
 
 fn spell_out(child: Child) -> Text {
   Child { head, features, spacing, hair, clothes } = child
@@ -54,4 +55,27 @@ test "a link keeps where its children stand at each call" {
   })
 
   expect fingerprints == ["284e3522f20f10da", "20dfd59aee2ffc42", "b373976651e62ef2"]
+}
+
+test "a twins link keeps all of that too, and its order of introductions" {
+  fingerprints = ClassSize.all.map(size => {
+    var hash = Sha256()
+    for number in 1..=100 {
+      id = ClassId { number, size, day: :twins }
+      pupils = enroll(id)
+      for seat in introductions(id) {
+        hash.add("{pupils[seat].name} {pupils[seat].note} {spell_out(pupils[seat].child)}\n")
+      }
+
+      for call in calls_of(id) {
+        hash.add(
+          "{call.name} {call.orientation.name} {call.lineup.members.map(spell_out).join(", ")}\n"
+        )
+      }
+    }
+
+    codec.hex(hash.digest()[..8])
+  })
+
+  expect fingerprints == ["27288f706155c50c", "01a2b126c7e85cc7", "b3d24eb7fca144bc"]
 }

@@ -156,6 +156,7 @@ test "what a screen reader says is enough to get every call right" {
   (pupils, calls) = each((4, 16), (6, 24), (8, 32))
   tab = open_tab("/")
   tab.click("{pupils} pupils")
+  tab.click(each("Ordinary day", "Twins day"))
   tab.click("Meet the class")
   var heard = List<Text>()
   teacher = study_class(tab, _ => heard.push(tab.name_of(role(:img))))
