@@ -22,7 +22,7 @@ On an ordinary day, knowing a face is enough. On twins day, you need its name to
 - **Twins look the same,** except in nose, mouth or both (a features pair), or in spacing (a spacing pair). A class of 4 has one pair of each kind, a class of 6 adds two pupils without twins, and a class of 8 has two pairs of each kind. Only twins share a haircut or a color of clothes.
 - **They're introduced one straight after the other,** either first, and each nameplate names the other.
 - **A pair shares the lineup of its own kind:** both twins and two visitors, the same four whichever twin is called, either way up. No other lineup holds a classmate. One twin is first called to it upside down, and the other upright. Which twin that is has nothing to do with their names, or with who was introduced first.
-- **The register is read four times, each in a fresh order.** As on an ordinary day, the first call is on the ceiling, and nobody is called twice running. A reading doesn't begin with the twin of whoever was just called either, or you'd know which of the two it must be.
+- **The register is read four times, each in a fresh order,** which by chance may be one that it had before. As on an ordinary day, the first call is on the ceiling, and nobody is called twice running. A reading doesn't begin with the twin of whoever was just called either, or you'd know which of the two it must be.
 - **Picking the twin is a miss,** and until the report it looks like any other. The report then counts the mix-ups, out of the calls that showed both twins, and names the twin wherever one is turned over.
 - **Each day has its own totals,** and the two share the one kept lesson.
 
@@ -37,6 +37,8 @@ On an ordinary day, knowing a face is enough. On twins day, you need its name to
 ## Limits
 
 - **Earlier lineups can help with later ones,** as the report's small print says. All four faces of a spacing lineup have the pupil's true nose and mouth, and all four of the other kind have the true spacing. A simulated player who ignored the introductions, but remembered every lineup, got 5872 of 7200 calls right (82%), where the chart puts guessing at 25%. A verdict helps too when its lineup comes back.
+- **On twins day, a verdict can stand in for a name.** A simulated player who ignored names, and picked any face that it had met, got 3621 of 4800 calls right in classes of 4 (75%), which is half of the shared calls. But each twin is called to their lineup once each way up, so someone who keeps careful track of a pair's first verdict can work out its other three.
+- **A tab that still has the page from before twins day** takes a twins class for damage, and may drop its marks or its lesson. It never counts it as an ordinary one.
 - **The welcome screen's children are the class `small-12`,** so whoever gets that class has already seen its faces, without their names.
 - **A browser's storage has no lock, and isn't written to disk at once.** If two tabs answer within a few milliseconds, the later answer is kept. A browser that's killed can lose its last minute of saves.
 
@@ -50,12 +52,17 @@ These are proved of the game's data, for every class:
 - **Hair and clothes are shared within a lineup,** and so are skin, freckles and the shape of the head.
 - **No face in a lineup stands out.** The four are two changes in all four combinations: one to the nose or to where the eyes are, and one to the mouth. Every move of the eyes or the mouth is the same size.
 - **A pupil has the same visitors on the ceiling as on the floor,** for each kind of lineup.
-- The introductions go through the pupils once, in order. An answer can't be changed. Until the lesson moves on, the current call has the same pupil and condition as that answer.
+- **Only the name settles which twin is wanted.** A pair's lineup has the same four children whichever is called, with each twin exactly once, and the right answer is another child for each. No other lineup has a classmate in it.
+- **Each of a report's four bars has equally many calls that showed both twins:** two in a class of 4 or 6, four in a class of 8, and none on an ordinary day.
+- Twins differ as a visitor would in the lineup that they share, and there are as many pairs of one kind as of the other. Only twins share a haircut or a color of clothes.
+- The order of introductions has each pupil once, with twins next to each other, and a lesson goes through it without skipping or going back. That the screen shows those pupils is only tested.
+- An answer can't be changed. Until the lesson moves on, the current call has the same pupil and condition as that answer.
 - A lesson never sticks or goes back. It waits at a call until that's answered, and everywhere else before the report, moving on brings the report one step nearer.
 - Each pupil is called exactly once in each of the four conditions.
 - Two different spacings never give the same positions for the eyes and the mouth.
 - A class's four tallies count just the calls, and the right answers, of their own conditions. In a finished class, each is out of the number of pupils. A percentage is the nearest whole one.
-- The totals over several classes add up every saved class's right answers in each condition, out of all their pupils.
+- A day's totals add up the right answers of every saved class of that day, and of no other, in each condition, out of all their pupils. That a report asks for its own day's is only tested.
+- A miss is called a mix-up exactly when a classmate was picked, and is given that child's name. The report's figures count just those, each way up, and the calls that showed both twins.
 - The report's finding is the one that the marks bear out, for one class or for the totals. It never blames a kind of lineup whose bar rose, or says that all is well when one fell.
 - The worst mistakes are wrong answers that were given on the ceiling. There are three, or as many as were made if that's fewer, and none is shown twice.
 - The worst comes first, and any that's left out is milder than all that are shown. Two differences are worse than one. Next come lineups that you got right on the floor, and then earlier calls.
@@ -67,7 +74,7 @@ These are proved of the game's data, for every class:
 - Of the saved classes that are found, each is kept exactly once, and none is made up. Finding them in damaged text is only tested.
 - A new lesson begins only if the check for a first look has passed its class. The list of classes that you've met accepts just those that it hasn't got, and forgets none. That the check uses that list, the kept lesson and the saved marks is only tested.
 - The function that records a class is only called for a finished lesson. Adding a class to the saved marks loses no other, and does nothing if it's already there.
-- A class's code reads back as that class's number and size.
+- A class's code reads back as that class's number, size and day.
 
 The proofs stop at the data. They don't say what a view draws, when the page moves on, or how often anything happens, and they say nothing of a call that panics. These are only tested:
 
@@ -75,11 +82,15 @@ The proofs stop at the data. They don't say what a view draws, when the page mov
 - **The screen shows each child of a lineup as they were drawn.** test/lineup_pixels.mjs compares every pixel of each child with a copy that no style sheet can reach, for twelve calls of two classes, and four of those on a phone either way round. It looks once the lineup has come in, with the pointer away. A plain `stet test` doesn't run that script, but checks that no rule in the site's own style sheets reaches a part of a drawing, or picks out one of the four.
 - **A lineup can't be solved without remembering.** That no face stands out is proved. What's tested is that each of the four is as likely to be the pupil, and that the pupil is as likely to be in any place. That's of one lineup alone: see the first limit.
 - **Where the children stood at earlier calls is no help.** They're shuffled afresh for each call, and each of the 24 orders is as likely as any other. So when a lineup comes back, its pupil keeps their place about one time in four.
-- A link that has been sent keeps its pupils, its visitors and its order of calls. Everyone who opens it sees the same places, whatever they answer.
+- **Nothing but the name says which twin is first called to their lineup:** not the way up, nor who was introduced first. In later readings, either twin is as likely at any turn, whoever was called in earlier ones.
+- On twins day, each reading calls everyone, one of each pair is first called upside down, and twins differ by one change, the other or both equally often. A twin who's picked gets the same verdict as a visitor.
+- No one damaged character moves a saved class to the other day, and what the page saved before twins day carries on and adds up.
+- A register of eight fits a screen of 390 by 760, with a word for each kind of mark.
+- A link that has been sent, of either day, keeps its pupils, its visitors, its places and its order of calls. Everyone who opens it sees the same places, whatever they answer.
 - Half of each kind of lineup is met upside down first, so practice favors neither way up.
 - What the report makes of the proved figures: its headline, the chart, the finding's sentence, the register, the turn, and the words and red pen for each difference.
 - The page moves on by itself after an answer, saves a finished class with its last answer, follows a link, and asks before a reload that would lose the lesson.
-- **An interrupted lesson shows what an unbroken one does,** down to the report. That's tried at every step of two classes, with a reload, a new tab, a second tab, and a tab that missed the step.
+- **An interrupted lesson shows what an unbroken one does,** down to the report. That's tried at every step of three classes, one of them with twins, with a reload, a new tab, a second tab, and a tab that missed the step.
 - What the welcome screen offers, its two notices, and play while the storage is full.
 - The labels for a screen reader are enough to get every call right. No real screen reader has been tried.
 - A class stays met after you leave it, reload or open another tab. That needs the browser's storage, and without it a link can be replayed.
@@ -100,7 +111,8 @@ A few calls are a small sample, as the report says. This is a game, and not a te
 | screens/ | A file for each stage of the lesson, and for each part of the report |
 | game.stet | The lesson in play, its timing and the saved marks |
 | shelf.stet | The one lesson that the browser keeps, as a bookmark |
+| twins_day.tests | Plays twins day on the page |
 | teacher.tests | The player that the page tests use |
 | tracing.tests | Compares whole drawings on the page |
 
-It uses Stet's look, icons, data_table, dialog, tabs, toasts and shortcuts. It leaves out tooltips, since nothing needs a hint that isn't already on the screen, and the shortcuts' help sheet, since each face shows its key. The chart is drawn by hand, as this copy of Stet has no part for one.
+It uses Stet's look, icons, data_table, dialog, tabs, toasts and shortcuts. The register turns data_table's cards off, as they'd give a pupil several rows on a phone. It leaves out tooltips, since nothing needs a hint that isn't already on the screen, and the shortcuts' help sheet, since each face shows its key. The chart is drawn by hand, as this copy of Stet has no part for one.
