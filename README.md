@@ -31,8 +31,19 @@ On an ordinary day, knowing a face is enough. On twins day, you need its name to
 - **One lesson at most,** saved at every step. The welcome screen says how far it had got, and "Carry on" goes to the pupil who was being introduced, the levitation or the first unanswered call.
 - **Giving up asks first,** whether by "Staff room" or by beginning another class. A class that's given up stays met.
 - **Tabs share the lesson.** One that's behind catches up, and takes no answer in doing so. If its lesson has been given up, it returns to the welcome screen.
-- **The marks are saved with the last answer.** The welcome screen then offers "See your report", until you leave that report by "Staff room" or begin another class. Neither asks. "Staff room" during the last verdict doesn't ask either, and the report waits. A report that's open stays open, whatever other tabs do.
+- **The marks are saved with the last answer.** The welcome screen then offers "See your report", until you leave that report by "Staff room" or begin another class, neither of which asks, or clear your marks. "Staff room" during the last verdict doesn't ask either, and the report waits. A report that's open stays open, whatever other tabs do.
 - **A reload asks only if the lesson couldn't be saved.** The tab then plays on by itself, and tries again at each step. Its earlier save is removed, since that would lead back to a pupil or a call that you've passed.
+
+## Clearing your marks
+
+- **"Clear my marks" is on the welcome screen whenever a finished class is saved.** It asks first, and counts both days together. "Keep them" has the focus, and dismissing the question keeps them too.
+- **A yes deletes every saved class, and a report that's waiting.** They don't come back, and aren't reported as lost. Each day's totals return once two more of its classes are finished.
+- **A yes covers only the classes that the question counted.** If another tab finishes one while it's open, it's asked again with the new count.
+- **A cleared class stays met,** so a link to it still gives you a new one.
+- **An unfinished lesson is left as it is,** and counts when it's finished. A report that's open in another tab stays open, without its totals.
+- **If the browser won't make the change, the page says so, and the marks stay.** That includes a browser with no room to note that their classes have been met.
+
+On a screen of 390 by 760, all of "Meet the class" shows without scrolling, on either day, so long as no lesson is kept and no warning shows. "Clear my marks" may be below the fold.
 
 ## Limits
 
