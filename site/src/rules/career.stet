@@ -1,5 +1,6 @@
 // The marks of every class that has been finished. One class is mostly luck, but several aren't.
 import json { Json }
+import ./bookmark { Bookmark }
 import ./lineup { Disguise }
 import ./marks { Comparison, Marks, Tally }
 import ./roster { ClassId, Day }
@@ -12,17 +13,28 @@ pub data Taught { id: ClassId, marks: Marks }
 pub Taught is Json
 
 // A loss is saved with the marks until it's told, since the next save leaves no other trace of it.
-pub data Career { classes: List<Taught> = [], has_untold_loss: Bool = false }
+// `cleared` names the classes whose marks have been deleted, so that no tab or kept report can
+// save them again.
+pub data Career {
+  classes: List<Taught> = [],
+  has_untold_loss: Bool = false,
+  cleared: List<ClassId> = [],
+}
+
 pub Career is Json
 
 // Keeps each class that can be read, and notes a loss unless that's all there was.
 pub fn read_career(text: Str) -> Career? {
-  whole = json.try_decode<Career>(text) else Career { has_untold_loss: true }
+  whole = json.try_decode<Career>(text) else Career {
+    has_untold_loss: true,
+    cleared: salvage<ClassId>(text.cut_text(`"cleared"`).1 else ""),
+  }
 
   // A list whose name is damaged reads as an empty one.
   classes =
     first_of_each(if whole.classes.is_empty() { salvage<Taught>(text) } else { whole.classes })
-  Career { classes, has_untold_loss: whole.has_untold_loss or classes.size != whole.classes.size }
+  has_untold_loss = whole.has_untold_loss or classes.size != whole.classes.size
+  Career { ..whole, classes, has_untold_loss }
 }
 
 fn first_of_each(found: [Taught]) -> List<Taught> {
@@ -43,15 +55,33 @@ fn first_of_each(found: [Taught]) -> List<Taught> {
   classes
 }
 
-pub fn Career.has_taught(self, id: ClassId) -> Bool { @classes.any(class => class.id == id) }
+// That's still so once its marks have been cleared.
+pub fn Career.has_taught(self, id: ClassId) -> Bool {
+  @classes.any(class => class.id == id) or @cleared.has(id)
+}
 
 // Only the first try at a class counts, since a second has had more than one look.
 pub fn Career.add(edit self, class: Taught) {
-  spec is_new = every earlier in old @classes { earlier.id != class.id }
+  spec is_new = not old @cleared.has(class.id)
+    and every earlier in old @classes { earlier.id != class.id }
   claim @classes == if is_new { old @classes + [class] } else { old @classes }
-  claim @has_untold_loss == old @has_untold_loss
+  claim @has_untold_loss == old @has_untold_loss and @cleared == old @cleared
 
   if not @has_taught(class.id) { @classes.push(class) }
+}
+
+// The classes of both days that have marks, or whose kept report would save them.
+pub fn Career.marked_classes(self, kept: Bookmark?) -> List<ClassId> {
+  var ids = @classes.map(class => class.id)
+  if kept is some(report) and report.is_finished() and not @has_taught(report.id) {
+    ids.push(report.id)
+  }
+
+  ids
+}
+
+pub fn Career.after_clearing(self, kept: Bookmark?) -> Career {
+  Career { cleared: @cleared + @marked_classes(kept) }
 }
 
 // How many of this day's classes have been finished.

@@ -60,3 +60,37 @@ test "no damaged character moves a class to the other day" {
     expect career.classes == [class] or career == Career { has_untold_loss: true }
   }
 }
+
+fn taught(number: Int, day: Day = :ordinary) -> Taught {
+  Taught { id: ClassId { number, size: :small, day }, marks: out_of(4, [4, 3, 2, 1]) }
+}
+
+fn after_calls(calls: Int, class: Taught) -> Bookmark {
+  Bookmark { id: class.id, progress: :calling(List.filled(calls, 0)) }
+}
+
+test "clearing takes both days and a kept report, and none of them can be added again" {
+  (ordinary, twins, waiting, fresh) = (taught(1), taught(1, day: :twins), taught(2), taught(3))
+  before = Career { classes: [ordinary, twins], has_untold_loss: true }
+  var career = before.after_clearing(after_calls(16, waiting))
+  expect career == Career { cleared: [ordinary.id, twins.id, waiting.id] }
+  expect read_career(json.encode(career)) == career
+
+  for class in [ordinary, twins, waiting, fresh] { career.add(class) }
+  expect career.classes == [fresh]
+  expect career.after_clearing(none).cleared == [ordinary.id, twins.id, waiting.id, fresh.id]
+}
+
+test "a kept lesson counts as a marked class only if it's finished, and only once" {
+  career = Career { classes: [taught(1)], cleared: [taught(2).id] }
+  (calls, number, marked) =
+    each<(Int, Int, List<Int>)>((15, 3, [1]), (16, 3, [1, 3]), (16, 1, [1]), (16, 2, [1]))
+  expect career.marked_classes(after_calls(calls, taught(number))).map(id => Int(id.number))
+    == marked
+}
+
+test "damage to a class's marks doesn't forget which classes were cleared" {
+  career = Career { classes: [taught(1), taught(2, day: :twins)], cleared: [taught(3).id] }
+  expect read_career(json.encode(career).replace("twins_small", "chalk dust"))
+    == Career { classes: [taught(1)], has_untold_loss: true, cleared: [taught(3).id] }
+}
