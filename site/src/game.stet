@@ -1,7 +1,9 @@
 // The lesson that's being played, and the only ways to change it.
+import json
 import storage
 import tab as own_tab
 import widgets/dialog
+import widgets/toasts
 import ./rules/bookmark { Bookmark }
 import ./rules/career { Career, Taught, read_career }
 import ./rules/lesson { Lesson }
@@ -20,7 +22,9 @@ pub live is_under_way = @lesson is some(lesson) and lesson.stage != :reporting
 // Whether the latest step of this tab's lesson was saved. If not, the tab plays on by itself.
 pub var is_kept = false
 
-live saved = storage.slot("career", Career {}, from_text: read_career)
+const career_key = "career"
+
+live saved = storage.slot(career_key, Career {}, from_text: read_career)
 pub live career = @saved.value
 
 // Returns true once for each time that saved marks have been lost.
@@ -90,7 +94,10 @@ pub fn inspect_shelf() {
     shelf.is_damaged()
   }
 
-  if @has_dropped_lesson { return shelf.clear() }
+  if @has_dropped_lesson {
+    shelf.clear()
+    return
+  }
 
   // The last answer and the marks are two saves, and the second may have failed or been damaged.
   if kept is some(lesson) and lesson.is_finished() { record(lesson) }
@@ -211,4 +218,36 @@ fn record(finished: Lesson) {
   if @career.has_taught(finished.id) { return }
   class = Taught { id: finished.id, marks: mark(finished.answers) }
   @saved.change(it => it.add(class))
+}
+
+pub live has_marks = not @career.marked_classes(shelf.bookmark).is_empty()
+
+pub action clear_marks() {
+  skip if running
+
+  if not await confirm_clearing(@career.marked_classes(shelf.look()).size) { return }
+  if erase_marks() {
+    toasts.show("Your marks have been cleared.", kind: :success)
+  } else {
+    toasts.show("Your marks couldn’t be cleared.", kind: :error)
+  }
+}
+
+fn confirm_clearing(count: Int) -> Bool {
+  await dialog.confirm(
+    "Clear the marks of {count.with_noun("class", "classes")}?",
+    accept: "Clear them",
+    decline: "Keep them",
+    is_destructive: true,
+  )
+}
+
+// Returns false if the browser wouldn't make the change. This goes round the slot, which would show
+// the marks as gone even then.
+pub fn erase_marks() -> Bool {
+  emptied = @career.after_clearing(shelf.look())
+  if not Storage.set(:local, career_key, json.encode(emptied)) { return false }
+  if shelf.look() is some(kept) and kept.is_finished() { shelf.clear() }
+  @saved.read_again()
+  true
 }

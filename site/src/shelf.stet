@@ -25,7 +25,8 @@ pub fn put(newer: Bookmark) -> Bool {
   is_saved
 }
 
-pub fn clear() {
-  _ = Storage.set(:local, key, none)
+// Returns false if the browser wouldn't remove it.
+pub fn clear() -> ignorable Bool {
   @bookmark = none
+  Storage.set(:local, key, none)
 }

@@ -29,6 +29,7 @@ h1 span { display: block }
 .letter h2 { font-style: italic }
 .choices { display: grid; gap: 0.55rem; text-align: center }
 .invitation { color: var(--primary-text); font: italic bold 1rem var(--font-heading) }
+.clear { grid-column: -2; justify-self: center; padding: 0.3rem 0.75rem; color: inherit; font-size: 0.875rem; font-weight: normal; text-decoration: underline; opacity: 0.75 }
 .segmented { width: 100% }
 .segmented button { flex: 1 }
 

@@ -68,6 +68,9 @@ pub view WelcomeNote() {
       }
     </div>
     <Choices code={@code} day={edit @day}/>
+    if game.has_marks {
+      <button class="link clear" on.click={game.clear_marks()}>"Clear my marks"</button>
+    }
   </div>
 }
 

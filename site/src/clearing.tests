@@ -1,0 +1,147 @@
+// Clears the marks on the page.
+import test_tabs { BrowserTab, css, open_tab, role, wait }
+import ./teacher { follow_link, learn_class, press_keys, teach_class }
+
+with test_tabs
+
+const button = "Clear my marks"
+const cleared = "Your marks have been cleared."
+const all_right = "0000 0000 0000 0000"
+
+// Gets every call of each of these classes right, and stops at the last one's report.
+fn finish(tab: BrowserTab, codes: [Str]) {
+  for code in codes {
+    tab.visit("/?class={code}")
+    _ = teach_class(tab, all_right)
+  }
+}
+
+fn question(tab: BrowserTab) -> List<Text> { tab.texts(css("dialog h2")) }
+
+fn clear_marks(tab: BrowserTab, classes: Str) {
+  tab.click(button)
+  expect question(tab) == ["Clear the marks of {classes}?"]
+  tab.click("Clear them")
+}
+
+// What the report offers to chart. That's nothing if it has no totals.
+fn spans(tab: BrowserTab) -> List<Text> { tab.texts(css(".marks [role=tab]")) }
+
+fn bars(tab: BrowserTab) -> List<Text> { tab.texts(css(".count")) }
+
+// Whether the welcome screen shows, with nothing to clear, no report waiting and no warning.
+fn is_afresh(tab: BrowserTab) -> Bool {
+  tab.is_visible("Dear Substitute,")
+    and not tab.is_visible(button)
+    and not tab.is_visible("See your report")
+    and tab.texts(css(".loss")) == []
+}
+
+test "there's nothing to clear until a class is finished" {
+  tab = follow_link("small-417").tab
+  expect is_afresh(open_tab("/"))
+  press_keys(tab, "4331 4")
+  tab.visit("/")
+  expect tab.is_visible("Carry on") and is_afresh(tab)
+}
+
+test "the question counts both days, and the marks stay unless the answer is yes" {
+  set_time_limit(120s)
+  tab = open_tab("/")
+  finish(tab, ["small-1", "small-2", "twins-small-1"])
+  tab.click("Staff room")
+  tab.click(button)
+  expect question(tab) == ["Clear the marks of 3 classes?"]
+  tab.click("Keep them")
+  tab.click(button)
+  tab.press("escape")
+  expect question(tab) == [] and not tab.is_visible(cleared)
+
+  finish(tab, ["small-3"])
+  tab.click("All 3 classes")
+  expect bars(tab) == List.filled(4, "12 of 12")
+}
+
+test "a yes clears both days, whose totals start afresh" {
+  set_time_limit(180s)
+  tab = open_tab("/")
+  finish(tab, ["small-1", "small-2", "twins-small-1"])
+  tab.click("Staff room")
+  clear_marks(tab, "3 classes")
+  expect tab.is_visible(cleared) and is_afresh(tab)
+  tab.visit("/")
+  expect not tab.is_visible(cleared) and is_afresh(tab)
+
+  tab.visit("/?class=small-417")
+  tab.click("Meet the class")
+  _ = learn_class(tab)
+  press_keys(tab, "1331 4234 4421 2124")
+  expect tab.texts(css("h1")) == ["You got 15 of 16 calls right."] and spans(tab) == []
+
+  finish(tab, ["small-3"])
+  expect spans(tab) == ["This class", "All 2 classes"]
+  tab.click("All 2 classes")
+  expect bars(tab) == ["8 of 8", "7 of 8", "8 of 8", "8 of 8"]
+  finish(tab, ["twins-small-2"])
+  expect spans(tab) == []
+}
+
+test "a report that's waiting goes with the marks" {
+  set_time_limit(120s)
+  tab = open_tab("/")
+  finish(tab, ["small-1"])
+  tab.visit("/")
+  expect tab.is_visible("See your report")
+  clear_marks(tab, "1 class")
+  expect is_afresh(tab)
+  tab.reload()
+  expect is_afresh(tab)
+  finish(tab, ["small-2"])
+  expect spans(tab) == []
+}
+
+test "an unfinished lesson is left as it is, and counts when it's finished" {
+  set_time_limit(120s)
+  tab = open_tab("/", browser: "own")
+  finish(tab, ["small-1"])
+  tab.close()
+  playing = follow_link("small-417").tab
+  press_keys(playing, "4331 4")
+  playing.visit("/")
+  clear_marks(playing, "1 class")
+  playing.click("Carry on")
+  expect playing.is_visible("Call 6 of 16") and playing.is_visible("Which one is Noor?")
+
+  wait(1s)
+  press_keys(playing, "234 4421 2124")
+  expect playing.texts(css("h1")) == ["You got 16 of 16 calls right."] and spans(playing) == []
+  finish(playing, ["small-2"])
+  playing.click("All 2 classes")
+  expect bars(playing) == List.filled(4, "8 of 8")
+}
+
+test "a report that's open in another tab stays open, but loses its totals" {
+  set_time_limit(120s)
+  first = open_tab("/")
+  finish(first, ["small-1", "small-2"])
+  first.click("All 2 classes")
+  second = open_tab("/")
+  clear_marks(second, "2 classes")
+  expect first.texts(css("h1")) == ["You got 16 of 16 calls right."]
+  expect bars(first) == List.filled(4, "4 of 4") and spans(first) == []
+
+  _ = teach_class(first, all_right)
+  expect first.count(css(".report")) == 1 and spans(first) == []
+  second.click(button)
+  expect question(second) == ["Clear the marks of 1 class?"]
+}
+
+test "a cleared class stays met, even if only its marks said so" {
+  tab = open_tab("/")
+  finish(tab, ["small-1"])
+  tab.store(:local, "looks", none)
+  tab.reload()
+  clear_marks(tab, "1 class")
+  tab.reload()
+  expect tab.is_visible("You’ve met that class. Here’s a new one.") and is_afresh(tab)
+}
