@@ -1,6 +1,8 @@
 // Clears the marks on the page.
-import test_tabs { BrowserTab, css, open_tab, role, wait }
-import ./teacher { follow_link, learn_class, press_keys, teach_class }
+import test_tabs { BrowserTab, css, open_blank_tab, open_tab, role, wait }
+import ./teacher {
+  copy_storage_unheard, follow_link, keys_for_417, learn_class, press_keys, teach_class,
+}
 
 with test_tabs
 
@@ -144,4 +146,109 @@ test "a cleared class stays met, even if only its marks said so" {
   clear_marks(tab, "1 class")
   tab.reload()
   expect tab.is_visible("You’ve met that class. Here’s a new one.") and is_afresh(tab)
+}
+
+test "a yes doesn't clear a class that another tab finished while the question was open" {
+  set_time_limit(120s)
+  (playing, asking) = (open_tab("/"), open_tab("/"))
+  finish(playing, ["small-1"])
+  asking.click(button)
+  finish(playing, ["small-2"])
+  expect question(asking) == ["Clear the marks of 1 class?"]
+  asking.click("Clear them")
+  expect question(asking) == ["Clear the marks of 2 classes?"] and not asking.is_visible(cleared)
+
+  is_yes = each(true, false)
+  asking.click(if is_yes { "Clear them" } else { "Keep them" })
+  expect is_afresh(asking) == is_yes and playing.is_visible("All 2 classes") != is_yes
+}
+
+test "two tabs can both say yes" {
+  (first, second) = (open_tab("/"), open_tab("/"))
+  finish(first, ["small-1"])
+  first.reload()
+  for tab in [first, second] { tab.click(button) }
+  for tab in [first, second] {
+    tab.click("Clear them")
+    expect tab.is_visible(cleared) and is_afresh(tab)
+  }
+}
+
+type Hearing = at_once | on_waking | never_told
+type Unsaved = nothing | marks | marks_and_report
+
+test "cleared marks don't come back from a tab that missed it, or that couldn't save them" {
+  set_time_limit(180s)
+  hearing = each(Hearing.at_once, :on_waking, :never_told)
+  unsaved = each(Unsaved.nothing, :marks, :marks_and_report)
+  behind = open_tab("/", browser: "own")
+  finish(behind, ["small-1"])
+  behind.visit("/?class=small-417")
+  behind.click("Meet the class")
+  _ = learn_class(behind)
+  press_keys(behind, "1331 4234 4421 212")
+  behind.set_storage_full(unsaved != :nothing)
+  press_keys(behind, "4")
+  behind.set_storage_full(false)
+  places = `[0,2,2,0,3,1,2,3,3,3,1,0,1,0,1,3]`
+  report = `{"id":{"number":417,"size":"small"},"progress":{"calling":` + places + "}}"
+  if unsaved == :marks { behind.store(:local, "lesson", report) }
+  expect spans(behind) == ["This class", "All 2 classes"]
+
+  if hearing == :on_waking { behind.hide() }
+  tab = open_blank_tab(browser: if hearing == :at_once { "own" } else { "out of earshot" })
+  copy_storage_unheard(behind, tab)
+  tab.visit("/")
+  clear_marks(tab, if unsaved == :marks_and_report { "1 class" } else { "2 classes" })
+  copy_storage_unheard(tab, behind)
+  if hearing == :on_waking { behind.show() }
+  expect hearing == :never_told or spans(behind) == []
+
+  _ = teach_class(behind, all_right)
+  expect behind.count(css(".report")) == 1 and spans(behind) == []
+  behind.click("Staff room")
+  behind.reload()
+  behind.click(button)
+  expect question(behind) == ["Clear the marks of 1 class?"] and behind.texts(css(".loss")) == []
+}
+
+test "a tab that couldn't save its marks counts them with the other tabs', and clears them all" {
+  set_time_limit(120s)
+  tab = open_tab("/")
+  tab.set_storage_full(true)
+  _ = teach_class(tab, all_right)
+  tab.click("Staff room")
+  tab.set_storage_full(false)
+  other = open_tab("/")
+  finish(other, ["small-1"])
+  other.click("Staff room")
+
+  clear_marks(tab, "2 classes")
+  expect is_afresh(tab) and is_afresh(other)
+  _ = teach_class(tab, all_right)
+  expect spans(tab) == [] and other.is_visible(button)
+}
+
+test "a class that's cleared during its last verdict shows its report, and doesn't count again" {
+  playing = follow_link("small-417").tab
+  tab = open_tab("/", browser: "own")
+  press_keys(playing, "4331 4234 4421 212")
+  playing.press("4")
+  clear_marks(tab, "1 class")
+  wait(2s)
+  expect playing.texts(css("h1")) == ["You got 16 of 16 calls right."] and is_afresh(tab)
+  if each(true, false) { playing.click("Staff room") } else { playing.reload() }
+  expect is_afresh(playing) and is_afresh(tab)
+}
+
+test "a report that outlasts its cleared marks goes quietly, and doesn't save them again" {
+  tab = follow_link("small-417").tab
+  press_keys(tab, keys_for_417)
+  report = tab.stored(:local, "lesson")
+  tab.reload()
+  clear_marks(tab, "1 class")
+  tab.store(:local, "lesson", report)
+  tab.store(:local, "looks", none)
+  tab.reload()
+  expect is_afresh(tab)
 }

@@ -27,6 +27,19 @@ const career_key = "career"
 live saved = storage.slot(career_key, Career {}, from_text: read_career)
 pub live career = @saved.value
 
+fn stored_career() -> Career {
+  read_career(Storage.get(:local, career_key) else return Career {}) else panic("any text is read")
+}
+
+// Once a slot's save has failed, it keeps its own value whatever other tabs save. It mustn't go on
+// keeping marks from before a clearing.
+fn read_marks_again() {
+  @saved.read_again()
+  if not @saved.has_failed { return }
+  stored = stored_career()
+  if stored.cleared.size > @career.cleared.size { @saved.set(stored) }
+}
+
 // Returns true once for each time that saved marks have been lost.
 pub fn take_news_of_loss() -> Bool {
   @career.has_untold_loss and @saved.change(it => replace(edit it.has_untold_loss, false))
@@ -85,8 +98,9 @@ pub var has_dropped_lesson = false
 // Drops the kept lesson if it can't be read, or if no play could have left it there.
 pub fn inspect_shelf() {
   // This tab may not have heard yet of the saves that went with it.
-  @saved.read_again()
+  read_marks_again()
   @looks.read_again()
+  _ = drop_cleared_report()
   kept = shelf.look().map(bookmark => Lesson.resume(bookmark))
   @has_dropped_lesson = if kept is some(lesson) {
     not fits_history(lesson)
@@ -160,11 +174,13 @@ fn keep() {
 }
 
 live other_tabs = storage.watch(shelf.key, on.outside_change: hear_other_tabs())
+live other_tabs_marks = storage.watch(career_key, on.outside_change: read_marks_again())
 
 // A tab that's frozen in the background misses what the others save.
 task hear_on_waking {
   run while own_tab.visible
 
+  read_marks_again()
   hear_other_tabs()
 }
 
@@ -215,6 +231,7 @@ task call_next_name {
 fn record(finished: Lesson) {
   proved require finished.is_finished()
 
+  read_marks_again()
   if @career.has_taught(finished.id) { return }
   class = Taught { id: finished.id, marks: mark(finished.answers) }
   @saved.change(it => it.add(class))
@@ -225,12 +242,28 @@ pub live has_marks = not @career.marked_classes(shelf.bookmark).is_empty()
 pub action clear_marks() {
   skip if running
 
-  if not await confirm_clearing(@career.marked_classes(shelf.look()).size) { return }
+  var counted = newest_career().marked_classes(shelf.look())
+  if counted.is_empty() { return }
+
+  // Another tab may finish a class while the question is open, and that one needs a yes too.
+  loop {
+    if not await confirm_clearing(counted.size) { return }
+    agreed = Set.of(counted)
+    counted = newest_career().marked_classes(shelf.look())
+    if counted.all(id => agreed.has(id)) { break }
+  }
+
   if erase_marks() {
     toasts.show("Your marks have been cleared.", kind: :success)
   } else {
     toasts.show("Your marks couldn’t be cleared.", kind: :error)
   }
+}
+
+// What's saved now, with any marks that this tab couldn't save.
+fn newest_career() -> Career {
+  read_marks_again()
+  if @saved.has_failed { stored_career().with_unsaved(@career.classes) } else { @career }
 }
 
 fn confirm_clearing(count: Int) -> Bool {
@@ -245,9 +278,15 @@ fn confirm_clearing(count: Int) -> Bool {
 // Returns false if the browser wouldn't make the change. This goes round the slot, which would show
 // the marks as gone even then.
 pub fn erase_marks() -> Bool {
-  emptied = @career.after_clearing(shelf.look())
+  emptied = newest_career().after_clearing(shelf.look())
   if not Storage.set(:local, career_key, json.encode(emptied)) { return false }
-  if shelf.look() is some(kept) and kept.is_finished() { shelf.clear() }
-  @saved.read_again()
+  read_marks_again()
+  _ = drop_cleared_report()
   true
+}
+
+// Returns false if the browser wouldn't remove it.
+fn drop_cleared_report() -> Bool {
+  kept = shelf.look() else return true
+  if kept.is_finished() and @career.cleared.has(kept.id) { shelf.clear() } else { true }
 }

@@ -1,7 +1,7 @@
 import json
 import random
 import test_tabs { BrowserTab, css, open_blank_tab, open_tab, role, wait }
-import ./teacher { Teacher, follow_link, keys_for_417, learn_class, press_keys }
+import ./teacher { Teacher, copy_storage_unheard, follow_link, keys_for_417, learn_class, press_keys }
 
 with test_tabs
 
@@ -33,12 +33,6 @@ fn take_step(tab: BrowserTab, key: Int) {
 }
 
 fn take_offer(tab: BrowserTab) { tab.click("Carry on") }
-
-fn copy_storage_unheard(from: BrowserTab, to: BrowserTab) {
-  for key in from.stored_keys(:local) + to.stored_keys(:local) {
-    to.store(:local, key, from.stored(:local, key), is_heard: false)
-  }
-}
 
 type Interruption = reload | new_tab | taking_turns | frozen_tab
 

@@ -139,3 +139,10 @@ pub fn Teacher.bar(self) -> Int {
   is_by_spacing = @lineup().all(seen => seen.features == @pupil_called().features)
   2 * Int(is_by_spacing) + @tab.count(css(".lineup.inverted"))
 }
+
+// Gives one browser what another has saved, as a frozen tab would find it.
+pub fn copy_storage_unheard(from: BrowserTab, to: BrowserTab) {
+  for key in from.stored_keys(:local) + to.stored_keys(:local) {
+    to.store(:local, key, from.stored(:local, key), is_heard: false)
+  }
+}

@@ -70,6 +70,11 @@ pub fn Career.add(edit self, class: Taught) {
   if not @has_taught(class.id) { @classes.push(class) }
 }
 
+// Adds the classes that a tab remembers, unless they're here already.
+pub fn Career.with_unsaved(self, remembered: [Taught]) -> Career {
+  Career { ..self, classes: first_of_each(@classes + remembered) }
+}
+
 // The classes of both days that have marks, or whose kept report would save them.
 pub fn Career.marked_classes(self, kept: Bookmark?) -> List<ClassId> {
   var ids = @classes.map(class => class.id)
