@@ -252,3 +252,31 @@ test "a report that outlasts its cleared marks goes quietly, and doesn't save th
   tab.reload()
   expect is_afresh(tab)
 }
+
+test "without storage, the page says that the marks couldn't be cleared, and they stay" {
+  set_time_limit(120s)
+  tab = open_tab("/")
+  tab.set_storage_full(true)
+  _ = teach_class(tab, all_right)
+  tab.click("Staff room")
+  clear_marks(tab, "1 class")
+  expect tab.is_visible("Your marks couldn’t be cleared.") and not tab.is_visible(cleared)
+  expect tab.is_visible(button)
+  _ = teach_class(tab, all_right)
+  expect spans(tab) == ["This class", "All 2 classes"]
+}
+
+test "clearing leaves no copy of damaged marks, and no warning about them" {
+  set_time_limit(120s)
+  tab = open_tab("/")
+  finish(tab, ["small-1", "twins-small-2"])
+  saved = tab.stored(:local, "career") else panic("the classes were saved")
+  tab.store(:local, "career", saved.replace(`"small"`, "chalk dust"))
+  tab.reload()
+  expect tab.texts(css(".loss")) == ["Some saved marks couldn’t be read."]
+  expect tab.stored_keys(:local) == ["career", "career.replaced", "lesson", "looks"]
+
+  clear_marks(tab, "1 class")
+  expect is_afresh(tab) and tab.stored_keys(:local) == ["career", "looks"]
+  expect tab.stored(:local, "career")?.contains("marks") == false
+}

@@ -100,7 +100,10 @@ pub fn inspect_shelf() {
   // This tab may not have heard yet of the saves that went with it.
   read_marks_again()
   @looks.read_again()
-  _ = drop_cleared_report()
+  if shelf.look() is some(report) and report.is_finished() and @career.cleared.has(report.id) {
+    shelf.clear()
+  }
+
   kept = shelf.look().map(bookmark => Lesson.resume(bookmark))
   @has_dropped_lesson = if kept is some(lesson) {
     not fits_history(lesson)
@@ -275,18 +278,21 @@ fn confirm_clearing(count: Int) -> Bool {
   )
 }
 
-// Returns false if the browser wouldn't make the change. This goes round the slot, which would show
-// the marks as gone even then.
+// Returns false, with nothing changed, if the browser refuses. This goes round the slot, which
+// would show the marks as gone even then.
 pub fn erase_marks() -> Bool {
-  emptied = newest_career().after_clearing(shelf.look())
+  kept = shelf.look()
+  emptied = newest_career().after_clearing(kept)
+  earlier = Storage.get(:local, career_key)
   if not Storage.set(:local, career_key, json.encode(emptied)) { return false }
-  read_marks_again()
-  _ = drop_cleared_report()
-  true
-}
+  if kept is some(report) and report.is_finished() and not shelf.clear() {
+    _ = Storage.set(:local, career_key, earlier)
+    _ = shelf.look()
+    return false
+  }
 
-// Returns false if the browser wouldn't remove it.
-fn drop_cleared_report() -> Bool {
-  kept = shelf.look() else return true
-  if kept.is_finished() and @career.cleared.has(kept.id) { shelf.clear() } else { true }
+  // A slot sets damaged text aside under these keys, with the marks that are in it.
+  for aside in ["unread", "replaced"] { _ = Storage.set(:local, "{career_key}.{aside}", none) }
+  read_marks_again()
+  true
 }

@@ -36,6 +36,11 @@ pub view WelcomeNote() {
   task look_for_loss {
     game.inspect_shelf()
     @has_lost_marks = game.take_news_of_loss()
+
+    // Once the marks have been cleared, the warning would seem to be about those.
+    cleared = game.career.cleared.size
+    await until game.career.cleared.size > cleared
+    @has_lost_marks = false
   }
 
   <div class="welcome">
