@@ -46,6 +46,7 @@
 
 @media (orientation: portrait) {
   .room { min-height: 24rem }
+  .shrinking { min-height: 12.5rem }
 }
 
 @media (height < 30rem) {

@@ -14,7 +14,7 @@ pub view Classroom() {
   live is_enchanted = game.lesson is some(lesson) and lesson.stage is not :meeting(_)
   live is_floating = game.lesson is some(lesson) and is_spell_holding(lesson)
 
-  <Room is_enchanted={@is_enchanted} is_floating={@is_floating}>
+  <Room is_enchanted={@is_enchanted} is_floating={@is_floating} can_shrink={game.lesson is none}>
     if game.lesson is some(lesson) { <Scene lesson={lesson}/> } else { <WelcomeScene/> }
   </Room>
   <div class="floor">

@@ -42,6 +42,17 @@ h1 span { display: block }
   .extra-1 { display: none }
   .extra-2 { inset-inline: 0; margin-inline: auto }
   .extra-3 { right: 3% }
+
+  /* In a room that has shrunk, the title takes one line, and the children get what's left. */
+  @container (height < 24rem) {
+    .title { inset: auto 4% 0.6rem; height: 5.9rem; padding: 0; border-width: 0.4rem; font-size: min(0.75rem, 3.1cqw) }
+    h1 { font-size: 2.6em }
+    h1 span { display: inline-block }
+    .small-words { margin: 0 0.4em 0 0; font-size: 0.5em }
+    .extra { width: min(68cqh - 4.6rem, 28cqw) }
+    .extra-0 { left: 6% }
+    .extra-3 { right: 6% }
+  }
 }
 
 @media (width < 44rem) {
