@@ -4,6 +4,7 @@ import widgets/dialog
 import widgets/shortcuts { Command }
 import widgets/toasts
 import ./game
+import ./rules/career { Career }
 import ./rules/lesson { Lesson }
 import ./rules/lineup { lineup_size }
 import ./screens/classroom { Classroom }
@@ -23,6 +24,10 @@ claim before shelf.put(bookmark) {
 }
 
 claim before game.give_up(_) { dialog.confirm returned true }
+
+// Marks are only cleared after a yes to the question about them.
+claim before game.erase_marks() { game.confirm_clearing returned true }
+claim never uses Career.after_clearing except [game.erase_marks]
 
 const picks = List.filled_by(lineup_size, place => Command {
   id: place,

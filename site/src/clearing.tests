@@ -313,3 +313,22 @@ fn expect_first_screen(tab: BrowserTab) {
   expect children.size == 3
   expect children.all(child => child.height >= 80.0 and child.y + child.height <= title.y)
 }
+
+test "a double click, or Enter twice or held, isn't a yes" {
+  set_time_limit(120s)
+  tab = open_tab("/")
+  finish(tab, ["small-1"])
+  tab.click("Staff room")
+  tab.double_click(button)
+  expect question(tab) == ["Clear the marks of 1 class?"] and tab.is_focused("Keep them")
+  tab.press("enter")
+  expect question(tab) == []
+
+  tab.focus(button)
+  tab.key_down("enter")
+  tab.key_repeat("enter")
+  tab.key_up("enter")
+  expect question(tab) == ["Clear the marks of 1 class?"]
+  tab.reload()
+  expect tab.is_visible(button)
+}

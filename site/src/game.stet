@@ -269,7 +269,9 @@ fn newest_career() -> Career {
   if @saved.has_failed { stored_career().with_unsaved(@career.classes) } else { @career }
 }
 
-fn confirm_clearing(count: Int) -> Bool {
+pub fn confirm_clearing(count: Int) -> Bool {
+  claim if result { dialog.confirm returned true }
+
   await dialog.confirm(
     "Clear the marks of {count.with_noun("class", "classes")}?",
     accept: "Clear them",

@@ -1,7 +1,9 @@
 import json
 import random
 import test_tabs { BrowserTab, css, open_blank_tab, open_tab, role, wait }
-import ./teacher { Teacher, copy_storage_unheard, follow_link, keys_for_417, learn_class, press_keys }
+import ./teacher {
+  Teacher, copy_storage_unheard, follow_link, keys_for_417, learn_class, press_keys,
+}
 
 with test_tabs
 

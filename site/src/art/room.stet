@@ -4,8 +4,18 @@ type Prop = books | apple | ink | globe
 
 // `is_enchanted` tints the air, and `is_floating` lifts whatever is loose. `can_shrink` lets it
 // give up more of a phone's screen to what's below it.
-pub view Room(is_enchanted: Bool = false, is_floating: Bool = false, can_shrink: Bool = false, children: view()) {
-  <div class="room" class.enchanted={is_enchanted} class.floating={is_floating} class.shrinking={can_shrink}>
+pub view Room(
+  is_enchanted: Bool = false,
+  is_floating: Bool = false,
+  can_shrink: Bool = false,
+  children: view(),
+) {
+  <div
+    class="room"
+    class.enchanted={is_enchanted}
+    class.floating={is_floating}
+    class.shrinking={can_shrink}
+  >
     <Wall/>
     <div class="haze">
       for spark in 0..18 {

@@ -72,11 +72,31 @@ pub fn Career.add(edit self, class: Taught) {
 
 // Adds the classes that a tab remembers, unless they're here already.
 pub fn Career.with_unsaved(self, remembered: [Taught]) -> Career {
+  claim result.cleared == @cleared
+  claim result.classes.all_distinct(class => class.id)
+  claim every class in @classes + remembered {
+    any kept in result.classes { kept.id == class.id }
+  }
+
+  claim every kept in result.classes { @classes.has(kept) or remembered.has(kept) }
+
   Career { ..self, classes: first_of_each(@classes + remembered) }
+}
+
+spec fn is_report_of(kept: Bookmark?, id: ClassId) -> Bool {
+  kept is some(report) and report.id == id and report.is_finished()
 }
 
 // The classes of both days that have marks, or whose kept report would save them.
 pub fn Career.marked_classes(self, kept: Bookmark?) -> List<ClassId> {
+  claim every id: ClassId {
+    result.has(id)
+      == ((any class in @classes { class.id == id })
+        or is_report_of(kept, id) and not @cleared.has(id))
+  }
+
+  claim if @classes.all_distinct(class => class.id) { result.all_distinct(id => id) }
+
   var ids = @classes.map(class => class.id)
   if kept is some(report) and report.is_finished() and not @has_taught(report.id) {
     ids.push(report.id)
@@ -86,6 +106,11 @@ pub fn Career.marked_classes(self, kept: Bookmark?) -> List<ClassId> {
 }
 
 pub fn Career.after_clearing(self, kept: Bookmark?) -> Career {
+  claim result.classes.is_empty() and not result.has_untold_loss
+  claim every id: ClassId {
+    result.cleared.has(id) == (@has_taught(id) or is_report_of(kept, id))
+  }
+
   Career { cleared: @cleared + @marked_classes(kept) }
 }
 
