@@ -332,3 +332,31 @@ test "a double click, or Enter twice or held, isn't a yes" {
   tab.reload()
   expect tab.is_visible(button)
 }
+
+test "a tab that missed a clearing doesn't ask about marks that have gone" {
+  stale = open_tab("/")
+  finish(stale, ["small-1"])
+  stale.reload()
+  elsewhere = open_blank_tab(browser: "elsewhere")
+  copy_storage_unheard(stale, elsewhere)
+  elsewhere.visit("/")
+  clear_marks(elsewhere, "1 class")
+  copy_storage_unheard(elsewhere, stale)
+  stale.click(each(button, "See your report"))
+  expect question(stale) == [] and is_afresh(stale)
+}
+
+test "a tab clears the marks that it couldn't save, even if an earlier clearing has been lost" {
+  set_time_limit(120s)
+  tab = open_tab("/")
+  finish(tab, ["small-1"])
+  tab.reload()
+  clear_marks(tab, "1 class")
+  tab.set_storage_full(true)
+  _ = teach_class(tab, all_right)
+  tab.click("Staff room")
+  tab.set_storage_full(false)
+  tab.store(:local, "career", none)
+  clear_marks(tab, "1 class")
+  expect is_afresh(tab)
+}

@@ -293,8 +293,9 @@ pub fn erase_marks() -> Bool {
     return false
   }
 
+  @saved.set(emptied)
+
   // A slot sets damaged text aside under these keys, with the marks that are in it.
   for aside in ["unread", "replaced"] { _ = Storage.set(:local, "{career_key}.{aside}", none) }
-  read_marks_again()
   true
 }
