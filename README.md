@@ -6,12 +6,12 @@ You're the substitute teacher. You get one look at each pupil, and then the levi
 2. **Call the roll.** Pick each pupil out of four faces, by the pointer or the keys 1 to 4. The spell keeps cutting out, so half of the lineups are on the ceiling and half are on the floor.
 3. **Read the report.** It compares upright with upside down, for visitors with a different nose or mouth and for those with different spacing. Your worst mistakes turn slowly the right way up, and any other miss opens from the register, which has one row for each pupil, even on a phone.
 
-The browser keeps the marks of each finished class, and the report can chart all of its day's together. "Challenge a friend" copies a link to the same class. The browser also remembers each class that you've begun, finished or not, and a link to one of those gives you a new class.
+The browser keeps the marks of each finished class, and the report can chart all of its day's together, until you clear them. "Challenge a friend" copies a link to the same class. The browser also remembers each class that you've begun, finished or not, and a link to one of those gives you a new class.
 
 It's written in Stet, whose pages are experimental, and has been tried only in Chromium. It needs Node 22.15 or later to build.
 
     stet run --watch    # serves it, and prints its address
-    stet test --scripts # the script and some of the tests need Chromium
+    stet test --scripts # the scripts and some of the tests need Chromium
     stet prove
     stet release        # writes the site to site/dist
 
@@ -39,19 +39,21 @@ On an ordinary day, knowing a face is enough. On twins day, you need its name to
 - **"Clear my marks" is on the welcome screen whenever a finished class is saved.** It asks first, and counts both days together. "Keep them" has the focus, and dismissing the question keeps them too.
 - **A yes deletes every saved class, and a report that's waiting.** They don't come back, and aren't reported as lost. Each day's totals return once two more of its classes are finished.
 - **A yes covers only the classes that the question counted.** If another tab finishes one while it's open, it's asked again with the new count.
-- **A cleared class stays met,** so a link to it still gives you a new one.
+- **A cleared class stays met,** so a link to it still gives you a new one. The browser keeps its number, size and day, and none of its marks.
 - **An unfinished lesson is left as it is,** and counts when it's finished. A report that's open in another tab stays open, without its totals.
-- **If the browser won't make the change, the page says so, and the marks stay.** That includes a browser with no room to note that their classes have been met.
+- **Marks that a tab couldn't save go too.** The question counts its own tab's, but can't know of another's.
+- **If the browser won't make the change, the page says so, and the marks stay.** So does a waiting report. Saved marks can still be cleared when the storage is full.
 
-On a screen of 390 by 760, all of "Meet the class" shows without scrolling, on either day, so long as no lesson is kept and no warning shows. "Clear my marks" may be below the fold.
+On a screen of 390 by 760, all of "Meet the class" shows without scrolling, on either day, so long as no lesson is kept and no warning shows. The classroom shrinks to make room, and "Clear my marks" may be below the fold.
 
 ## Limits
 
 - **Earlier lineups can help with later ones,** as the report's small print says. All four faces of a spacing lineup have the pupil's true nose and mouth, and all four of the other kind have the true spacing. A simulated player who ignored the introductions, but remembered every lineup, got 5872 of 7200 calls right (82%), where the chart puts guessing at 25%. A verdict helps too when its lineup comes back.
 - **On twins day, a verdict can stand in for a name.** A simulated player who ignored names, and picked any face that it had met, got 3621 of 4800 calls right in classes of 4 (75%), which is half of the shared calls. But each twin is called to their lineup once each way up, so someone who keeps careful track of a pair's first verdict can work out its other three.
 - **A tab that still has the page from before twins day** takes a twins class for damage, and may drop its marks or its lesson. It never counts it as an ordinary one.
+- **A tab that still has the page from before "Clear my marks"** drops the list of cleared classes when it next saves its marks. Saved marks don't come back by that, but it may still show ones that it couldn't save.
 - **The welcome screen's children are the class `small-12`,** so whoever gets that class has already seen its faces, without their names.
-- **A browser's storage has no lock, and isn't written to disk at once.** If two tabs answer within a few milliseconds, the later answer is kept. A browser that's killed can lose its last minute of saves.
+- **A browser's storage has no lock, and isn't written to disk at once.** If two tabs answer within a few milliseconds, the later answer is kept, and a class that's finished within a few milliseconds of a clearing can undo it or be lost. A browser that's killed can lose its last minute of saves, and a clearing is one of those.
 
 ## The rules that it keeps
 
@@ -84,7 +86,10 @@ These are proved of the game's data, for every class:
 - The function that gives a lesson up is only called after a yes. When else the kept lesson is removed is only tested.
 - Of the saved classes that are found, each is kept exactly once, and none is made up. Finding them in damaged text is only tested.
 - A new lesson begins only if the check for a first look has passed its class. The list of classes that you've met accepts just those that it hasn't got, and forgets none. That the check uses that list, the kept lesson and the saved marks is only tested.
-- The function that records a class is only called for a finished lesson. Adding a class to the saved marks loses no other, and does nothing if it's already there.
+- The function that records a class is only called for a finished lesson. Adding a class to the saved marks loses no other, and does nothing if it's already there or has been cleared.
+- **The function that clears the marks is only called after a yes.** That the yes was to a question that counted every class, and that no later answer was a no, is only tested.
+- Clearing leaves no marks of either day, and no loss to tell of. It lists as cleared just the classes that had marks, a waiting report's, and those that were cleared before. That this is what gets saved, and that every tab then goes by it, is only tested.
+- From the marks and the lesson that it's given, the question counts just the classes that have marks, and a waiting report's unless that's been cleared.
 - A class's code reads back as that class's number, size and day.
 
 The proofs stop at the data. They don't say what a view draws, when the page moves on, or how often anything happens, and they say nothing of a call that panics. These are only tested:
@@ -103,6 +108,9 @@ The proofs stop at the data. They don't say what a view draws, when the page mov
 - The page moves on by itself after an answer, saves a finished class with its last answer, follows a link, and asks before a reload that would lose the lesson.
 - **An interrupted lesson shows what an unbroken one does,** down to the report. That's tried at every step of three classes, one of them with twins, with a reload, a new tab, a second tab, and a tab that missed the step.
 - What the welcome screen offers, its two notices, and play while the storage is full.
+- **Cleared marks don't come back, and aren't reported as lost.** That's tried after a reload, with a report that's waiting, open or still at its last verdict, and from a tab that was frozen or couldn't save.
+- Clearing is all or nothing. test/refused_clearing.mjs has Chromium refuse to write, to remove, or both, and also fills its storage.
+- "Meet the class" is on a phone's first screen, with the fonts that the tests' Chromium has. There are about 45 pixels to spare on twins day with a link.
 - The labels for a screen reader are enough to get every call right. No real screen reader has been tried.
 - A class stays met after you leave it, reload or open another tab. That needs the browser's storage, and without it a link can be replayed.
 - A double click or a held key doesn't use up a look or a call. The report ignores the pointer for its first half second, so a late press on the last lineup doesn't land on it.
@@ -122,6 +130,7 @@ A few calls are a small sample, as the report says. This is a game, and not a te
 | screens/ | A file for each stage of the lesson, and for each part of the report |
 | game.stet | The lesson in play, its timing and the saved marks |
 | shelf.stet | The one lesson that the browser keeps, as a bookmark |
+| clearing.tests | Clears the marks on the page, and checks a phone's first screen |
 | twins_day.tests | Plays twins day on the page |
 | teacher.tests | The player that the page tests use |
 | tracing.tests | Compares whole drawings on the page |
