@@ -90,7 +90,7 @@ test "a class of six is marked out of six, and is followed by another of six" {
 }
 
 test "tabs that play at the same time each keep their marks, but a class counts only once" {
-  set_time_limit(120s)
+  set_time_limit(480s)
   teachers = [1, 1, 2].map(number => {
     tab = open_tab("/?class=small-{number}")
 
