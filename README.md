@@ -54,49 +54,68 @@ On a screen of 390 by 760, all of "Meet the class" shows without scrolling, on e
 - **A tab that still has the page from before "Clear my marks"** drops the list of cleared classes when it next saves its marks. Saved marks don't come back by that, but it may still show ones that it couldn't save.
 - **The welcome screen's children are the class `small-12`,** so whoever gets that class has already seen its faces, without their names.
 - **A browser's storage has no lock, and isn't written to disk at once.** If two tabs answer within a few milliseconds, the later answer is kept, and a class that's finished within a few milliseconds of a clearing can undo it or be lost. A browser that's killed can lose its last minute of saves, and a clearing is one of those.
+- **A few calls are a small sample,** as the report says. This is a game, and not a test of anyone's ability.
 
 ## The rules that it keeps
 
-These are proved of the game's data, for every class:
+### Proved
 
-- **A pupil's measurements never change.** Every call's lineup is built round the same child that the class began with under that name. No two classmates share a name.
+These are proved of the game's data, for every class. They share three gaps:
+
+- **The screen.** No proof says what's drawn or written there, or when the page moves on.
+- **The browser's storage.** No proof says that a lesson or a class's marks get saved, stay saved or are read back, or that other tabs keep up.
+- **Crashes.** The proofs say nothing of a step that stops with an error.
+
+Faces and lineups:
+
+- **A pupil's measurements never change.** Every call is for the same child that the class began with under that name. No two classmates share a name.
 - **Every lineup has its pupil exactly once,** among four children who all differ.
 - **A visitor differs in features or in spacing, and never both.** All three differ in the way that the report counts their lineup under. Of the features, only the nose and the mouth ever differ.
 - **Hair and clothes are shared within a lineup,** and so are skin, freckles and the shape of the head.
-- **No face in a lineup stands out.** The four are two changes in all four combinations: one to the nose or to where the eyes are, and one to the mouth. Every move of the eyes or the mouth is the same size.
-- **A pupil has the same visitors on the ceiling as on the floor,** for each kind of lineup.
-- **Only the name settles which twin is wanted.** A pair's lineup has the same four children whichever is called, with each twin exactly once, and the right answer is another child for each. No other lineup has a classmate in it.
-- **Each of a report's four bars has equally many calls that showed both twins:** two in a class of 4 or 6, four in a class of 8, and none on an ordinary day.
-- Twins differ as a visitor would in the lineup that they share, and there are as many pairs of one kind as of the other. Only twins share a haircut or a color of clothes.
-- The order of introductions has each pupil once, with twins next to each other, and a lesson goes through it without skipping or going back. That the screen shows those pupils is only tested.
-- An answer can't be changed. Until the lesson moves on, the current call has the same pupil and condition as that answer.
-- A lesson never sticks or goes back. It waits at a call until that's answered, and everywhere else before the report, moving on brings the report one step nearer.
-- Each pupil is called exactly once in each of the four conditions.
-- Two different spacings never give the same positions for the eyes and the mouth.
-- A class's four tallies count just the calls, and the right answers, of their own conditions. In a finished class, each is out of the number of pupils. A percentage is the nearest whole one.
-- A day's totals add up the right answers of every saved class of that day, and of no other, in each condition, out of all their pupils. That a report asks for its own day's is only tested.
-- A miss is called a mix-up exactly when a classmate was picked, and is given that child's name. The report's figures count just those, each way up, and the calls that showed both twins.
-- The report's finding is the one that the marks bear out, for one class or for the totals. It never blames a kind of lineup whose bar rose, or says that all is well when one fell.
-- The worst mistakes are wrong answers that were given on the ceiling. There are three, or as many as were made if that's fewer, and none is shown twice.
-- The worst comes first, and any that's left out is milder than all that are shown. Two differences are worse than one. Next come lineups that you got right on the floor, and then earlier calls.
-- The differences that are listed for a mistake are all real, and are all there are. Put them right, and the visitor is the pupil.
-- **A lesson that's resumed from its bookmark has the same pupils, calls, places and answers.** It's at the same point, or one step on if a verdict was showing. A bookmark reads back as it was saved.
-- Catching up with a bookmark that follows a lesson goes back to nobody, and changes no answer. Any lesson that has only played on does follow it.
-- The page resumes only a bookmark that it read while handling that same event. It saves one only if that follows what it read there, or if nothing but another class's report was kept. Reading and writing the storage are only tested.
-- The function that gives a lesson up is only called after a yes. When else the kept lesson is removed is only tested.
-- Of the saved classes that are found, each is kept exactly once, and none is made up. Finding them in damaged text is only tested.
-- A new lesson begins only if the check for a first look has passed its class. The list of classes that you've met accepts just those that it hasn't got, and forgets none. That the check uses that list, the kept lesson and the saved marks is only tested.
-- The function that records a class is only called for a finished lesson. Adding a class to the saved marks loses no other, and does nothing if it's already there or has been cleared.
-- **The function that clears the marks is only called after a yes.** That the yes was to a question that counted every class, and that no later answer was a no, is only tested.
-- Clearing leaves no marks of either day, and no loss to tell of. It lists as cleared just the classes that had marks, a waiting report's, and those that were cleared before. That this is what gets saved, and that every tab then goes by it, is only tested.
-- From the marks and the lesson that it's given, the question counts just the classes that have marks, and a waiting report's unless that's been cleared.
-- A class's code reads back as that class's number, size and day.
+- **No face in a lineup is the odd one out.** One change is to the nose or to where the eyes are, and another is to the mouth. The four faces have neither, one, the other and both. Every move of the eyes or the mouth is the same number of steps.
+- Two different spacings never put the eyes and the mouth in the same places.
+- A pupil has the same visitors on the ceiling as on the floor, for each kind of lineup.
 
-The proofs stop at the data. They don't say what a view draws, when the page moves on, or how often anything happens, and they say nothing of a call that panics. These are only tested:
+Twins:
+
+- **A pair's lineup has the same four children, whichever twin is called.** Each twin is there once, and only the one who's called is the right answer. No other lineup has a classmate in it. Earlier calls can still give a twin away: see Limits.
+- Each of a report's four bars has equally many calls that showed both twins: two in a class of 4 or 6, four in a class of 8, and none on an ordinary day.
+- Twins differ in features or in spacing, as a visitor would, and there are as many pairs of one kind as of the other. Only twins share a haircut or a color of clothes.
+
+The lesson:
+
+- Each pupil is introduced once, with twins one after the other.
+- Each pupil is called exactly once in each of the four conditions: both kinds of lineup, both ways up.
+- A lesson can't change an answer, skip a call, go back or get stuck. A verdict is for the call that was just answered.
+- **A lesson that's carried on from its save has the same pupils, calls, places and answers.** It's at the same point, or one step on if a verdict was showing.
+- A tab that's behind can catch up with the same lesson further on, and that repeats no introduction and changes no answer.
+- The page carries on only from a save that it has just read. Before it saves a lesson, it checks that this won't turn the kept one back, or replace another that's unfinished.
+- A new lesson begins only after the check that you haven't met its class, and adding to the list of classes that you've met forgets none. That the check really turns a met class away is only tested.
+- The code in a friend's link reads back as the same class: its number, size and day.
+
+The report:
+
+- Each bar counts just the calls and the right answers of its own condition, out of the number of pupils. A percentage is the nearest whole one.
+- A day's totals add up every saved class of that day, and no other. That a report asks for its own day's is only tested.
+- A miss is a mix-up exactly when a classmate was picked, and it's given that child's name. The report counts just those, each way up, out of the calls that showed both twins.
+- The report's conclusion is the one that the marks bear out, for one class or for the totals. It never blames a kind of lineup that went better upside down, or says that all is well when one went worse.
+- The worst mistakes are wrong answers that were given on the ceiling. There are three, or as many as were made if that's fewer, and none is shown twice.
+- They're in order, and any that's left out is milder. Two differences are worse than one. Ties go to lineups that you got right on the floor, and then to earlier calls.
+- The differences that are listed for a mistake are all real, and are all there are.
+
+Keeping and clearing marks:
+
+- Adding a class to the marks loses no other, and does nothing if it's already there or is listed as cleared. The step that records a class only runs for a finished lesson.
+- The step that drops repeats from the saved marks keeps one of each class that it's given, and makes none up.
+- **The steps that clear the marks, and that give up a lesson, only run after a yes.** It's only tested that nothing else deletes marks or a lesson, that the question has the right words and count, and that a later no stops it.
+- The list of classes to clear has just those with marks, and that of a waiting report unless it's been cleared already.
+- What clearing tries to save has no marks of either day, and no warning of lost ones. It lists as cleared just those classes, and the ones that were cleared before. That cleared marks never come back is only tested.
+
+### Only tested
 
 - **All that's drawn.** For one class of eight, every SVG element of each pupil's introduction is compared with all four faces at each of their calls, and with the report. For generated children, another nose, mouth or spacing shows in the SVG, and changes nothing else in it. Both compare markup. In Chromium, the four heads, fringes and robes of a lineup are laid out alike.
 - **The screen shows each child of a lineup as they were drawn.** test/lineup_pixels.mjs compares every pixel of each child with a copy that no style sheet can reach, for twelve calls of two classes, and four of those on a phone either way round. It looks once the lineup has come in, with the pointer away. A plain `stet test` doesn't run that script, but checks that no rule in the site's own style sheets reaches a part of a drawing, or picks out one of the four.
-- **A lineup can't be solved without remembering.** That no face stands out is proved. What's tested is that each of the four is as likely to be the pupil, and that the pupil is as likely to be in any place. That's of one lineup alone: see the first limit.
+- **A lineup can't be solved without remembering.** That no face is the odd one out is proved. What's tested is that each of the four is as likely to be the pupil, and that the pupil is as likely to be in any place. That's of one lineup alone: see the first limit.
 - **Where the children stood at earlier calls is no help.** They're shuffled afresh for each call, and each of the 24 orders is as likely as any other. So when a lineup comes back, its pupil keeps their place about one time in four.
 - **Nothing but the name says which twin is first called to their lineup:** not the way up, nor who was introduced first. In later readings, either twin is as likely at any turn, whoever was called in earlier ones.
 - On twins day, each reading calls everyone, one of each pair is first called upside down, and twins differ by one change, the other or both equally often. A twin who's picked gets the same verdict as a visitor.
@@ -104,7 +123,7 @@ The proofs stop at the data. They don't say what a view draws, when the page mov
 - A register of eight fits a screen of 390 by 760, with a word for each kind of mark.
 - A link that has been sent, of either day, keeps its pupils, its visitors, its places and its order of calls. Everyone who opens it sees the same places, whatever they answer.
 - Half of each kind of lineup is met upside down first, so practice favors neither way up.
-- What the report makes of the proved figures: its headline, the chart, the finding's sentence, the register, the turn, and the words and red pen for each difference.
+- What the report makes of the proved figures: its headline, the chart, the conclusion's sentence, the register, the turn, and the words and red pen for each difference.
 - The page moves on by itself after an answer, saves a finished class with its last answer, follows a link, and asks before a reload that would lose the lesson.
 - **An interrupted lesson shows what an unbroken one does,** down to the report. That's tried at every step of three classes, one of them with twins, with a reload, a new tab, a second tab, and a tab that missed the step.
 - What the welcome screen offers, its two notices, and play while the storage is full.
@@ -115,11 +134,11 @@ The proofs stop at the data. They don't say what a view draws, when the page mov
 - A class stays met after you leave it, reload or open another tab. That needs the browser's storage, and without it a link can be replayed.
 - A double click or a held key doesn't use up a look or a call. The report ignores the pointer for its first half second, so a late press on the last lineup doesn't land on it.
 
+### Checked as saves are read
+
 Saved marks are checked as they're read. A class is dropped if its text is broken, if a tally isn't out of its number of pupils or has more right answers than calls, or if it's there a second time. The others are kept, and the welcome screen says once that some marks couldn't be read. The list of classes that you've met keeps what can be read too, with no notice.
 
 A kept lesson is dropped, with a notice of its own, if it can't be read or no play could reach it. That includes one that disagrees with its class's saved marks, and a finished one whose class was never begun. If a kept report's marks are missing, they're saved again from its answers.
-
-A few calls are a small sample, as the report says. This is a game, and not a test of anyone's ability.
 
 ## The code
 
