@@ -40,3 +40,44 @@ All of this was on the built site in Chromium, mostly with its timers sped up, a
 - "Meet the class" at 390 by 760, and lineups on a small phone and a sideways one.
 
 I didn't try two tabs saving within the same few milliseconds, or any other browser.
+
+## 2027-01-08, second review, of d212fdb
+
+The code hasn't changed since the review above, so its findings stand. I looked where it didn't.
+
+### Bugs, worst first
+
+**1. On a short phone screen, pupils are introduced with their names out of sight.**
+
+On a touch screen of 360 by 512, which is about what a phone of 360 by 640 has left between its bars, open `?class=twins-small-417`. Swipe down to "Meet the class", tap it, and then tap "Next pupil" three times.
+
+Right: each introduction shows the face with its name. SPEC.md has you match names to faces after one look, and you can't go back.
+
+Seen: all four introductions were scrolled to the foot of the page, with the name and "Twin of …" wholly above the screen. The face, "This is your one look" and "Next pupil" all showed, and the advice doesn't give the name. Swiping up shows the name but hides the button, so every pupil takes a swipe each way. `small-417` does the same. About half of the name is cut off at 375 by 553, and at 640 by 280 the top of the eyes goes too. Nothing was cut off at 390 by 664, 390 by 760 or 844 by 340.
+
+**2. After one failed save, a tab can stop remembering which classes you've met, so a friend's link can be replayed.** It takes the same conditions as the first review's bug 1, but concerns the met classes and not the marks, and never shows a notice.
+
+1. In a fresh browser, open `?class=small-417` in tab A, and fill the site's `localStorage` with a key of your own. Choose "6 pupils", and press "Meet the class", "Staff room" and "Leave".
+2. Remove the filler, so that there's plenty of room. In tab B, begin `small-2`, and leave it likewise.
+3. In tab A, press "Meet the class", which introduces Gus of `small-417`. Press "Staff room" and "Leave", and open `?class=small-417` again.
+
+Right: "You've met that class. Here's a new one." README.md says that a class that's given up stays met, and the storage had room for the whole of that class. If step 2 only frees the storage, the page does say so.
+
+Seen: "A friend has sent you this class.", and "Meet the class" introduced Gus a second time. The saved list of met classes had `small-2` alone.
+
+### For the owner to decide
+
+- **Two answers within a few milliseconds do more than README.md's limit says,** which is that the later one is kept. I had a script give different answers in two tabs, 0 to 2 ms apart. In mid-lesson, one tab went back to the welcome screen, 12 times of 12, though the lesson was still kept. At the last call, one tab's report said 16 of 16 and the other's 15, 12 times of 12. In 3 of those, a reload then dropped the report with "Your saved lesson couldn't be read". The class always counted once. I don't think that a person could press so fast.
+
+### What else I tried
+
+All of this was on the released site in Chromium, at normal speed, and found nothing more.
+
+- All 441 misses in 24 reports, of every size and both days, opened from the register. The words, the red pen's lines and the twin's name agreed with the faces as drawn, and the worst mistakes were those with the most differences.
+- Sorting the register each way, and restarting or interrupting the slow turn.
+- Double clicks and double taps on "Stay", where the second press is over a face, and on "Meet the class", where it's over "Give it up". The only one that got through was a tap about 550 ms after the first. Double clicks on "Next pupil" with the processor slowed 20 times used up no look.
+- Lineups and reports at 20 screen sizes, from 320 by 256 to 3440 by 900, and dark mode and forced colors.
+- The number pad, digits that need Shift, and a held space bar.
+- Going Back to a pupil who'd been passed, the site's storage being wiped or filled in mid-lesson, and another tab finishing or replacing the lesson while "Leave this class?" was open.
+
+The phones were Chromium's emulation. I didn't try a real one, a screen reader or any other browser.
