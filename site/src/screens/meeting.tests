@@ -1,0 +1,60 @@
+import test_tabs { BoundingBox, BrowserTab, css, open_blank_tab, wait }
+
+with test_tabs
+
+fn is_within(inner: BoundingBox, outer: BoundingBox) -> Bool {
+  // A box is measured to a fraction of a pixel.
+  inner.x > outer.x - 0.5
+    and inner.y > outer.y - 0.5
+    and inner.x + inner.width < outer.x + outer.width + 0.5
+    and inner.y + inner.height < outer.y + outer.height + 0.5
+}
+
+fn screen_of(width: Int, height: Int) -> BoundingBox {
+  BoundingBox { x: 0.0, y: 0.0, width: F64(width), height: F64(height) }
+}
+
+// All of the nameplate, the head and the button are on the screen. The room cuts off whatever
+// sticks out of it, and the nameplate would cover a head.
+fn is_introduction_in_sight(tab: BrowserTab, screen: BoundingBox) -> Bool {
+  room = tab.bounding_box(css(".room"))
+  (nameplate, head) = (tab.bounding_box(css(".nameplate")), tab.bounding_box(css(".head")))
+  [nameplate, head].all(box => is_within(box, room) and is_within(box, screen))
+    and not nameplate.overlaps(head)
+    and not tab.overflows_horizontally(css(".nameplate"))
+    and is_within(tab.bounding_box(css("button.primary")), screen)
+}
+
+test "on a short phone, each name is in sight with its face, which is no smaller than at a call" {
+  set_time_limit(300s)
+  (width, height) = each((360, 512), (320, 454), (320, 520), (375, 553), (640, 280), (667, 331))
+  (code, pupils) = each(("twins-small-417", 4), ("small-417", 4), ("twins-large-52", 8))
+  screen = screen_of(width, height)
+  tab = open_blank_tab()
+  tab.resize(width, height)
+  tab.set_frame_rate(4)
+  tab.visit("/?class={code}")
+  tab.click("Meet the class")
+
+  var faces = List<BoundingBox>()
+  for index in 0..pupils {
+    wait(1s)
+    expect is_introduction_in_sight(tab, screen)
+    if index == 1 {
+      tab.reload()
+      tab.click("Carry on")
+      wait(1s)
+      expect is_introduction_in_sight(tab, screen)
+    }
+
+    faces.push(tab.bounding_box(css(".head")))
+    tab.click(css("button.primary"))
+  }
+
+  wait(1s)
+  tab.click("Call the roll")
+  wait(1s)
+  lineup = tab.bounding_boxes(css(".head"))
+  expect lineup.size == 4 and is_within(tab.bounding_box(css(".prompt h2")), screen)
+  expect lineup.all(box => is_within(box, screen) and faces.all(face => box.width <= face.width))
+}
