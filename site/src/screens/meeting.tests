@@ -1,4 +1,5 @@
-import test_tabs { BoundingBox, BrowserTab, css, open_blank_tab, wait }
+import test_tabs { BoundingBox, BrowserTab, css, open_blank_tab, open_tab, wait }
+import ../teacher { follow_link }
 
 with test_tabs
 
@@ -57,4 +58,37 @@ test "on a short phone, each name is in sight with its face, which is no smaller
   lineup = tab.bounding_boxes(css(".head"))
   expect lineup.size == 4 and is_within(tab.bounding_box(css(".prompt h2")), screen)
   expect lineup.all(box => is_within(box, screen) and faces.all(face => box.width <= face.width))
+}
+
+// These have the smallest screens, some usual ones, and both sides of each change of layout.
+const widths = [320, 360, 454, 479, 480, 481, 560, 639, 640, 641, 703, 704, 900, 1280, 2560]
+const heights = [280, 331, 400, 454, 479, 480, 512, 553, 639, 640, 703, 800, 1400]
+
+// A page that fits its screen can't be scrolled, however it was reached.
+test "on every screen, an introduction fits, and its face is no smaller than a lineup's" {
+  set_time_limit(300s)
+  (code, passed) = each(("twins-small-417", 0), ("small-417", 3))
+  calling = follow_link(code).tab
+  tab = open_tab("/?class={code}")
+  tab.click("Meet the class")
+  wait(1s)
+  for _ in 0..passed {
+    tab.click("Next pupil")
+    wait(1s)
+  }
+
+  var spoiled = List<(Int, Int)>()
+  for width in widths {
+    for height in heights.filter(height => width >= 640 or height >= 454) {
+      for resized in [tab, calling] { resized.resize(width, height) }
+      screen = screen_of(width, height)
+      figure = tab.bounding_box(css(".figure"))
+      is_right = is_within(tab.bounding_box(css(".school")), screen)
+        and is_introduction_in_sight(tab, screen)
+        and calling.bounding_boxes(css(".figure")).all(box => box.width <= figure.width)
+      if not is_right { spoiled.push((width, height)) }
+    }
+  }
+
+  expect spoiled == []
 }
