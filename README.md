@@ -44,6 +44,10 @@ On an ordinary day, knowing a face is enough. On twins day, you need its name to
 - **Marks that a tab couldn't save go too.** The question counts its own tab's, but can't know of another's.
 - **If the browser won't make the change, the page says so, and the marks stay.** So does a waiting report. Saved marks can still be cleared when the storage is full.
 
+## On a phone
+
+On any screen of at least 320 by 454, or 640 by 280, an introduction shows the name, any "Twin of …", the whole face and the button together, without scrolling. The face is no smaller than in that screen's lineups. On a short screen, the advice is just "This is your one look."
+
 On a screen of 390 by 760, all of "Meet the class" shows without scrolling, on either day, so long as no lesson is kept and no warning shows. The classroom shrinks to make room, and "Clear my marks" may be below the fold.
 
 ## Limits
@@ -130,6 +134,7 @@ Keeping and clearing marks:
 - **Cleared marks don't come back, and aren't reported as lost.** That's tried after a reload, with a report that's waiting, open or still at its last verdict, and from a tab that was frozen or couldn't save.
 - Clearing is all or nothing. test/refused_clearing.mjs has Chromium refuse to write, to remove, or both, and also fills its storage.
 - "Meet the class" is on a phone's first screen, with the fonts that the tests' Chromium has. There are about 45 pixels to spare on twins day with a link.
+- An introduction fits the screen, with a face that's no smaller than a lineup's. That's measured at 184 sizes, with those same fonts.
 - The labels for a screen reader are enough to get every call right. No real screen reader has been tried.
 - A class stays met after you leave it, reload or open another tab. That needs the browser's storage, and without it a link can be replayed.
 - A double click or a held key doesn't use up a look or a call. The report ignores the pointer for its first half second, so a late press on the last lineup doesn't land on it.

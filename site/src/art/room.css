@@ -8,6 +8,8 @@
 
 .wall, .haze, .scene { position: absolute; inset: 0; width: 100%; height: 100% }
 
+.room.fitting { min-height: 10rem }
+
 /* Whatever is in the scene sizes itself in cqw and cqh. */
 .scene { container-type: size }
 

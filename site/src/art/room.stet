@@ -2,20 +2,18 @@
 
 type Prop = books | apple | ink | globe
 
-// `is_enchanted` tints the air, and `is_floating` lifts whatever is loose. `can_shrink` lets it
-// give up more of a phone's screen to what's below it.
+// How much of a small screen the room gives up to what's below it. One that's `fitting` gives up
+// enough that the page needn't scroll.
+pub type Fit = roomy | shrinking | fitting
+
+// `is_enchanted` tints the air, and `is_floating` lifts whatever is loose.
 pub view Room(
   is_enchanted: Bool = false,
   is_floating: Bool = false,
-  can_shrink: Bool = false,
+  fit: Fit = :roomy,
   children: view(),
 ) {
-  <div
-    class="room"
-    class.enchanted={is_enchanted}
-    class.floating={is_floating}
-    class.shrinking={can_shrink}
-  >
+  <div class="room {fit.name}" class.enchanted={is_enchanted} class.floating={is_floating}>
     <Wall/>
     <div class="haze">
       for spark in 0..18 {

@@ -5,3 +5,7 @@
 }
 
 .notes { max-width: 60rem; margin-inline: auto }
+
+@media (height < 30rem) {
+  .slim { padding-block: 0.35rem 0.5rem }
+}

@@ -33,4 +33,13 @@
   .paper, .blackboard { padding-block: 0.4rem }
   .prompt { min-height: 0 }
   .prompt h2 { font-size: 1.3rem }
+  .tip { display: none }
+}
+
+@media (height < 30rem) and (orientation: landscape) {
+  .abridged { grid-template-columns: 1fr auto }
+}
+
+@media (height < 40rem) and (width < 44rem) {
+  .tip { display: none }
 }

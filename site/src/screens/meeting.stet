@@ -20,7 +20,8 @@ pub view MeetingScene(pupil: Pupil, twin: Twin?) {
 pub view MeetingPrompt(index: Int, pupils: Int) {
   <Prompt
     heading="Pupil {index + 1} of {pupils}"
-    advice="This is your one look. Note the nose and the mouth, and where the eyes and the mouth sit."
+    advice="This is your one look."
+    tip="Note the nose and the mouth, and where the eyes and the mouth sit."
   >
     <button class="primary" autofocus on.click={game.move_on()}>
       if index + 1 < pupils { "Next pupil" } else { "Begin the lesson" }

@@ -61,7 +61,7 @@ test "on a short phone, each name is in sight with its face, which is no smaller
 }
 
 // These have the smallest screens, some usual ones, and both sides of each change of layout.
-const widths = [320, 360, 454, 479, 480, 481, 560, 639, 640, 641, 703, 704, 900, 1280, 2560]
+const widths = [320, 360, 454, 479, 480, 481, 560, 639, 640, 641, 698, 703, 704, 900, 1280, 2560]
 const heights = [280, 331, 400, 454, 479, 480, 512, 553, 639, 640, 703, 800, 1400]
 
 // A page that fits its screen can't be scrolled, however it was reached.
