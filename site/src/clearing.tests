@@ -1,35 +1,14 @@
 // Clears the marks on the page.
 import test_tabs { BrowserTab, css, open_blank_tab, open_tab, role, wait }
 import ./teacher {
-  copy_storage_unheard, follow_link, keys_for_417, learn_class, press_keys, teach_class,
+  all_right, bars, clear_marks, copy_storage_unheard, finish, follow_link, keys_for_417, learn_class,
+  press_keys, question, spans, teach_class,
 }
 
 with test_tabs
 
 const button = "Clear my marks"
 const cleared = "Your marks have been cleared."
-const all_right = "0000 0000 0000 0000"
-
-// Gets every call of each of these classes right, and stops at the last one's report.
-fn finish(tab: BrowserTab, codes: [Str]) {
-  for code in codes {
-    tab.visit("/?class={code}")
-    _ = teach_class(tab, all_right)
-  }
-}
-
-fn question(tab: BrowserTab) -> List<Text> { tab.texts(css("dialog h2")) }
-
-fn clear_marks(tab: BrowserTab, classes: Str) {
-  tab.click(button)
-  expect question(tab) == ["Clear the marks of {classes}?"]
-  tab.click("Clear them")
-}
-
-// What the report offers to chart. That's nothing if it has no totals.
-fn spans(tab: BrowserTab) -> List<Text> { tab.texts(css(".marks [role=tab]")) }
-
-fn bars(tab: BrowserTab) -> List<Text> { tab.texts(css(".count")) }
 
 // Whether the welcome screen shows, with nothing to clear, no report waiting and no warning.
 fn is_afresh(tab: BrowserTab) -> Bool {

@@ -146,3 +146,26 @@ pub fn copy_storage_unheard(from: BrowserTab, to: BrowserTab) {
     to.store(:local, key, from.stored(:local, key), is_heard: false)
   }
 }
+
+pub const all_right = "0000 0000 0000 0000"
+
+// Gets every call of each of these classes right, and stops at the last one's report.
+pub fn finish(tab: BrowserTab, codes: [Str]) {
+  for code in codes {
+    tab.visit("/?class={code}")
+    _ = teach_class(tab, all_right)
+  }
+}
+
+pub fn question(tab: BrowserTab) -> List<Text> { tab.texts(css("dialog h2")) }
+
+pub fn clear_marks(tab: BrowserTab, classes: Str) {
+  tab.click("Clear my marks")
+  expect question(tab) == ["Clear the marks of {classes}?"]
+  tab.click("Clear them")
+}
+
+// What the report offers to chart. That's nothing if it has no totals.
+pub fn spans(tab: BrowserTab) -> List<Text> { tab.texts(css(".marks [role=tab]")) }
+
+pub fn bars(tab: BrowserTab) -> List<Text> { tab.texts(css(".count")) }
