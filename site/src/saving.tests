@@ -1,6 +1,10 @@
 // Plays on the page while the browser's storage fills up, and has room again.
+import json
 import test_tabs { BrowserTab, css, open_tab, wait }
-import ./teacher { all_right, question, spans, teach_class }
+import ./rules/bookmark { Bookmark }
+import ./rules/career { Career }
+import ./rules/roster { ClassId }
+import ./teacher { all_right, clear_marks, question, spans, teach_class }
 
 with test_tabs
 
@@ -36,4 +40,66 @@ test "each report warns of unsaved marks, whatever was dismissed, until they're 
   _ = teach_class(tab, all_right)
   expect spans(tab) == ["This class", "All 3 classes"] and not is_warned(tab)
   expect question_on_return(tab) == ["Clear the marks of 3 classes?"]
+}
+
+// What someone does next. They may leave a class during its last verdict, and never see the report.
+type Deed = finish | finish_and_leave | dismiss | clear | reload
+data Step { deed: Deed, is_full: Bool }
+type Steps = List<Step> where it.size <= 10
+
+// Gives a tab that's at the welcome screen a kept lesson with one call to go, and answers that.
+fn answer_last_call(tab: BrowserTab, number: Int, is_full: Bool) {
+  id = ClassId { number, size: :small }
+  tab.store(:local, "lesson", json.encode(Bookmark { id, progress: :calling(List.filled(15, 0)) }))
+  tab.click("Carry on")
+  wait(1s)
+  tab.set_storage_full(is_full)
+  tab.press("1")
+  tab.set_storage_full(false)
+}
+
+fn go_to_welcome(tab: BrowserTab) {
+  if tab.is_visible("Staff room") { tab.click("Staff room") }
+  if tab.is_visible("Leave") { tab.click("Leave") }
+}
+
+test "whatever fails or is dismissed, a warning shows just when marks aren't saved" (steps: Steps) {
+  set_time_limit(120s)
+  tab = open_tab("/")
+  var saved = 0, unsaved = 0, is_dismissed = false
+  for index, step in steps {
+    match step.deed {
+      :finish | :finish_and_leave => {
+        go_to_welcome(tab)
+        answer_last_call(tab, index + 1, step.is_full)
+        if step.deed == :finish { wait(2s) } else { go_to_welcome(tab) }
+        unsaved += 1
+        is_dismissed = false
+        if not step.is_full { saved += replace(edit unsaved, 0) }
+      }
+      :dismiss => if is_warned(tab) {
+        // A toast has such a button too, until it goes.
+        wait(6s)
+        tab.click("Dismiss")
+        is_dismissed = true
+      }
+      :clear => if saved + unsaved > 0 {
+        go_to_welcome(tab)
+        clear_marks(tab, (saved + unsaved).with_noun("class", "classes"))
+        saved = 0
+        unsaved = 0
+      }
+      :reload => {
+        tab.reload()
+        unsaved = 0
+      }
+    }
+
+    expect saved_classes(tab) == saved
+    expect is_warned(tab) == (unsaved > 0) or unsaved > 0 and is_dismissed
+  }
+}
+
+fn saved_classes(tab: BrowserTab) -> Int {
+  json.decode<Career>(tab.stored(:local, "career") else return 0).classes.size
 }
