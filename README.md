@@ -32,6 +32,7 @@ On an ordinary day, knowing a face is enough. On twins day, you need its name to
 - **Giving up asks first,** whether by "Staff room" or by beginning another class. A class that's given up stays met.
 - **Tabs share the lesson.** One that's behind catches up, and takes no answer in doing so. If its lesson has been given up, it returns to the welcome screen.
 - **The marks are saved with the last answer.** The welcome screen then offers "See your report", until you leave that report by "Staff room" or begin another class, neither of which asks, or clear your marks. "Staff room" during the last verdict doesn't ask either, and the report waits. A report that's open stays open, whatever other tabs do.
+- **A warning shows while a tab has marks that couldn't be saved,** on each report and on the welcome screen. "Dismiss" hides it on that screen alone. It goes once the marks are saved or cleared.
 - **A reload asks only if the lesson couldn't be saved.** The tab then plays on by itself, and tries again at each step. Its earlier save is removed, since that would lead back to a pupil or a call that you've passed.
 
 ## Clearing your marks

@@ -24,8 +24,9 @@ pub var is_kept = false
 
 const career_key = "career"
 
-live saved = storage.slot(career_key, Career {}, from_text: read_career)
+live saved = storage.slot(career_key, Career {}, from_text: read_career, shows_notice: false)
 pub live career = @saved.value
+pub live has_unsaved_marks = @saved.has_failed
 
 fn stored_career() -> Career {
   read_career(Storage.get(:local, career_key) else return Career {}) else panic("any text is read")

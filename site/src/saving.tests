@@ -3,6 +3,7 @@ import json
 import test_tabs { BrowserTab, css, open_tab, wait }
 import ./rules/bookmark { Bookmark }
 import ./rules/career { Career }
+import ./rules/playing { calls_of, place_of_pupil }
 import ./rules/roster { ClassId }
 import ./teacher { all_right, clear_marks, question, spans, teach_class }
 
@@ -47,14 +48,15 @@ type Deed = finish | finish_and_leave | dismiss | clear | reload
 data Step { deed: Deed, is_full: Bool }
 type Steps = List<Step> where it.size <= 10
 
-// Gives a tab that's at the welcome screen a kept lesson with one call to go, and answers that.
+// Gives a tab that's at the welcome screen a kept lesson with one call to go, and gets that right.
 fn answer_last_call(tab: BrowserTab, number: Int, is_full: Bool) {
   id = ClassId { number, size: :small }
-  tab.store(:local, "lesson", json.encode(Bookmark { id, progress: :calling(List.filled(15, 0)) }))
+  places = calls_of(id).map(place_of_pupil)
+  tab.store(:local, "lesson", json.encode(Bookmark { id, progress: :calling(places[..15]) }))
   tab.click("Carry on")
   wait(1s)
   tab.set_storage_full(is_full)
-  tab.press("1")
+  tab.press("{places[15] + 1}")
   tab.set_storage_full(false)
 }
 

@@ -9,6 +9,7 @@ import ./furniture { Blackboard, Paper }
 import ./register { Register }
 import ./sharing { ShareButton }
 import ./turntable { Turntable }
+import ./unsaved { UnsavedWarning }
 
 table remark(finding: Finding) -> Str {
   :flawless          => "Not one slip, either way up. Are you part bat?"
@@ -24,6 +25,7 @@ pub view Report(lesson: Lesson) {
   live mistakes = worst_mistakes(lesson)
 
   <div class="report" class.arriving={game.is_settling}>
+    <UnsavedWarning/>
     <header>
       <hgroup>
         <p>"Everyone is down. The head teacher’s report:"</p>

@@ -7,6 +7,7 @@ import ../rules/roster { ClassId, Day, enroll }
 import ../rules/schedule { ClassSize }
 import ../shelf
 import ./furniture { Blackboard }
+import ./unsaved { UnsavedWarning }
 
 const poster_class = ClassId { number: 12, size: :small }
 
@@ -44,6 +45,7 @@ pub view WelcomeNote() {
   }
 
   <div class="welcome">
+    <UnsavedWarning/>
     if @has_lost_marks {
       <p class="alert warning loss" role="alert">"Some saved marks couldn’t be read."</p>
     }
