@@ -5,7 +5,7 @@ import ./rules/bookmark { Bookmark }
 import ./rules/career { Career }
 import ./rules/playing { calls_of, place_of_pupil }
 import ./rules/roster { ClassId }
-import ./teacher { all_right, clear_marks, question, spans, teach_class }
+import ./teacher { all_right, bars, clear_marks, finish, question, spans, teach_class }
 
 with test_tabs
 
@@ -41,6 +41,37 @@ test "each report warns of unsaved marks, whatever was dismissed, until they're 
   _ = teach_class(tab, all_right)
   expect spans(tab) == ["This class", "All 3 classes"] and not is_warned(tab)
   expect question_on_return(tab) == ["Clear the marks of 3 classes?"]
+}
+
+// Returns a tab that couldn't save small-1, and one that has saved small-2 since.
+fn fail_and_save_elsewhere() -> (BrowserTab, BrowserTab) {
+  failed = fail_to_save()
+  failed.set_storage_full(false)
+  other = open_tab("/")
+  finish(other, ["small-2"])
+  other.click("Staff room")
+  (failed, other)
+}
+
+test "once there's room, a tab saves the marks that it couldn't, along with another tab's" {
+  set_time_limit(120s)
+  (tab, _) = fail_and_save_elsewhere()
+  for classes in [3, 4] {
+    _ = teach_class(tab, all_right)
+    tab.click("All {classes} classes")
+    expect bars(tab) == List.filled(4, "{4 * classes} of {4 * classes}") and not is_warned(tab)
+  }
+
+  expect question_on_return(tab) == ["Clear the marks of 4 classes?"]
+}
+
+test "another tab's clearing takes unsaved marks for good" {
+  set_time_limit(120s)
+  (tab, other) = fail_and_save_elsewhere()
+  clear_marks(other, "1 class")
+  _ = teach_class(tab, all_right)
+  expect tab.count(css(".report")) == 1 and spans(tab) == [] and not is_warned(tab)
+  expect question_on_return(tab) == ["Clear the marks of 1 class?"] and tab.count(css(".loss")) == 0
 }
 
 // What someone does next. They may leave a class during its last verdict, and never see the report.
