@@ -74,9 +74,11 @@ test "another tab's clearing takes unsaved marks for good" {
   expect question_on_return(tab) == ["Clear the marks of 1 class?"] and tab.count(css(".loss")) == 0
 }
 
-// What someone does next. They may leave a class during its last verdict, and never see the report.
+// What someone does next, in one of three tabs. They may leave a class during its last verdict, and
+// never see the report.
 type Deed = finish | finish_and_leave | dismiss | clear | reload
-data Step { deed: Deed, is_full: Bool }
+type TabNumber = Int where 0 <= it < 3
+data Step { tab: TabNumber, deed: Deed, is_full: Bool }
 type Steps = List<Step> where it.size <= 10
 
 // Gives a tab that's at the welcome screen a kept lesson with one call to go, and gets that right.
@@ -96,43 +98,51 @@ fn go_to_welcome(tab: BrowserTab) {
   if tab.is_visible("Leave") { tab.click("Leave") }
 }
 
-test "whatever fails or is dismissed, a warning shows just when marks aren't saved" (steps: Steps) {
+test "whatever fails in any tab, each class is saved, warned of or cleared" (steps: Steps) {
   set_time_limit(120s)
-  tab = open_tab("/")
-  var saved = 0, unsaved = 0, is_dismissed = false
+  tabs = List.filled_by(3, _ => open_tab("/"))
+  var saved = List<Int>(), unsaved = List.filled(3, List<Int>()), is_dismissed = [false; 3]
   for index, step in steps {
+    tab = tabs[step.tab]
     match step.deed {
       :finish | :finish_and_leave => {
         go_to_welcome(tab)
         answer_last_call(tab, index + 1, step.is_full)
         if step.deed == :finish { wait(2s) } else { go_to_welcome(tab) }
-        unsaved += 1
-        is_dismissed = false
-        if not step.is_full { saved += replace(edit unsaved, 0) }
+        unsaved[step.tab].push(index + 1)
+        is_dismissed[step.tab] = false
+        if not step.is_full { saved += replace(edit unsaved[step.tab], []) }
       }
       :dismiss => if is_warned(tab) {
         // A toast has such a button too, until it goes.
         wait(6s)
         tab.click("Dismiss")
-        is_dismissed = true
+        is_dismissed[step.tab] = true
       }
-      :clear => if saved + unsaved > 0 {
+      :clear => if not (saved + unsaved[step.tab]).is_empty() {
         go_to_welcome(tab)
-        clear_marks(tab, (saved + unsaved).with_noun("class", "classes"))
-        saved = 0
-        unsaved = 0
+        clear_marks(tab, (saved.size + unsaved[step.tab].size).with_noun("class", "classes"))
+        saved = []
+        unsaved = List.filled(3, List<Int>())
       }
       :reload => {
         tab.reload()
-        unsaved = 0
+        unsaved[step.tab] = []
       }
     }
 
     expect saved_classes(tab) == saved
-    expect is_warned(tab) == (unsaved > 0) or unsaved > 0 and is_dismissed
+    for number, shown in tabs {
+      has_unsaved = not unsaved[number].is_empty()
+      expect is_warned(shown) == has_unsaved or has_unsaved and is_dismissed[number]
+      classes = saved.size + unsaved[number].size
+      has_totals = classes > 1 and shown.count(css(".report")) == 1
+      expect spans(shown) == if has_totals { ["This class", "All {classes} classes"] } else { [] }
+    }
   }
 }
 
-fn saved_classes(tab: BrowserTab) -> Int {
-  json.decode<Career>(tab.stored(:local, "career") else return 0).classes.size
+fn saved_classes(tab: BrowserTab) -> List<Int> {
+  json.decode<Career>(tab.stored(:local, "career") else return []).classes
+    .map(class => class.id.number)
 }
