@@ -32,6 +32,7 @@ On an ordinary day, knowing a face is enough. On twins day, you need its name to
 - **Giving up asks first,** whether by "Staff room" or by beginning another class. A class that's given up stays met.
 - **Tabs share the lesson.** One that's behind catches up, and takes no answer in doing so. If its lesson has been given up, it returns to the welcome screen.
 - **The marks are saved with the last answer.** The welcome screen then offers "See your report", until you leave that report by "Staff room" or begin another class, neither of which asks, or clear your marks. "Staff room" during the last verdict doesn't ask either, and the report waits. A report that's open stays open, whatever other tabs do.
+- **Marks that can't be saved wait in their tab,** and count in its totals. Once there's room, they're saved with the next class that the tab finishes, beside all that other tabs have saved. Closing or reloading the tab before then loses them.
 - **A warning shows while a tab has marks that couldn't be saved,** on each report and on the welcome screen. "Dismiss" hides it on that screen alone. It goes once the marks are saved or cleared.
 - **A reload asks only if the lesson couldn't be saved.** The tab then plays on by itself, and tries again at each step. Its earlier save is removed, since that would lead back to a pupil or a call that you've passed.
 
@@ -111,6 +112,7 @@ The report:
 Keeping and clearing marks:
 
 - Adding a class to the marks loses no other, and does nothing if it's already there or is listed as cleared. The step that records a class only runs for a finished lesson.
+- **What a tab tries to save is all the marks that it last read, and those that it couldn't save, with no class twice.** An unsaved class stops waiting only when it's found among the saved or cleared classes, or the tab sees that there's been a clearing.
 - The step that drops repeats from the saved marks keeps one of each class that it's given, and makes none up.
 - **The steps that clear the marks, and that give up a lesson, only run after a yes.** It's only tested that nothing else deletes marks or a lesson, that the question has the right words and count, and that a later no stops it.
 - The list of classes to clear has just those with marks, and that of a waiting report unless it's been cleared already.

@@ -1,8 +1,8 @@
 // Clears the marks on the page.
 import test_tabs { BrowserTab, css, open_blank_tab, open_tab, role, wait }
 import ./teacher {
-  all_right, bars, clear_marks, copy_storage_unheard, finish, follow_link, keys_for_417, learn_class,
-  press_keys, question, spans, teach_class,
+  all_right, bars, clear_marks, copy_storage_unheard, finish, follow_link, keys_for_417,
+  learn_class, press_keys, question, spans, teach_class,
 }
 
 with test_tabs

@@ -9,6 +9,7 @@ import ./rules/career { Career, Taught, read_career }
 import ./rules/lesson { Lesson }
 import ./rules/lineup { Place }
 import ./rules/looks { Looks, read_looks }
+import ./rules/markbook { Markbook }
 import ./rules/marks { mark }
 import ./rules/roster { ClassId, Day, last_class_number }
 import ./rules/schedule { ClassSize }
@@ -24,26 +25,35 @@ pub var is_kept = false
 
 const career_key = "career"
 
-live saved = storage.slot(career_key, Career {}, from_text: read_career, shows_notice: false)
-pub live career = @saved.value
-pub live has_unsaved_marks = @saved.has_failed
+// A slot is only read here, and never saved through. Once a save of its own had failed, it would
+// keep its value whatever other tabs saved, and then save no more.
+live saved = storage.slot(career_key, Career {}, from_text: read_career)
 
-fn stored_career() -> Career {
-  read_career(Storage.get(:local, career_key) else return Career {}) else panic("any text is read")
-}
+var markbook = Markbook(@saved.value)
+pub live career = @markbook.career()
+pub live has_unsaved_marks = not @markbook.unsaved.is_empty()
 
-// Once a slot's save has failed, it keeps its own value whatever other tabs save. It mustn't go on
-// keeping marks from before a clearing.
 fn read_marks_again() {
   @saved.read_again()
-  if not @saved.has_failed { return }
-  stored = stored_career()
-  if stored.cleared.size > @career.cleared.size { @saved.set(stored) }
+  @markbook.catch_up(@saved.value)
+}
+
+// Damaged text is set aside if there's room, in case its marks can be got back by hand.
+fn save_marks() {
+  read_marks_again()
+  earlier = Storage.get(:local, career_key)
+  is_damaged = @saved.value.has_untold_loss and earlier != json.encode(@saved.value)
+  if not Storage.set(:local, career_key, json.encode(@career)) { return }
+  if is_damaged { _ = Storage.set(:local, "{career_key}.replaced", earlier) }
+  read_marks_again()
 }
 
 // Returns true once for each time that saved marks have been lost.
 pub fn take_news_of_loss() -> Bool {
-  @career.has_untold_loss and @saved.change(it => replace(edit it.has_untold_loss, false))
+  if not @career.has_untold_loss { return false }
+  @markbook.tell_loss()
+  save_marks()
+  true
 }
 
 // A failed save here loses nothing of the teacher's, so it needs no notice.
@@ -236,9 +246,8 @@ fn record(finished: Lesson) {
   proved require finished.is_finished()
 
   read_marks_again()
-  if @career.has_taught(finished.id) { return }
-  class = Taught { id: finished.id, marks: mark(finished.answers) }
-  @saved.change(it => it.add(class))
+  @markbook.add(Taught { id: finished.id, marks: mark(finished.answers) })
+  if @has_unsaved_marks { save_marks() }
 }
 
 pub live has_marks = not @career.marked_classes(shelf.bookmark).is_empty()
@@ -267,7 +276,7 @@ pub action clear_marks() {
 // What's saved now, with any marks that this tab couldn't save.
 fn newest_career() -> Career {
   read_marks_again()
-  if @saved.has_failed { stored_career().with_unsaved(@career.classes) } else { @career }
+  @career
 }
 
 pub fn confirm_clearing(count: Int) -> Bool {
@@ -281,8 +290,7 @@ pub fn confirm_clearing(count: Int) -> Bool {
   )
 }
 
-// Returns false, with nothing changed, if the browser refuses. This goes round the slot, which
-// would show the marks as gone even then.
+// Returns false, with nothing changed, if the browser refuses.
 pub fn erase_marks() -> Bool {
   kept = shelf.look()
   emptied = newest_career().after_clearing(kept)
@@ -294,9 +302,9 @@ pub fn erase_marks() -> Bool {
     return false
   }
 
-  @saved.set(emptied)
+  read_marks_again()
 
-  // A slot sets damaged text aside under these keys, with the marks that are in it.
+  // Damaged text may have been set aside under these keys, with the marks that are in it.
   for aside in ["unread", "replaced"] { _ = Storage.set(:local, "{career_key}.{aside}", none) }
   true
 }

@@ -1,6 +1,6 @@
 // Plays on the page while the browser's storage fills up, and has room again.
 import json
-import test_tabs { BrowserTab, css, open_tab, wait }
+import test_tabs { BrowserTab, css, open_tab, role, wait }
 import ./rules/bookmark { Bookmark }
 import ./rules/career { Career }
 import ./rules/playing { calls_of, place_of_pupil }
@@ -74,6 +74,22 @@ test "another tab's clearing takes unsaved marks for good" {
   expect question_on_return(tab) == ["Clear the marks of 1 class?"] and tab.count(css(".loss")) == 0
 }
 
+test "a loss is told once, with no other warning, even if there's no room to note that" {
+  set_time_limit(120s)
+  tab = open_tab("/")
+  tab.store(:local, "career", "chalk dust")
+  tab.set_storage_full(true)
+  tab.reload()
+  expect tab.texts(role(:alert)) == ["Some saved marks couldn’t be read."]
+
+  for button in ["Meet the class", "Staff room", "Leave"] { tab.click(button) }
+  expect tab.texts(role(:alert)) == []
+  tab.set_storage_full(false)
+  _ = teach_class(tab, all_right)
+  tab.reload()
+  expect tab.texts(role(:alert)) == [] and tab.is_visible("Clear my marks")
+}
+
 // What someone does next, in one of three tabs. They may leave a class during its last verdict, and
 // never see the report.
 type Deed = finish | finish_and_leave | dismiss | clear | reload
@@ -93,9 +109,12 @@ fn answer_last_call(tab: BrowserTab, number: Int, is_full: Bool) {
   tab.set_storage_full(false)
 }
 
+// There's no room meanwhile, as a tab that finds a report waiting would try its saves again.
 fn go_to_welcome(tab: BrowserTab) {
+  tab.set_storage_full(true)
   if tab.is_visible("Staff room") { tab.click("Staff room") }
   if tab.is_visible("Leave") { tab.click("Leave") }
+  tab.set_storage_full(false)
 }
 
 test "whatever fails in any tab, each class is saved, warned of or cleared" (steps: Steps) {

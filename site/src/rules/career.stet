@@ -60,27 +60,8 @@ pub fn Career.has_taught(self, id: ClassId) -> Bool {
   @classes.any(class => class.id == id) or @cleared.has(id)
 }
 
-// Only the first try at a class counts, since a second has had more than one look.
-pub fn Career.add(edit self, class: Taught) {
-  spec is_new = not old @cleared.has(class.id)
-    and every earlier in old @classes { earlier.id != class.id }
-  claim @classes == if is_new { old @classes + [class] } else { old @classes }
-  claim @has_untold_loss == old @has_untold_loss and @cleared == old @cleared
-
-  if not @has_taught(class.id) { @classes.push(class) }
-}
-
-// Adds the classes that a tab remembers, unless they're here already.
-pub fn Career.with_unsaved(self, remembered: [Taught]) -> Career {
-  claim result.cleared == @cleared
-  claim result.classes.all_distinct(class => class.id)
-  claim every class in @classes + remembered {
-    any kept in result.classes { kept.id == class.id }
-  }
-
-  claim every kept in result.classes { @classes.has(kept) or remembered.has(kept) }
-
-  Career { ..self, classes: first_of_each(@classes + remembered) }
+pub fn Career.is_cleared_since(self, earlier: Career) -> Bool {
+  @cleared.size > earlier.cleared.size
 }
 
 spec fn is_report_of(kept: Bookmark?, id: ClassId) -> Bool {

@@ -1,4 +1,5 @@
 import json
+import ./markbook { Markbook }
 import ./playing { out_of }
 
 test "saved marks are refused if a class couldn't have earned them" {
@@ -72,13 +73,14 @@ fn after_calls(calls: Int, class: Taught) -> Bookmark {
 test "clearing takes both days and a kept report, and none of them can be added again" {
   (ordinary, twins, waiting, fresh) = (taught(1), taught(1, day: :twins), taught(2), taught(3))
   before = Career { classes: [ordinary, twins], has_untold_loss: true }
-  var career = before.after_clearing(after_calls(16, waiting))
+  career = before.after_clearing(after_calls(16, waiting))
   expect career == Career { cleared: [ordinary.id, twins.id, waiting.id] }
   expect read_career(json.encode(career)) == career
 
-  for class in [ordinary, twins, waiting, fresh] { career.add(class) }
-  expect career.classes == [fresh]
-  expect career.after_clearing(none).cleared == [ordinary.id, twins.id, waiting.id, fresh.id]
+  var book = Markbook(career)
+  for class in [ordinary, twins, waiting, fresh] { book.add(class) }
+  expect book.career().classes == [fresh]
+  expect book.career().after_clearing(none).cleared == [ordinary.id, twins.id, waiting.id, fresh.id]
 }
 
 test "a kept lesson counts as a marked class only if it's finished, and only once" {

@@ -1,0 +1,60 @@
+// One tab's marks: those that were saved when it last looked, and those that it has yet to save.
+import ./career { Career, Taught }
+
+pub type Markbook {
+  pub readonly saved: Career,
+  pub readonly unsaved: List<Taught>,
+  // The saved marks go on noting a loss if there's no room to note that it's been told.
+  is_loss_told: Bool,
+}
+  // No class waits to be saved twice, or once it's been saved or listed as cleared.
+  claim @unsaved.all_distinct(class => class.id)
+  claim every class in @unsaved { not @saved.has_taught(class.id) }
+
+pub fn Markbook.new(saved: Career) -> Markbook {
+  Markbook { saved, unsaved: [], is_loss_told: false }
+}
+
+// What the tab shows, and tries to save.
+pub fn Markbook.career(self) -> Career {
+  claim result.classes == @saved.classes + @unsaved and result.cleared == @saved.cleared
+  claim if @saved.classes.all_distinct(class => class.id) {
+    result.classes.all_distinct(class => class.id)
+  }
+
+  Career {
+    ..@saved,
+    classes: @saved.classes + @unsaved,
+    has_untold_loss: @saved.has_untold_loss and not @is_loss_told,
+  }
+}
+
+// Only the first try at a class counts, since a second has had more than one look.
+pub fn Markbook.add(edit self, class: Taught) {
+  spec is_new = not old @saved.cleared.has(class.id)
+    and every earlier in old @saved.classes + old @unsaved { earlier.id != class.id }
+  claim @unsaved == if is_new { old @unsaved + [class] } else { old @unsaved }
+  claim @saved == old @saved and @is_loss_told == old @is_loss_told
+
+  if @saved.has_taught(class.id) or @unsaved.any(earlier => earlier.id == class.id) { return }
+  @unsaved.push(class)
+}
+
+// Takes in what's saved now. A class stops waiting only if it's there, or the marks were cleared.
+pub fn Markbook.catch_up(edit self, stored: Career) {
+  claim @saved == stored
+  claim every class: Taught {
+    @unsaved.has(class)
+      == (old @unsaved.has(class)
+        and not stored.has_taught(class.id)
+        and not stored.is_cleared_since(old @saved))
+  }
+
+  @unsaved.retain(class => not stored.has_taught(class.id))
+  if stored.is_cleared_since(@saved) { @unsaved.clear() }
+  @is_loss_told =
+    @is_loss_told and stored.has_untold_loss and stored.classes.starts_with(@saved.classes)
+  @saved = stored
+}
+
+pub fn Markbook.tell_loss(edit self) { @is_loss_told = true }
