@@ -3,11 +3,19 @@ import json
 import test_tabs { BrowserTab, css, open_tab, role, wait }
 import ./rules/bookmark { Bookmark }
 import ./rules/career { Career }
+import ./rules/invitation { code_for }
+import ./rules/looks { Looks }
 import ./rules/playing { calls_of, place_of_pupil }
 import ./rules/roster { ClassId }
 import ./teacher { all_right, bars, clear_marks, finish, question, spans, teach_class }
 
 with test_tabs
+
+const already_met = "You’ve met that class. Here’s a new one."
+
+fn is_met(code: Str) -> Bool {
+  open_tab("/?class={code}").texts(css(".invitation")) == [already_met]
+}
 
 fn is_warned(tab: BrowserTab) -> Bool {
   tab.screen().replace("’", "'").contains("couldn't be saved")
@@ -72,6 +80,7 @@ test "another tab's clearing takes unsaved marks for good" {
   _ = teach_class(tab, all_right)
   expect tab.count(css(".report")) == 1 and spans(tab) == [] and not is_warned(tab)
   expect question_on_return(tab) == ["Clear the marks of 1 class?"] and tab.count(css(".loss")) == 0
+  expect is_met("small-1") and is_met("small-2")
 }
 
 test "a loss is told once, with no other warning, even if there's no room to note that" {
@@ -164,4 +173,30 @@ test "whatever fails in any tab, each class is saved, warned of or cleared" (ste
 fn saved_classes(tab: BrowserTab) -> List<Int> {
   json.decode<Career>(tab.stored(:local, "career") else return []).classes
     .map(class => class.id.number)
+}
+
+fn saved_looks(tab: BrowserTab) -> List<ClassId> {
+  json.decode<Looks>(tab.stored(:local, "looks") else return []).classes
+}
+
+// Returns the name of the first pupil.
+fn begin_and_leave(tab: BrowserTab) -> ignorable Text {
+  tab.click("Meet the class")
+  name = tab.texts(css("h1"))[0]
+  for button in ["Staff room", "Leave"] { tab.click(button) }
+  name
+}
+
+test "once there's room, a tab remembers the classes that it couldn't, along with another tab's" {
+  tab = open_tab("/?class=small-417")
+  tab.set_storage_full(true)
+  tab.click("6 pupils")
+  begin_and_leave(tab)
+  expect not is_warned(tab)
+  tab.set_storage_full(false)
+  begin_and_leave(open_tab("/?class=small-2"))
+  expect begin_and_leave(tab) == "Gus"
+
+  expect is_met("small-417") and is_met("small-2")
+  expect saved_looks(tab).count(id => id.size == :medium and is_met(code_for(id))) == 1
 }
