@@ -34,6 +34,7 @@ On an ordinary day, knowing a face is enough. On twins day, you need its name to
 - **The marks are saved with the last answer.** The welcome screen then offers "See your report", until you leave that report by "Staff room" or begin another class, neither of which asks, or clear your marks. "Staff room" during the last verdict doesn't ask either, and the report waits. A report that's open stays open, whatever other tabs do.
 - **Marks that can't be saved wait in their tab,** and count in its totals. Once there's room, they're saved with the next class that the tab finishes, beside all that other tabs have saved. Closing or reloading the tab before then loses them.
 - **A warning shows while a tab has marks that couldn't be saved,** on each report and on the welcome screen. "Dismiss" hides it on that screen alone. It goes once the marks are saved or cleared.
+- **A class that can't be saved as met waits in its tab too,** with no notice. Once there's room, it's saved as soon as the tab begins a class or takes a step in one, beside all that other tabs have met.
 - **A reload asks only if the lesson couldn't be saved.** The tab then plays on by itself, and tries again at each step. Its earlier save is removed, since that would lead back to a pupil or a call that you've passed.
 
 ## Clearing your marks
@@ -96,7 +97,7 @@ The lesson:
 - **A lesson that's carried on from its save has the same pupils, calls, places and answers.** It's at the same point, or one step on if a verdict was showing.
 - A tab that's behind can catch up with the same lesson further on, and that repeats no introduction and changes no answer.
 - The page carries on only from a save that it has just read. Before it saves a lesson, it checks that this won't turn the kept one back, or replace another that's unfinished.
-- A new lesson begins only after the check that you haven't met its class, and adding to the list of classes that you've met forgets none. That the check really turns a met class away is only tested.
+- A new lesson begins only after the check that you haven't met its class, and adding to the list of classes that you've met, or joining a tab's unsaved ones to it, forgets none. That the check really turns a met class away is only tested.
 - The code in a friend's link reads back as the same class: its number, size and day.
 
 The report:

@@ -29,6 +29,15 @@ claim before game.give_up(_) { dialog.confirm returned true }
 claim before game.erase_marks() { game.confirm_clearing returned true }
 claim never uses Career.after_clearing except [game.erase_marks]
 
+// These go by what's really saved. A slot stops doing so once a save of its own has failed.
+claim never uses Storage.set except [
+  game.save_marks,
+  game.save_looks,
+  game.erase_marks,
+  shelf.put,
+  shelf.clear,
+]
+
 const picks = List.filled_by(lineup_size, place => Command {
   id: place,
   label: "Pick face {place + 1}",

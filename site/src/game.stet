@@ -24,25 +24,30 @@ pub live is_under_way = @lesson is some(lesson) and lesson.stage != :reporting
 pub var is_kept = false
 
 const career_key = "career"
+const looks_key = "looks"
 
 // A slot is only read here, and never saved through. Once a save of its own had failed, it would
 // keep its value whatever other tabs saved, and then save no more.
-live saved = storage.slot(career_key, Career {}, from_text: read_career)
+live saved_marks = storage.slot(career_key, Career {}, from_text: read_career)
+live saved_looks = storage.slot(looks_key, Looks {}, from_text: read_looks)
 
-var markbook = Markbook(@saved.value)
+var unsaved_looks = Looks {}
+live looks = @saved_looks.value.along_with(@unsaved_looks)
+
+var markbook = Markbook(@saved_marks.value)
 pub live career = @markbook.career()
 pub live has_unsaved_marks = not @markbook.unsaved.is_empty()
 
 fn read_marks_again() {
-  @saved.read_again()
-  @markbook.catch_up(@saved.value)
+  @saved_marks.read_again()
+  @markbook.catch_up(@saved_marks.value)
 }
 
 // Damaged text is set aside if there's room, in case its marks can be got back by hand.
 fn save_marks() {
   read_marks_again()
   earlier = Storage.get(:local, career_key)
-  is_damaged = @saved.value.has_untold_loss and earlier != json.encode(@saved.value)
+  is_damaged = @saved_marks.value.has_untold_loss and earlier != json.encode(@saved_marks.value)
   if not Storage.set(:local, career_key, json.encode(@career)) { return }
   if is_damaged { _ = Storage.set(:local, "{career_key}.replaced", earlier) }
   read_marks_again()
@@ -56,17 +61,31 @@ pub fn take_news_of_loss() -> Bool {
   true
 }
 
-// A failed save here loses nothing of the teacher's, so it needs no notice.
-live looks = storage.slot("looks", Looks {}, from_text: read_looks, shows_notice: false)
-
 // A look may have failed to save, and marks that an older page saved have none beside them.
 pub fn has_met(id: ClassId) -> Bool {
-  @looks.value.classes.has(id) or shelf.bookmark?.id == id or @career.has_taught(id)
+  @looks.classes.has(id) or shelf.bookmark?.id == id or @career.has_taught(id)
 }
 
 // Returns false if the class has been met, even in a tab that this one hasn't heard from yet.
 pub fn take_first_look(id: ClassId) -> Bool {
-  not has_met(id) and @looks.change(it => it.use_up(id))
+  @saved_looks.read_again()
+  if has_met(id) { return false }
+  use_up_look(id)
+  true
+}
+
+fn use_up_look(id: ClassId) {
+  _ = @unsaved_looks.use_up(id)
+  save_looks()
+}
+
+// A failed save here loses nothing of the teacher's, so it needs no notice.
+fn save_looks() {
+  if @unsaved_looks.classes.is_empty() { return }
+  @saved_looks.read_again()
+  if not Storage.set(:local, looks_key, json.encode(@looks)) { return }
+  @unsaved_looks = Looks {}
+  @saved_looks.read_again()
 }
 
 // Nothing in a lesson can be undone, so presses are ignored while someone is still coming in.
@@ -110,7 +129,7 @@ pub var has_dropped_lesson = false
 pub fn inspect_shelf() {
   // This tab may not have heard yet of the saves that went with it.
   read_marks_again()
-  @looks.read_again()
+  @saved_looks.read_again()
   if shelf.look() is some(report) and report.is_finished() and @career.cleared.has(report.id) {
     shelf.clear()
   }
@@ -135,7 +154,7 @@ pub fn inspect_shelf() {
 fn fits_history(kept: Lesson) -> Bool {
   match @career.classes.first_where(class => class.id == kept.id) {
     some(class) => class.marks == mark(kept.answers)
-    none => not kept.is_finished() or @looks.value.classes.has(kept.id)
+    none => not kept.is_finished() or @looks.classes.has(kept.id)
   }
 }
 
@@ -178,13 +197,16 @@ fn confirm_giving_up(question: Str, accept: Str, decline: Str) -> Bool {
 
 // The class stays met, even if its look wasn't saved when it began.
 pub fn give_up(id: ClassId) {
-  _ = @looks.change(it => it.use_up(id))
+  use_up_look(id)
   if shelf.look() is some(kept) and kept.id == id and not kept.is_finished() { shelf.clear() }
 }
 
 fn keep() {
   now = (@lesson else return).bookmark()
   @is_kept = now.may_replace(shelf.look()) and shelf.put(now)
+
+  // There may be room now that there wasn't when the class began.
+  if @is_kept { save_looks() }
 }
 
 live other_tabs = storage.watch(shelf.key, on.outside_change: hear_other_tabs())

@@ -201,6 +201,19 @@ test "once there's room, a tab remembers the classes that it couldn't, along wit
   expect saved_looks(tab).count(id => id.size == :medium and is_met(code_for(id))) == 1
 }
 
+test "a class that began with no room is remembered at the first step that has some" {
+  tab = open_tab("/?class=small-417")
+  tab.set_storage_full(true)
+  tab.click("Meet the class")
+  for is_full in [false, true] {
+    tab.set_storage_full(is_full)
+    wait(1s)
+    tab.click("Next pupil")
+  }
+
+  expect is_met("small-417")
+}
+
 // Every tab has the same link, and choosing another size gives a class that nobody else gets.
 type Choice = follow_link | choose_another | reload
 data Visit { tab: TabNumber, choice: Choice, is_full: Bool }

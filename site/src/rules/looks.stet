@@ -20,3 +20,11 @@ pub fn Looks.use_up(edit self, id: ClassId) -> Bool {
   @classes.push(id)
   true
 }
+
+pub fn Looks.along_with(self, others: Looks) -> Looks {
+  claim every id: ClassId {
+    result.classes.has(id) == (@classes.has(id) or others.classes.has(id))
+  }
+
+  Looks { classes: @classes + others.classes.filter(id => not @classes.has(id)) }
+}
