@@ -339,3 +339,46 @@ test "a tab clears the marks that it couldn't save, even if an earlier clearing 
   clear_marks(tab, "1 class")
   expect is_afresh(tab)
 }
+
+type Damage = wrong_letter | cut_short
+
+fn damage_cleared_record(tab: BrowserTab, damage: Damage) {
+  saved = tab.stored(:local, "career") else panic("the clearing was saved")
+  (marks, some(record)) = saved.cut_text("cleared") else panic("it has a record")
+  tab.store(:local, "career", match damage {
+    :wrong_letter => "{marks}cleared{record.replace("small", "smxll")}"
+    :cut_short => saved[..saved.size - 5]
+  })
+}
+
+test "damage to the record of cleared classes brings no notice, and costs no marks" {
+  set_time_limit(120s)
+  damage = each(Damage.wrong_letter, :cut_short)
+  tab = open_tab("/")
+  finish(tab, ["small-2"])
+  tab.click("Staff room")
+  clear_marks(tab, "1 class")
+  whole = tab.stored(:local, "career")
+  damage_cleared_record(tab, damage)
+  tab.visit("/")
+  expect is_afresh(tab)
+  tab.visit("/?class=small-2")
+  expect tab.is_visible("You’ve met that class. Here’s a new one.")
+
+  tab.store(:local, "career", whole)
+  finish(tab, ["small-3"])
+  tab.visit("/?class=medium-4")
+  _ = teach_class(tab, "{all_right} 0000 0000")
+  tab.click("Staff room")
+  saved = tab.stored(:local, "career") else panic("the classes were saved")
+  damage_cleared_record(tab, damage)
+  tab.visit("/")
+  tab.click(button)
+  expect question(tab) == ["Clear the marks of 2 classes?"] and tab.texts(css(".loss")) == []
+
+  tab.store(:local, "career", saved.replace("medium", "mxdium"))
+  tab.visit("/")
+  expect tab.texts(css(".loss")) == ["Some saved marks couldn’t be read."]
+  tab.click(button)
+  expect question(tab) == ["Clear the marks of 1 class?"]
+}
