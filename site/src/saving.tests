@@ -83,6 +83,26 @@ test "another tab's clearing takes unsaved marks for good" {
   expect is_met("small-1") and is_met("small-2")
 }
 
+test "damage to the record of cleared classes costs no unsaved marks, and hides no clearing" {
+  set_time_limit(120s)
+  tab = open_tab("/")
+  saved = `{"classes":[],"has_untold_loss":false,"cleared":[{"number":2,"size":"small"}]}`
+  tab.store(:local, "career", saved)
+  answer_last_call(tab, 1, true)
+  wait(2s)
+
+  // The last is what's left if the record is damaged, and then small-3 is finished and cleared.
+  (good, bad, is_clearing) = each(("small", "smxll", false), ("2", "7", false), ("2", "3", true))
+  tab.store(:local, "looks", `{"classes":[{"number":3,"size":"small"}]}`, is_heard: false)
+  tab.store(:local, "career", saved.replace(good, bad))
+  expect is_warned(tab) != is_clearing
+
+  go_to_welcome(tab)
+  expect tab.texts(css(".loss")) == []
+  answer_last_call(tab, 4, false)
+  expect saved_classes(tab) == if is_clearing { [4] } else { [1, 4] }
+}
+
 test "a loss is told once, with no other warning, even if there's no room to note that" {
   set_time_limit(120s)
   tab = open_tab("/")

@@ -34,7 +34,8 @@ test "marks that are cut short keep each class before the cut" {
   saved = json.encode(Career { classes })
   for cut in 0..saved.size {
     whole = classes.filter(class => saved[..cut].contains(json.encode(class)))
-    expect read_career(saved[..cut]) == Career { classes: whole, has_untold_loss: true }
+    has_untold_loss = cut < record_start(saved)
+    expect read_career(saved[..cut]) == Career { classes: whole, has_untold_loss }
   }
 }
 
@@ -95,4 +96,25 @@ test "damage to a class's marks doesn't forget which classes were cleared" {
   career = Career { classes: [taught(1), taught(2, day: :twins)], cleared: [taught(3).id] }
   expect read_career(json.encode(career).replace("twins_small", "chalk dust"))
     == Career { classes: [taught(1)], has_untold_loss: true, cleared: [taught(3).id] }
+}
+
+// Where the marks end, and the record of cleared classes begins.
+fn record_start(saved: Str) -> Int { saved.find_bytes(`,"cleared"`) else panic("it's saved last") }
+
+test "wherever a save is damaged, lost marks are told, and the record of cleared ones is no loss" {
+  classes: List<Taught> = each<List<Taught>>([], [taught(1), taught(2, day: :twins)])
+  has_untold_loss = each(false, true)
+  cleared: List<ClassId> = [taught(3).id, taught(417, day: :twins).id]
+  saved = json.encode(Career { classes, has_untold_loss, cleared })
+  smudge = each("", "x", "7", `"`, ",", "\{", "}", "]", "false")
+  for at in 0..saved.size {
+    for end in [at + 1, min(at + 5, saved.size), saved.size] {
+      career = read_career("{saved[..at]}{smudge}{saved[end..]}") else panic("it reads any text")
+      expect career.classes.size == classes.size or career.has_untold_loss
+      expect classes.all(class => not career.cleared.has(class.id))
+      if at >= record_start(saved) {
+        expect career.classes == classes and career.has_untold_loss == has_untold_loss
+      }
+    }
+  }
 }
