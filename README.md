@@ -59,6 +59,8 @@ On a screen of 390 by 760, all of "Meet the class" shows without scrolling, on e
 - **On twins day, a verdict can stand in for a name.** A simulated player who ignored names, and picked any face that it had met, got 3621 of 4800 calls right in classes of 4 (75%), which is half of the shared calls. But each twin is called to their lineup once each way up, so someone who keeps careful track of a pair's first verdict can work out its other three.
 - **A tab that still has the page from before twins day** takes a twins class for damage, and may drop its marks or its lesson. It never counts it as an ordinary one.
 - **A tab that still has the page from before "Clear my marks"** drops the list of cleared classes when it next saves its marks. Saved marks don't come back by that, but it may still show ones that it couldn't save.
+- **The record of cleared classes shares a save with the marks, and comes after them.** If damage before it stops the save from being read, the page can't tell whether a class was lost. So it says that some marks couldn't be read, even if there were none.
+- **Damage to that record can pass for the truth.** A changed digit names another class, which then counts as met and cleared, so its marks won't be saved. And a tab with unsaved marks can miss a clearing, and keep them, if that clearing's entries are damaged before it reads them.
 - **The welcome screen's children are the class `small-12`,** so whoever gets that class has already seen its faces, without their names.
 - **A browser's storage has no lock, and isn't written to disk at once.** If two tabs answer within a few milliseconds, the later answer is kept, and a class that's finished within a few milliseconds of a clearing can undo it or be lost. A browser that's killed can lose its last minute of saves, and a clearing is one of those.
 - **A few calls are a small sample,** as the report says. This is a game, and not a test of anyone's ability.
@@ -113,7 +115,8 @@ The report:
 Keeping and clearing marks:
 
 - Adding a class to the marks loses no other, and does nothing if it's already there or is listed as cleared. The step that records a class only runs for a finished lesson.
-- **What a tab tries to save is all the marks that it last read, and those that it couldn't save, with no class twice.** An unsaved class stops waiting only when it's found among the saved or cleared classes, or the tab sees that there's been a clearing.
+- **What a tab tries to save is all the marks that it last read, and those that it couldn't save, with no class twice.** An unsaved class stops waiting only when it's found among the saved or cleared classes, or the tab takes what it reads for a clearing.
+- **Of two tabs that have read the same marks, one loses no class by reading what the other saves, and has none left once it reads the other's clearing of a class or more.** Tabs that are further apart, and damaged saves, are only tested.
 - The step that drops repeats from the saved marks keeps one of each class that it's given, and makes none up.
 - **The steps that clear the marks, and that give up a lesson, only run after a yes.** It's only tested that nothing else deletes marks or a lesson, that the question has the right words and count, and that a later no stops it.
 - The list of classes to clear has just those with marks, and that of a waiting report unless it's been cleared already.
@@ -145,7 +148,7 @@ Keeping and clearing marks:
 
 ### Checked as saves are read
 
-Saved marks are checked as they're read. A class is dropped if its text is broken, if a tally isn't out of its number of pupils or has more right answers than calls, or if it's there a second time. The others are kept, and the welcome screen says once that some marks couldn't be read. The list of classes that you've met keeps what can be read too, with no notice.
+Saved marks are checked as they're read. A class is dropped if its text is broken, if a tally isn't out of its number of pupils or has more right answers than calls, or if it's there a second time. The others are kept, and the welcome screen says once that some marks couldn't be read. The list of classes that you've met keeps what can be read too, with no notice. So does the record of cleared classes, and damage to that alone costs no marks.
 
 A kept lesson is dropped, with a notice of its own, if it can't be read or no play could reach it. That includes one that disagrees with its class's saved marks, and a finished one whose class was never begun. If a kept report's marks are missing, they're saved again from its answers.
 

@@ -32,7 +32,7 @@ live saved_marks = storage.slot(career_key, Career {}, from_text: read_career)
 live saved_looks = storage.slot(looks_key, Looks {}, from_text: read_looks)
 
 var unsaved_looks = Looks {}
-live looks = @saved_looks.value.along_with(@unsaved_looks)
+pub live looks = @saved_looks.value.along_with(@unsaved_looks)
 
 var markbook = Markbook(@saved_marks.value)
 pub live career = @markbook.career()
@@ -40,7 +40,8 @@ pub live has_unsaved_marks = not @markbook.unsaved.is_empty()
 
 fn read_marks_again() {
   @saved_marks.read_again()
-  @markbook.catch_up(@saved_marks.value)
+  @saved_looks.read_again()
+  @markbook.catch_up(@saved_marks.value, @looks)
 }
 
 // Damaged text is set aside if there's room, in case its marks can be got back by hand.
@@ -129,7 +130,6 @@ pub var has_dropped_lesson = false
 pub fn inspect_shelf() {
   // This tab may not have heard yet of the saves that went with it.
   read_marks_again()
-  @saved_looks.read_again()
   if shelf.look() is some(report) and report.is_finished() and @career.cleared.has(report.id) {
     shelf.clear()
   }

@@ -2,6 +2,7 @@
 import json { Json }
 import ./bookmark { Bookmark }
 import ./lineup { Disguise }
+import ./looks { Looks }
 import ./marks { Comparison, Marks, Tally }
 import ./roster { ClassId, Day }
 import ./salvage { salvage }
@@ -23,18 +24,27 @@ pub data Career {
 
 pub Career is Json
 
-// Keeps each class that can be read, and notes a loss unless that's all there was.
+// Keeps each class that can be read, and notes a loss unless the marks are known to be whole.
 pub fn read_career(text: Str) -> Career? {
   whole = json.try_decode<Career>(text) else Career {
-    has_untold_loss: true,
+    ..(read_before_cleared(text) else Career { has_untold_loss: true }),
     cleared: salvage<ClassId>(text.cut_text(`"cleared"`).1 else ""),
   }
 
-  // A list whose name is damaged reads as an empty one.
+  // A list that's missing, or whose name is damaged, reads as an empty one.
   classes =
     first_of_each(if whole.classes.is_empty() { salvage<Taught>(text) } else { whole.classes })
-  has_untold_loss = whole.has_untold_loss or classes.size != whole.classes.size
+  has_untold_loss = whole.has_untold_loss or classes.size != whole.classes.size or not text.has('[')
   Career { ..whole, classes, has_untold_loss }
+}
+
+expect read_career(`{}`) == Career { has_untold_loss: true }
+
+// Reads a save as if it ended where the record of cleared classes begins. With no loss to tell,
+// that's just after the first `false`, as the marks have no Bools.
+fn read_before_cleared(text: Str) -> Career? {
+  (before, some(_)) = text.cut_text("false") else return none
+  json.try_decode<Career>("{before}false\}")
 }
 
 fn first_of_each(found: [Taught]) -> List<Taught> {
@@ -60,8 +70,14 @@ pub fn Career.has_taught(self, id: ClassId) -> Bool {
   @classes.any(class => class.id == id) or @cleared.has(id)
 }
 
-pub fn Career.is_cleared_since(self, earlier: Career) -> Bool {
-  @cleared.size > earlier.cleared.size
+// A clearing lengthens the record, unless damage has shortened it meanwhile. A new entry is then
+// the only sign, but a damaged number makes one too, so it has to be a class that was really begun.
+pub fn Career.is_cleared_since(self, earlier: Career, begun: Looks) -> Bool {
+  if @cleared.size > earlier.cleared.size { return true }
+  known = Set.of(earlier.cleared)
+  @cleared.any(
+    id => not known.has(id) and begun.classes.has(id) and @classes.all(class => class.id != id)
+  )
 }
 
 spec fn is_report_of(kept: Bookmark?, id: ClassId) -> Bool {

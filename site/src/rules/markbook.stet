@@ -1,5 +1,7 @@
 // One tab's marks: those that were saved when it last looked, and those that it has yet to save.
+import ./bookmark { Bookmark }
 import ./career { Career, Taught }
+import ./looks { Looks }
 
 pub type Markbook {
   pub readonly saved: Career,
@@ -41,20 +43,42 @@ pub fn Markbook.add(edit self, class: Taught) {
 }
 
 // Takes in what's saved now. A class stops waiting only if it's there, or the marks were cleared.
-pub fn Markbook.catch_up(edit self, stored: Career) {
+pub fn Markbook.catch_up(edit self, stored: Career, begun: Looks) {
   claim @saved == stored
   claim every class: Taught {
     @unsaved.has(class)
       == (old @unsaved.has(class)
         and not stored.has_taught(class.id)
-        and not stored.is_cleared_since(old @saved))
+        and not stored.is_cleared_since(old @saved, begun))
   }
 
   @unsaved.retain(class => not stored.has_taught(class.id))
-  if stored.is_cleared_since(@saved) { @unsaved.clear() }
+  if stored.is_cleared_since(@saved, begun) { @unsaved.clear() }
   @is_loss_told =
     @is_loss_told and stored.has_untold_loss and stored.classes.starts_with(@saved.classes)
   @saved = stored
 }
 
 pub fn Markbook.tell_loss(edit self) { @is_loss_told = true }
+
+// `other` is the tab that saves or clears, and it has read the same marks as this one.
+pub proof fn only_clearing_takes_marks(
+  book: Markbook,
+  other: Markbook,
+  kept: Bookmark?,
+  begun: Looks,
+) {
+  require other.saved == book.saved
+  claim every class in book.career().classes {
+    shown_after(book, other.career(), begun).any(shown => shown.id == class.id)
+  }
+
+  claim if not other.career().marked_classes(kept).is_empty() {
+    shown_after(book, other.career().after_clearing(kept), begun).is_empty()
+  }
+}
+
+fn shown_after(take book: Markbook, stored: Career, begun: Looks) -> List<Taught> {
+  book.catch_up(stored, begun)
+  book.career().classes
+}

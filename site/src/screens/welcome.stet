@@ -39,8 +39,8 @@ pub view WelcomeNote() {
     @has_lost_marks = game.take_news_of_loss()
 
     // Once the marks have been cleared, the warning would seem to be about those.
-    cleared = game.career.cleared.size
-    await until game.career.cleared.size > cleared
+    earlier = game.career
+    await until game.career.is_cleared_since(earlier, game.looks)
     @has_lost_marks = false
   }
 
