@@ -34,7 +34,7 @@ On an ordinary day, knowing a face is enough. On twins day, you need its name to
 - **The marks are saved with the last answer.** The welcome screen then offers "See your report", until you leave that report by "Staff room" or begin another class, neither of which asks, or clear your marks. "Staff room" during the last verdict doesn't ask either, and the report waits. A report that's open stays open, whatever other tabs do.
 - **Marks that can't be saved wait in their tab,** and count in its totals. Once there's room, they're saved with the next class that the tab finishes, beside all that other tabs have saved. Closing or reloading the tab before then loses them.
 - **A warning shows while a tab has marks that couldn't be saved,** on each report and on the welcome screen. "Dismiss" hides it on that screen alone. It goes once the marks are saved or cleared.
-- **A class that can't be saved as met waits in its tab too,** with no notice. Once there's room, it's saved as soon as the tab begins a class or takes a step in one, beside all that other tabs have met.
+- **A class that can't be saved as met waits in its tab too,** with no notice. Once there's room, it's saved as soon as the tab begins, gives up or finishes a class, beside all that other tabs have met.
 - **A reload asks only if the lesson couldn't be saved.** The tab then plays on by itself, and tries again at each step. Its earlier save is removed, since that would lead back to a pupil or a call that you've passed.
 
 ## Clearing your marks

@@ -204,9 +204,6 @@ pub fn give_up(id: ClassId) {
 fn keep() {
   now = (@lesson else return).bookmark()
   @is_kept = now.may_replace(shelf.look()) and shelf.put(now)
-
-  // There may be room now that there wasn't when the class began.
-  if @is_kept { save_looks() }
 }
 
 live other_tabs = storage.watch(shelf.key, on.outside_change: hear_other_tabs())
@@ -270,6 +267,9 @@ fn record(finished: Lesson) {
   read_marks_again()
   @markbook.add(Taught { id: finished.id, marks: mark(finished.answers) })
   if @has_unsaved_marks { save_marks() }
+
+  // There may be room now that there wasn't when the class began.
+  save_looks()
 }
 
 pub live has_marks = not @career.marked_classes(shelf.bookmark).is_empty()

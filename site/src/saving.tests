@@ -7,7 +7,7 @@ import ./rules/invitation { code_for }
 import ./rules/looks { Looks }
 import ./rules/playing { calls_of, place_of_pupil }
 import ./rules/roster { ClassId }
-import ./teacher { all_right, bars, clear_marks, finish, question, spans, teach_class }
+import ./teacher { all_right, bars, clear_marks, finish, learn_class, question, spans, teach_class }
 
 with test_tabs
 
@@ -221,16 +221,14 @@ test "once there's room, a tab remembers the classes that it couldn't, along wit
   expect saved_looks(tab).count(id => id.size == :medium and is_met(code_for(id))) == 1
 }
 
-test "a class that began with no room is remembered at the first step that has some" {
+test "a class that began with no room, and ends with some, stays met without its marks" {
   tab = open_tab("/?class=small-417")
   tab.set_storage_full(true)
   tab.click("Meet the class")
-  for is_full in [false, true] {
-    tab.set_storage_full(is_full)
-    wait(1s)
-    tab.click("Next pupil")
-  }
-
+  tab.set_storage_full(false)
+  learn_class(tab).answer(all_right)
+  tab.click("Staff room")
+  tab.store(:local, "career", "chalk dust")
   expect is_met("small-417")
 }
 
