@@ -55,14 +55,16 @@ On a screen of 390 by 760, all of "Meet the class" shows without scrolling, on e
 
 ## Limits
 
-- **Earlier lineups can help with later ones,** as the report's small print says. All four faces of a spacing lineup have the pupil's true nose and mouth, and all four of the other kind have the true spacing. A simulated player who ignored the introductions, but remembered every lineup, got 5872 of 7200 calls right (82%), where the chart puts guessing at 25%. A verdict helps too when its lineup comes back.
+- **Earlier lineups can help with later ones,** as the report's small print says. All four faces of a spacing lineup have the pupil's true nose and mouth, and all four of the other kind have the true spacing. A simulated player who ignored the introductions, but remembered every lineup, got 5872 of 7200 calls right (82%), where the chart puts guessing at 25%. A script that ignored them on the page itself got 256 of 320 (80%), on ordinary days. A verdict helps too when its lineup comes back.
 - **On twins day, a verdict can stand in for a name.** A simulated player who ignored names, and picked any face that it had met, got 3621 of 4800 calls right in classes of 4 (75%), which is half of the shared calls. But each twin is called to their lineup once each way up, so someone who keeps careful track of a pair's first verdict can work out its other three.
 - **A tab that still has the page from before twins day** takes a twins class for damage, and may drop its marks or its lesson. It never counts it as an ordinary one.
-- **A tab that still has the page from before "Clear my marks"** drops the list of cleared classes when it next saves its marks. Saved marks don't come back by that, but it may still show ones that it couldn't save.
+- **A tab that still has the page from before "Clear my marks"** drops the list of cleared classes when it next saves its marks. Saved marks don't come back by that. But if one of its saves has failed, its totals can go on showing cleared marks: both those that it couldn't save, and those that were saved and then cleared. It doesn't save them again.
 - **The record of cleared classes shares a save with the marks, and comes after them.** If damage before it stops the save from being read, the page can't tell whether a class was lost. So it says that some marks couldn't be read, even if there were none.
 - **Damage to that record can pass for the truth.** A changed digit names another class, which then counts as met and cleared, so its marks won't be saved. And a tab with unsaved marks can miss a clearing, and keep them, if that clearing's entries are damaged before it reads them.
+- **A storage that's all but full can keep a report, without its marks or the note that its class was met.** The tab warns of the marks as usual. A reload or a new tab then drops that report with "Your saved lesson couldn't be read", as it looks like one whose class was never begun.
 - **The welcome screen's children are the class `small-12`,** so whoever gets that class has already seen its faces, without their names.
-- **A browser's storage has no lock, and isn't written to disk at once.** If two tabs answer within a few milliseconds, the later answer is kept, and a class that's finished within a few milliseconds of a clearing can undo it or be lost. A browser that's killed can lose its last minute of saves, and a clearing is one of those.
+- **Two tabs can disagree after answers within a few milliseconds,** as a browser's storage has no lock. The later answer is kept, and the class counts once. In mid-lesson, one tab can go back to the welcome screen, though the lesson is still kept. At the last call, the two can show different reports, and a reload then sometimes drops the report with "Your saved lesson couldn't be read". It took a script to press so fast, 0 to 2 ms apart. Likewise, a class that's finished within a few milliseconds of a clearing can undo it or be lost.
+- **A browser that's killed can undo a clearing,** as it can lose its last minute of saves. When Chromium was killed 2 or 20 seconds after "Your marks have been cleared.", all the marks were back, with no notice.
 - **A few calls are a small sample,** as the report says. This is a game, and not a test of anyone's ability.
 
 ## The rules that it keeps
@@ -115,7 +117,7 @@ The report:
 Keeping and clearing marks:
 
 - Adding a class to the marks loses no other, and does nothing if it's already there or is listed as cleared. The step that records a class only runs for a finished lesson.
-- **What a tab tries to save is all the marks that it last read, and those that it couldn't save, with no class twice.** An unsaved class stops waiting only when it's found among the saved or cleared classes, or the tab takes what it reads for a clearing.
+- **A tab's marks are all those that it last read, and those that it couldn't save, which repeat none.** That it reads afresh before it saves them is only tested. An unsaved class stops waiting only when it's found among the saved or cleared classes, or the tab takes what it reads for a clearing.
 - **Of two tabs that have read the same marks, one loses no class by reading what the other saves, and has none left once it reads the other's clearing of a class or more.** Tabs that are further apart, and damaged saves, are only tested.
 - The step that drops repeats from the saved marks keeps one of each class that it's given, and makes none up.
 - **The steps that clear the marks, and that give up a lesson, only run after a yes.** It's only tested that nothing else deletes marks or a lesson, that the question has the right words and count, and that a later no stops it.
@@ -137,7 +139,9 @@ Keeping and clearing marks:
 - What the report makes of the proved figures: its headline, the chart, the conclusion's sentence, the register, the turn, and the words and red pen for each difference.
 - The page moves on by itself after an answer, saves a finished class with its last answer, follows a link, and asks before a reload that would lose the lesson.
 - **An interrupted lesson shows what an unbroken one does,** down to the report. That's tried at every step of three classes, one of them with twins, with a reload, a new tab, a second tab, and a tab that missed the step.
-- What the welcome screen offers, its two notices, and play while the storage is full.
+- What the welcome screen offers, its notices, and play while the storage is full.
+- **Saves pick up again once there's room, and unsaved marks are warned of.** Three tabs take drawn steps, with room or without. What's saved, what's met, and each tab's totals and warning are compared with a plain list.
+- Damage to the record of cleared classes brings no notice and costs no marks, and a class that's lost is told. That's tried at every character of a save.
 - **Cleared marks don't come back, and aren't reported as lost.** That's tried after a reload, with a report that's waiting, open or still at its last verdict, and from a tab that was frozen or couldn't save.
 - Clearing is all or nothing. test/refused_clearing.mjs has Chromium refuse to write, to remove, or both, and also fills its storage.
 - "Meet the class" is on a phone's first screen, with the fonts that the tests' Chromium has. There are about 45 pixels to spare on twins day with a link.
@@ -159,11 +163,12 @@ A kept lesson is dropped, with a notice of its own, if it can't be read or no pl
 | rules/ | The game and its claims, with no vars or views. Start at lineup.stet and lesson.stet |
 | art/ | The children and the room, in SVG |
 | screens/ | A file for each stage of the lesson, and for each part of the report |
-| game.stet | The lesson in play, its timing and the saved marks |
+| game.stet | The lesson in play, its timing, and the saving of marks and met classes |
 | shelf.stet | The one lesson that the browser keeps, as a bookmark |
 | clearing.tests | Clears the marks on the page, and checks a phone's first screen |
+| saving.tests | Plays in several tabs while the storage fills up and has room again |
 | twins_day.tests | Plays twins day on the page |
 | teacher.tests | The player that the page tests use |
 | tracing.tests | Compares whole drawings on the page |
 
-It uses Stet's look, icons, data_table, dialog, tabs, toasts and shortcuts. The register turns data_table's cards off, as they'd give a pupil several rows on a phone. It leaves out tooltips, since nothing needs a hint that isn't already on the screen, and the shortcuts' help sheet, since each face shows its key. The chart is drawn by hand, as this copy of Stet has no part for one.
+It uses Stet's look, icons, data_table, dialog, tabs, toasts and shortcuts. The register turns data_table's cards off, as they'd give a pupil several rows on a phone. It leaves out tooltips, since nothing needs a hint that isn't already on the screen, and the shortcuts' help sheet, since each face shows its key. The warning of unsaved marks isn't a toast, since it has to go when they're saved, and mustn't cover the next lesson. The chart is drawn by hand, as this copy of Stet has no part for one.
