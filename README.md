@@ -65,6 +65,7 @@ On a screen of 390 by 760, all of "Meet the class" shows without scrolling, on e
 - **The welcome screen's children are the class `small-12`,** so whoever gets that class has already seen its faces, without their names.
 - **Two tabs can disagree after answers within a few milliseconds,** as a browser's storage has no lock. The later answer is kept, and the class counts once. In mid-lesson, one tab can go back to the welcome screen, though the lesson is still kept. At the last call, the two can show different reports, and a reload then sometimes drops the report with "Your saved lesson couldn't be read". It took a script to press so fast, 0 to 2 ms apart. Likewise, a class that's finished within a few milliseconds of a clearing can undo it or be lost.
 - **A browser that's killed can undo a clearing,** as it can lose its last minute of saves. When Chromium was killed 2 or 20 seconds after "Your marks have been cleared.", all the marks were back, with no notice.
+- **"Link copied" covers "Next pupil" on a screen of 360 by 512,** for up to five seconds, if you begin another class straight after copying a link.
 - **A few calls are a small sample,** as the report says. This is a game, and not a test of anyone's ability.
 
 ## The rules that it keeps
