@@ -51,6 +51,23 @@ test "each report warns of unsaved marks, whatever was dismissed, until they're 
   expect question_on_return(tab) == ["Clear the marks of 3 classes?"]
 }
 
+test "the welcome screen warns of unsaved marks at each return, until they're cleared" {
+  set_time_limit(120s)
+  tab = fail_to_save()
+  tab.click("Staff room")
+  expect tab.is_visible("Some of your marks couldn’t be saved on this device.")
+  tab.click("Dismiss")
+  expect not is_warned(tab)
+  tab.click("Meet the class")
+  expect tab.is_visible("Pupil 1 of 4") and not is_warned(tab)
+  for button in ["Staff room", "Leave"] { tab.click(button) }
+  expect is_warned(tab)
+
+  tab.set_storage_full(false)
+  clear_marks(tab, "1 class")
+  expect not is_warned(tab)
+}
+
 // Returns a tab that couldn't save small-1, and one that has saved small-2 since.
 fn fail_and_save_elsewhere() -> (BrowserTab, BrowserTab) {
   failed = fail_to_save()

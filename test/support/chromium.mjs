@@ -80,6 +80,14 @@ export async function openSite(site) {
         width, height, deviceScaleFactor: 2, mobile: false,
       }),
 
+    // Runs the page's clock ahead, with its timers. The clock then stands still.
+    async skipTime(milliseconds) {
+      await Promise.all([
+        once(messages, "Emulation.virtualTimeBudgetExpired"),
+        send("Emulation.setVirtualTimePolicy", { policy: "advance", budget: milliseconds }),
+      ]);
+    },
+
     async screenshot() {
       const { data } = await send("Page.captureScreenshot", { optimizeForSpeed: true });
       return `data:image/png;base64,${data}`;

@@ -92,3 +92,20 @@ test "on every screen, an introduction fits, and its face is no smaller than a l
 
   expect spoiled == []
 }
+
+test "on a short screen, the advice is just its first sentence" {
+  short = "This is your one look."
+  full = "{short} Note the nose and the mouth, and where the eyes and the mouth sit."
+  tab = open_tab("/")
+  tab.click("Meet the class")
+  for (width, height, is_short) in [
+    (390, 760, false),
+    (390, 640, false),
+    (844, 480, false),
+    (390, 639, true),
+    (844, 479, true),
+  ] {
+    tab.resize(width, height)
+    expect tab.texts(css(".prompt p")) == [if is_short { short } else { full }]
+  }
+}

@@ -1,5 +1,5 @@
 import test_tabs { css, open_tab, role }
-import ../teacher { follow_link, look_at, teach_class }
+import ../teacher { follow_link, look_at, press_keys, teach_class }
 
 with test_tabs
 
@@ -33,6 +33,25 @@ test "the register has each pupil's four answers, and opens any mistake" {
   expect tab.is_visible(role(:dialog)) and tab.count(css("dialog .guide")) == 0
   tab.press("escape")
   expect not tab.is_visible(role(:dialog))
+}
+
+test "a heading sorts the register, and a miss still opens its own pupil" {
+  tab = follow_link("small-417").tab
+  press_keys(tab, "4331 1111 4111 2124")
+  expect tab.texts(css(".who")) == ["Gus", "Noor", "Pia", "Teo"]
+  for (heading, names) in [
+    ("Right", "Noor Pia Gus Teo"),
+    ("Right", "Gus Teo Noor Pia"),
+    ("Right", "Gus Noor Pia Teo"),
+    ("Pupil", "Gus Noor Pia Teo"),
+    ("Pupil", "Teo Pia Noor Gus"),
+  ] {
+    tab.click(heading)
+    expect tab.texts(css(".who")).join(" ") == names
+  }
+
+  tab.click(css("tbody tr:nth-of-type(1) button"))
+  expect tab.is_visible("That wasn’t Teo")
 }
 
 test "a register of eight fits on a phone's screen, and a tap opens any miss" {

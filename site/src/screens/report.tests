@@ -3,9 +3,33 @@ import test_tabs { BoundingBox, BrowserTab, css, open_tab, role, wait }
 import ../rules/career { Career, Taught }
 import ../rules/playing { out_of }
 import ../rules/roster { ClassId }
-import ../teacher { Sighting, Teacher, follow_link, learn_class, look_at, teach_class }
+import ../teacher { Sighting, Teacher, bars, follow_link, learn_class, look_at, teach_class }
 
 with test_tabs
+
+// README.md gives this as its example.
+test "a class with six misses gets its verdicts and its report" {
+  teacher = follow_link("small-417")
+  tab = teacher.tab
+  expect teacher.memory.keys() == ["Gus", "Noor", "Pia", "Teo"]
+
+  var replies = List<Text>(), verdicts = List<Text>()
+  for key in "4331 1111 4111 2124".replace(" ", "").chars {
+    tab.press("{key}")
+    replies += tab.texts(css(".picked"))
+    verdicts += tab.texts(css(".prompt p"))
+    wait(2s)
+  }
+
+  expect replies[..4] == ["Here!", "Present!", "That’s me!", "Here!"]
+  expect verdicts[..4] == List.filled(4, "Marked present.")
+  expect replies[4..8] == ["We’ve never met!", "Who?", "Just visiting!", "Not me!"]
+  expect verdicts[4..8] == List.filled(4, "You’ve marked a visitor present.")
+  expect tab.texts(css("h1")) == ["You got 10 of 16 calls right."]
+  expect bars(tab) == ["3 of 4", "2 of 4", "2 of 4", "3 of 4"]
+  expect tab.texts(css(".finding")) == ["Upside down, you lost the most on noses and mouths."]
+  expect tab.texts(role(:tab)) == ["1. Noor", "2. Noor", "3. Teo"]
+}
 
 // By initials, the calls go: IF UF IS US, US IS UF IF, UF IF US IS, IS US IF UF.
 test "the chart compares upright with upside down for both kinds of visitor" {

@@ -47,6 +47,25 @@ test "a damaged link says so, and still gives a class" {
   expect tab.is_visible("Pupil 1 of 4")
 }
 
+test "a link is damaged unless it's just a size and a number that's in range" {
+  tab = open_tab("/?class=" + each("", "SMALL-417", "small-417.", "large-100000"))
+  expect tab.is_visible("That link is damaged. Here’s a new class.")
+  tab.visit("/?class=large-99999")
+  expect tab.is_visible(invited)
+}
+
+test "a zero before a link's number makes no other class" {
+  tab = open_tab("/?class=small-0417")
+  expect tab.is_visible(invited)
+  tab.click("Meet the class")
+  expect tab.is_visible("Gus")
+  tab.click("Staff room")
+  expect tab.is_visible("Leave this class?") and tab.is_visible("You won’t get a report for it.")
+  tab.click("Leave")
+  tab.visit("/?class=small-417")
+  expect tab.is_visible(already_met)
+}
+
 test "a link that was sent has its pupils, with the same visitors either way up" {
   teacher = follow_link("small-417")
   expect teacher.memory.keys() == ["Gus", "Noor", "Pia", "Teo"]

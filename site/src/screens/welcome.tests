@@ -3,7 +3,9 @@ import test_tabs { css, open_blank_tab, open_tab, wait }
 import ../rules/career { Taught }
 import ../rules/playing { out_of }
 import ../rules/roster { ClassId }
-import ../teacher { follow_link, keys_for_417, learn_class, press_keys, teach_class }
+import ../teacher {
+  clear_marks, finish, follow_link, keys_for_417, learn_class, press_keys, teach_class,
+}
 
 with test_tabs
 
@@ -93,6 +95,21 @@ test "the welcome screen says so once if no marks can be read" {
   expect tab.texts(css(".loss")) == [lost_marks]
   tab.reload()
   expect tab.texts(css(".loss")) == []
+}
+
+test "damaged text is set aside until the marks are cleared, as is any that an older page set aside" {
+  tab = open_blank_tab()
+  tab.store(:local, "career", "chalk dust")
+  tab.store(:local, "career.unread", "old dust")
+  tab.visit("/")
+  expect tab.texts(css(".loss")) == [lost_marks]
+  expect tab.stored(:local, "career.replaced") == "chalk dust"
+  finish(tab, ["small-1"])
+  expect tab.stored(:local, "career.replaced") == "chalk dust"
+
+  tab.click("Staff room")
+  clear_marks(tab, "1 class")
+  expect tab.stored_keys(:local) == ["career", "looks"]
 }
 
 fn small_lesson(number: Int, progress: Str) -> Text {
