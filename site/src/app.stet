@@ -4,6 +4,7 @@ import widgets/dialog
 import widgets/shortcuts { Command }
 import widgets/toasts
 import ./game
+import ./met
 import ./rules/career { Career }
 import ./rules/lesson { Lesson }
 import ./rules/lineup { lineup_size }
@@ -12,7 +13,7 @@ import ./screens/report { Report }
 import ./shelf
 
 // However a lesson begins, its class hasn't been met before.
-claim before Lesson.new(class) { game.take_first_look(class) returned true }
+claim before Lesson.new(class) { met.take_first_look(class) returned true }
 
 // A lesson carries on only from what the browser keeps now, and not from what a tab remembers.
 claim before Lesson.resume(bookmark) {
@@ -32,7 +33,7 @@ claim never uses Career.after_clearing except [game.erase_marks]
 // These go by what's really saved. A slot stops doing so once a save of its own has failed.
 claim never uses Storage.set except [
   game.save_marks,
-  game.save_looks,
+  met.save,
   game.erase_marks,
   shelf.put,
   shelf.clear,

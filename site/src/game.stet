@@ -4,11 +4,11 @@ import storage
 import tab as own_tab
 import widgets/dialog
 import widgets/toasts
+import ./met
 import ./rules/bookmark { Bookmark }
 import ./rules/career { Career, Taught, read_career }
 import ./rules/lesson { Lesson }
 import ./rules/lineup { Place }
-import ./rules/looks { Looks, read_looks }
 import ./rules/markbook { Markbook }
 import ./rules/marks { mark }
 import ./rules/roster { ClassId, Day, last_class_number }
@@ -24,15 +24,10 @@ pub live is_under_way = @lesson is some(lesson) and lesson.stage != :reporting
 pub var is_kept = false
 
 const career_key = "career"
-const looks_key = "looks"
 
 // A slot is only read here, and never saved through. Once a save of its own had failed, it would
 // keep its value whatever other tabs saved, and then save no more.
 live saved_marks = storage.slot(career_key, Career {}, from_text: read_career)
-live saved_looks = storage.slot(looks_key, Looks {}, from_text: read_looks)
-
-var unsaved_looks = Looks {}
-pub live looks = @saved_looks.value.along_with(@unsaved_looks)
 
 var markbook = Markbook(@saved_marks.value)
 pub live career = @markbook.career()
@@ -40,8 +35,8 @@ pub live has_unsaved_marks = not @markbook.unsaved.is_empty()
 
 fn read_marks_again() {
   @saved_marks.read_again()
-  @saved_looks.read_again()
-  @markbook.catch_up(@saved_marks.value, @looks)
+  met.read_again()
+  @markbook.catch_up(@saved_marks.value, met.looks)
 }
 
 // Damaged text is set aside if there's room, in case its marks can be got back by hand.
@@ -60,33 +55,6 @@ pub fn take_news_of_loss() -> Bool {
   @markbook.tell_loss()
   save_marks()
   true
-}
-
-// A look may have failed to save, and marks that an older page saved have none beside them.
-pub fn has_met(id: ClassId) -> Bool {
-  @looks.classes.has(id) or shelf.bookmark?.id == id or @career.has_taught(id)
-}
-
-// Returns false if the class has been met, even in a tab that this one hasn't heard from yet.
-pub fn take_first_look(id: ClassId) -> Bool {
-  @saved_looks.read_again()
-  if has_met(id) { return false }
-  use_up_look(id)
-  true
-}
-
-fn use_up_look(id: ClassId) {
-  _ = @unsaved_looks.use_up(id)
-  save_looks()
-}
-
-// A failed save here loses nothing of the teacher's, so it needs no notice.
-fn save_looks() {
-  if @unsaved_looks.classes.is_empty() { return }
-  @saved_looks.read_again()
-  if not Storage.set(:local, looks_key, json.encode(@looks)) { return }
-  @unsaved_looks = Looks {}
-  @saved_looks.read_again()
 }
 
 // Nothing in a lesson can be undone, so presses are ignored while someone is still coming in.
@@ -118,7 +86,7 @@ pub action begin(size: ClassSize, day: Day, wanted: ClassId? = none) {
   }
 
   var id = wanted else draw_class(size, day)
-  while not take_first_look(id) { id = draw_class(size, day) }
+  while not met.take_first_look(id) { id = draw_class(size, day) }
   @lesson = Lesson(id)
   keep()
   settle()
@@ -154,7 +122,7 @@ pub fn inspect_shelf() {
 fn fits_history(kept: Lesson) -> Bool {
   match @career.classes.first_where(class => class.id == kept.id) {
     some(class) => class.marks == mark(kept.answers)
-    none => not kept.is_finished() or @looks.classes.has(kept.id)
+    none => not kept.is_finished() or met.looks.classes.has(kept.id)
   }
 }
 
@@ -197,7 +165,7 @@ fn confirm_giving_up(question: Str, accept: Str, decline: Str) -> Bool {
 
 // The class stays met, even if its look wasn't saved when it began.
 pub fn give_up(id: ClassId) {
-  use_up_look(id)
+  met.use_up_look(id)
   if shelf.look() is some(kept) and kept.id == id and not kept.is_finished() { shelf.clear() }
 }
 
@@ -269,7 +237,7 @@ fn record(finished: Lesson) {
   if @has_unsaved_marks { save_marks() }
 
   // There may be room now that there wasn't when the class began.
-  save_looks()
+  met.save()
 }
 
 pub live has_marks = not @career.marked_classes(shelf.bookmark).is_empty()

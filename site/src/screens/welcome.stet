@@ -1,6 +1,7 @@
 import router
 import ../art/figure { Figure }
 import ../game
+import ../met { has_met }
 import ../rules/bookmark { Bookmark }
 import ../rules/invitation
 import ../rules/roster { ClassId, Day, enroll }
@@ -40,7 +41,7 @@ pub view WelcomeNote() {
 
     // Once the marks have been cleared, the warning would seem to be about those.
     earlier = game.career
-    await until game.career.is_cleared_since(earlier, game.looks)
+    await until game.career.is_cleared_since(earlier, met.looks)
     @has_lost_marks = false
   }
 
@@ -103,8 +104,7 @@ view KeptLesson(bookmark: Bookmark) {
 view Choices(code: Text?, edit day: Day) {
   live sent = invitation.read_code(code else "")
   var size = @sent?.size else ClassSize.small
-  live is_invited =
-    @sent is some(id) and id.size == @size and id.day == @day and not game.has_met(id)
+  live is_invited = @sent is some(id) and id.size == @size and id.day == @day and not has_met(id)
   live unfinished = if shelf.bookmark is some(kept) and not kept.is_finished() {
     some(kept.id)
   } else {
@@ -120,7 +120,7 @@ view Choices(code: Text?, edit day: Day) {
       <p class="invitation">"A friend has sent you this class."</p>
     } else if @sent is some(id) and id == @unfinished {
       <p class="invitation">"Or begin a new class."</p>
-    } else if @sent is some(id) and game.has_met(id) {
+    } else if @sent is some(id) and has_met(id) {
       <p class="invitation">"You’ve met that class. Here’s a new one."</p>
     } else if code is not none and @sent is none {
       <p class="invitation">"That link is damaged. Here’s a new class."</p>
