@@ -3,7 +3,9 @@ import router
 import widgets/dialog
 import widgets/shortcuts { Command }
 import widgets/toasts
+import ./clearing
 import ./game
+import ./marking
 import ./met
 import ./rules/career { Career }
 import ./rules/lesson { Lesson }
@@ -27,14 +29,14 @@ claim before shelf.put(bookmark) {
 claim before game.give_up(_) { dialog.confirm returned true }
 
 // Marks are only cleared after a yes to the question about them.
-claim before game.erase_marks() { game.confirm_clearing returned true }
-claim never uses Career.after_clearing except [game.erase_marks]
+claim before marking.erase_marks() { clearing.confirm_clearing returned true }
+claim never uses Career.after_clearing except [marking.erase_marks]
 
 // These go by what's really saved. A slot stops doing so once a save of its own has failed.
 claim never uses Storage.set except [
-  game.save_marks,
+  marking.save,
   met.save,
-  game.erase_marks,
+  marking.erase_marks,
   shelf.put,
   shelf.clear,
 ]

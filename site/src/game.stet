@@ -1,15 +1,12 @@
 // The lesson that's being played, and the only ways to change it.
-import json
 import storage
 import tab as own_tab
 import widgets/dialog
-import widgets/toasts
+import ./marking
 import ./met
 import ./rules/bookmark { Bookmark }
-import ./rules/career { Career, Taught, read_career }
 import ./rules/lesson { Lesson }
 import ./rules/lineup { Place }
-import ./rules/markbook { Markbook }
 import ./rules/marks { mark }
 import ./rules/roster { ClassId, Day, last_class_number }
 import ./rules/schedule { ClassSize }
@@ -22,40 +19,6 @@ pub live is_under_way = @lesson is some(lesson) and lesson.stage != :reporting
 
 // Whether the latest step of this tab's lesson was saved. If not, the tab plays on by itself.
 pub var is_kept = false
-
-const career_key = "career"
-
-// A slot is only read here, and never saved through. Once a save of its own had failed, it would
-// keep its value whatever other tabs saved, and then save no more.
-live saved_marks = storage.slot(career_key, Career {}, from_text: read_career)
-
-var markbook = Markbook(@saved_marks.value)
-pub live career = @markbook.career()
-pub live has_unsaved_marks = not @markbook.unsaved.is_empty()
-
-fn read_marks_again() {
-  @saved_marks.read_again()
-  met.read_again()
-  @markbook.catch_up(@saved_marks.value, met.looks)
-}
-
-// Damaged text is set aside if there's room, in case its marks can be got back by hand.
-fn save_marks() {
-  read_marks_again()
-  earlier = Storage.get(:local, career_key)
-  is_damaged = @saved_marks.value.has_untold_loss and earlier != json.encode(@saved_marks.value)
-  if not Storage.set(:local, career_key, json.encode(@career)) { return }
-  if is_damaged { _ = Storage.set(:local, "{career_key}.replaced", earlier) }
-  read_marks_again()
-}
-
-// Returns true once for each time that saved marks have been lost.
-pub fn take_news_of_loss() -> Bool {
-  if not @career.has_untold_loss { return false }
-  @markbook.tell_loss()
-  save_marks()
-  true
-}
 
 // Nothing in a lesson can be undone, so presses are ignored while someone is still coming in.
 // Otherwise a double click would use up the only look at a pupil.
@@ -97,8 +60,10 @@ pub var has_dropped_lesson = false
 // Drops the kept lesson if it can't be read, or if no play could have left it there.
 pub fn inspect_shelf() {
   // This tab may not have heard yet of the saves that went with it.
-  read_marks_again()
-  if shelf.look() is some(report) and report.is_finished() and @career.cleared.has(report.id) {
+  marking.read_marks_again()
+  if shelf.look() is some(report)
+      and report.is_finished()
+      and marking.career.cleared.has(report.id) {
     shelf.clear()
   }
 
@@ -115,12 +80,12 @@ pub fn inspect_shelf() {
   }
 
   // The last answer and the marks are two saves, and the second may have failed or been damaged.
-  if kept is some(lesson) and lesson.is_finished() { record(lesson) }
+  if kept is some(lesson) and lesson.is_finished() { marking.record(lesson) }
 }
 
 // A class that has marks was finished with just those, and one that's finished was once begun.
 fn fits_history(kept: Lesson) -> Bool {
-  match @career.classes.first_where(class => class.id == kept.id) {
+  match marking.career.classes.first_where(class => class.id == kept.id) {
     some(class) => class.marks == mark(kept.answers)
     none => not kept.is_finished() or met.looks.classes.has(kept.id)
   }
@@ -133,7 +98,7 @@ pub fn carry_on() {
 
 fn resume(bookmark: Bookmark) {
   resumed = Lesson.resume(bookmark)
-  if resumed.is_finished() { record(resumed) }
+  if resumed.is_finished() { marking.record(resumed) }
   @lesson = resumed
   @is_kept = true
   settle()
@@ -175,13 +140,11 @@ fn keep() {
 }
 
 live other_tabs = storage.watch(shelf.key, on.outside_change: hear_other_tabs())
-live other_tabs_marks = storage.watch(career_key, on.outside_change: read_marks_again())
 
 // A tab that's frozen in the background misses what the others save.
 task hear_on_waking {
   run while own_tab.visible
 
-  read_marks_again()
   hear_other_tabs()
 }
 
@@ -216,7 +179,7 @@ pub fn point_at(place: Place) {
   if settle.running or catch_up() or @lesson?.stage != :calling { return }
   if edit @lesson is some(lesson) { lesson.point_at(place) }
   keep()
-  if @lesson is some(lesson) and lesson.is_finished() { record(lesson) }
+  if @lesson is some(lesson) and lesson.is_finished() { marking.record(lesson) }
 }
 
 // There's nothing to save here, as a bookmark is past a call as soon as that's answered.
@@ -227,74 +190,4 @@ task call_next_name {
   if catch_up() { return }
   if edit @lesson is some(lesson) { lesson.move_on() }
   settle()
-}
-
-fn record(finished: Lesson) {
-  proved require finished.is_finished()
-
-  read_marks_again()
-  @markbook.add(Taught { id: finished.id, marks: mark(finished.answers) })
-  if @has_unsaved_marks { save_marks() }
-
-  // There may be room now that there wasn't when the class began.
-  met.save()
-}
-
-pub live has_marks = not @career.marked_classes(shelf.bookmark).is_empty()
-
-pub action clear_marks() {
-  skip if running
-
-  var counted = newest_career().marked_classes(shelf.look())
-  if counted.is_empty() { return }
-
-  // Another tab may finish a class while the question is open, and that one needs a yes too.
-  loop {
-    if not await confirm_clearing(counted.size) { return }
-    agreed = Set.of(counted)
-    counted = newest_career().marked_classes(shelf.look())
-    if counted.all(id => agreed.has(id)) { break }
-  }
-
-  if erase_marks() {
-    toasts.show("Your marks have been cleared.", kind: :success)
-  } else {
-    toasts.show("Your marks couldn’t be cleared.", kind: :error)
-  }
-}
-
-// What's saved now, with any marks that this tab couldn't save.
-fn newest_career() -> Career {
-  read_marks_again()
-  @career
-}
-
-pub fn confirm_clearing(count: Int) -> Bool {
-  claim if result { dialog.confirm returned true }
-
-  await dialog.confirm(
-    "Clear the marks of {count.with_noun("class", "classes")}?",
-    accept: "Clear them",
-    decline: "Keep them",
-    is_destructive: true,
-  )
-}
-
-// Returns false, with nothing changed, if the browser refuses.
-pub fn erase_marks() -> Bool {
-  kept = shelf.look()
-  emptied = newest_career().after_clearing(kept)
-  earlier = Storage.get(:local, career_key)
-  if not Storage.set(:local, career_key, json.encode(emptied)) { return false }
-  if kept is some(report) and report.is_finished() and not shelf.clear() {
-    _ = Storage.set(:local, career_key, earlier)
-    _ = shelf.look()
-    return false
-  }
-
-  read_marks_again()
-
-  // Damaged text may have been set aside under these keys, with the marks that are in it.
-  for aside in ["unread", "replaced"] { _ = Storage.set(:local, "{career_key}.{aside}", none) }
-  true
 }

@@ -1,6 +1,7 @@
 import json
 import random
 import test_tabs { BrowserTab, css, open_blank_tab, open_tab, role, wait }
+import ./rules/career { Career }
 import ./teacher {
   Teacher, copy_storage_unheard, follow_link, keys_for_417, learn_class, press_keys,
 }

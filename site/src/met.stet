@@ -1,7 +1,7 @@
 // The classes that the teacher has met. Each gets one look, which is used up as its lesson begins.
 import json
 import storage
-import ./game
+import ./marking
 import ./rules/looks { Looks, read_looks }
 import ./rules/roster { ClassId }
 import ./shelf
@@ -20,7 +20,7 @@ pub fn read_again() { @saved.read_again() }
 
 // A look may have failed to save, and marks that an older page saved have none beside them.
 pub fn has_met(id: ClassId) -> Bool {
-  @looks.classes.has(id) or shelf.bookmark?.id == id or game.career.has_taught(id)
+  @looks.classes.has(id) or shelf.bookmark?.id == id or marking.career.has_taught(id)
 }
 
 // Returns false if the class has been met, even in a tab that this one hasn't heard from yet.

@@ -1,5 +1,6 @@
 import widgets/tabs
 import ../game
+import ../marking
 import ../rules/lesson { Answer, Lesson }
 import ../rules/marks { Finding, Marks, MixUps, count_mix_ups, mark }
 import ../rules/mistakes { worst_mistakes }
@@ -40,7 +41,7 @@ pub view Report(lesson: Lesson) {
     </header>
     <Blackboard class="marks">
       <h2>"How often you knew them"</h2>
-      if game.career.count(lesson.id.day) > 1 {
+      if marking.career.count(lesson.id.day) > 1 {
         <ResultsSoFar latest={mark(lesson.answers)} mix_ups={@mix_ups} day={lesson.id.day}/>
       } else {
         <Results marks={mark(lesson.answers)} mix_ups={@mix_ups}/>
@@ -74,13 +75,17 @@ view ResultsSoFar(latest: Marks, mix_ups: MixUps?, day: Day) {
     on.select={@span = value}
   >
     view label(choice) {
-      if choice == :this_class { "This class" } else { "All {game.career.count(day)} {@classes}" }
+      if choice == :this_class {
+        "This class"
+      } else {
+        "All {marking.career.count(day)} {@classes}"
+      }
     }
   </tabs.Tabs>
   <tabs.Panel id="span">
     match @span {
       :this_class => <Results marks={latest} mix_ups={mix_ups}/>
-      :all_classes => <Results marks={game.career.marks(day)}/>
+      :all_classes => <Results marks={marking.career.marks(day)}/>
     }
   </tabs.Panel>
 }

@@ -1,6 +1,8 @@
 import router
 import ../art/figure { Figure }
+import ../clearing
 import ../game
+import ../marking
 import ../met { has_met }
 import ../rules/bookmark { Bookmark }
 import ../rules/invitation
@@ -37,11 +39,11 @@ pub view WelcomeNote() {
 
   task look_for_loss {
     game.inspect_shelf()
-    @has_lost_marks = game.take_news_of_loss()
+    @has_lost_marks = marking.take_news_of_loss()
 
     // Once the marks have been cleared, the warning would seem to be about those.
-    earlier = game.career
-    await until game.career.is_cleared_since(earlier, met.looks)
+    earlier = marking.career
+    await until marking.career.is_cleared_since(earlier, met.looks)
     @has_lost_marks = false
   }
 
@@ -76,8 +78,8 @@ pub view WelcomeNote() {
       }
     </div>
     <Choices code={@code} day={edit @day}/>
-    if game.has_marks {
-      <button class="link clear" on.click={game.clear_marks()}>"Clear my marks"</button>
+    if clearing.has_marks {
+      <button class="link clear" on.click={clearing.clear_marks()}>"Clear my marks"</button>
     }
   </div>
 }
