@@ -4,10 +4,10 @@ import tab as own_tab
 import widgets/dialog
 import ./marking
 import ./met
+import ./reconciling { reconcile_saves }
 import ./rules/bookmark { Bookmark }
 import ./rules/lesson { Lesson }
 import ./rules/lineup { Place }
-import ./rules/marks { mark }
 import ./rules/roster { ClassId, Day, last_class_number }
 import ./rules/schedule { ClassSize }
 import ./shelf
@@ -55,44 +55,8 @@ pub action begin(size: ClassSize, day: Day, wanted: ClassId? = none) {
   settle()
 }
 
-pub var has_dropped_lesson = false
-
-// Drops the kept lesson if it can't be read, or if no play could have left it there.
-pub fn inspect_shelf() {
-  // This tab may not have heard yet of the saves that went with it.
-  marking.read_marks_again()
-  if shelf.look() is some(report)
-      and report.is_finished()
-      and marking.career.cleared.has(report.id) {
-    shelf.clear()
-  }
-
-  kept = shelf.look().map(bookmark => Lesson.resume(bookmark))
-  @has_dropped_lesson = if kept is some(lesson) {
-    not fits_history(lesson)
-  } else {
-    shelf.is_damaged()
-  }
-
-  if @has_dropped_lesson {
-    shelf.clear()
-    return
-  }
-
-  // The last answer and the marks are two saves, and the second may have failed or been damaged.
-  if kept is some(lesson) and lesson.is_finished() { marking.record(lesson) }
-}
-
-// A class that has marks was finished with just those, and one that's finished was once begun.
-fn fits_history(kept: Lesson) -> Bool {
-  match marking.career.classes.first_where(class => class.id == kept.id) {
-    some(class) => class.marks == mark(kept.answers)
-    none => not kept.is_finished() or met.looks.classes.has(kept.id)
-  }
-}
-
 pub fn carry_on() {
-  inspect_shelf()
+  reconcile_saves()
   resume(shelf.look() else return)
 }
 

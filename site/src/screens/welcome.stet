@@ -4,6 +4,7 @@ import ../clearing
 import ../game
 import ../marking
 import ../met { has_met }
+import ../reconciling
 import ../rules/bookmark { Bookmark }
 import ../rules/invitation
 import ../rules/roster { ClassId, Day, enroll }
@@ -38,7 +39,7 @@ pub view WelcomeNote() {
   var has_lost_marks = false
 
   task look_for_loss {
-    game.inspect_shelf()
+    reconciling.reconcile_saves()
     @has_lost_marks = marking.take_news_of_loss()
 
     // Once the marks have been cleared, the warning would seem to be about those.
@@ -52,7 +53,7 @@ pub view WelcomeNote() {
     if @has_lost_marks {
       <p class="alert warning loss" role="alert">"Some saved marks couldn’t be read."</p>
     }
-    if game.has_dropped_lesson {
+    if reconciling.has_dropped_lesson {
       <p class="alert warning loss" role="alert">
         "Your saved lesson couldn’t be read, so it’s been dropped."
       </p>
