@@ -19,24 +19,24 @@ claim before Lesson.new(class) { met.take_first_look(class) returned true }
 
 // A lesson carries on only from what the browser keeps now, and not from what a tab remembers.
 claim before Lesson.resume(bookmark) {
-  any shelf.look() returned kept { kept == bookmark }
+  any shelf.read() returned kept { kept == bookmark }
 }
 
 claim before shelf.put(bookmark) {
-  any shelf.look() returned kept { bookmark.may_replace(kept) }
+  any shelf.read() returned kept { bookmark.may_replace(kept) }
 }
 
 claim before game.give_up(_) { dialog.confirm returned true }
 
 // Marks are only cleared after a yes to the question about them.
-claim before marking.erase_marks() { clearing.confirm_clearing returned true }
-claim never uses Career.after_clearing except [marking.erase_marks]
+claim before marking.clear_without_asking() { clearing.confirm_clearing returned true }
+claim never uses Career.after_clearing except [marking.clear_without_asking]
 
 // These go by what's really saved. A slot stops doing so once a save of its own has failed.
 claim never uses Storage.set except [
   marking.save,
   met.save,
-  marking.erase_marks,
+  marking.clear_without_asking,
   shelf.put,
   shelf.clear,
 ]

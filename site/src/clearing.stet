@@ -7,7 +7,7 @@ import ./shelf
 
 pub live has_marks = not marking.career.marked_classes(shelf.bookmark).is_empty()
 
-pub action clear_marks() {
+pub action ask_then_clear() {
   skip if running
 
   var counted = read_marked_classes()
@@ -21,7 +21,7 @@ pub action clear_marks() {
     if counted.all(id => agreed.has(id)) { break }
   }
 
-  if marking.erase_marks() {
+  if marking.clear_without_asking() {
     toasts.show("Your marks have been cleared.", kind: :success)
   } else {
     toasts.show("Your marks couldn’t be cleared.", kind: :error)
@@ -29,8 +29,8 @@ pub action clear_marks() {
 }
 
 fn read_marked_classes() -> List<ClassId> {
-  marking.read_marks_again()
-  marking.career.marked_classes(shelf.look())
+  marking.read_marks_and_met_classes()
+  marking.career.marked_classes(shelf.read())
 }
 
 fn confirm_clearing(count: Int) -> Bool {

@@ -40,7 +40,7 @@ pub action begin(size: ClassSize, day: Day, wanted: ClassId? = none) {
   skip if running
 
   // Another tab may begin a class while the question is open, and that one needs a yes too.
-  while shelf.look() is some(kept) and not kept.is_finished() {
+  while shelf.read() is some(kept) and not kept.is_finished() {
     if not await confirm_giving_up("Give up your unfinished class?", "Give it up", "Keep it") {
       return
     }
@@ -57,7 +57,7 @@ pub action begin(size: ClassSize, day: Day, wanted: ClassId? = none) {
 
 pub fn carry_on() {
   reconcile_saves()
-  resume(shelf.look() else return)
+  resume(shelf.read() else return)
 }
 
 fn resume(bookmark: Bookmark) {
@@ -74,7 +74,7 @@ pub action leave() {
 
   left = @lesson else return
   if left.stage == :reporting {
-    if shelf.look() == left.bookmark() { shelf.clear() }
+    if shelf.read() == left.bookmark() { shelf.clear() }
   } else if not left.is_finished() or not @is_kept {
     if not await confirm_giving_up(leaving_question, "Leave", "Stay") { return }
     give_up(left.id)
@@ -95,12 +95,12 @@ fn confirm_giving_up(question: Str, accept: Str, decline: Str) -> Bool {
 // The class stays met, even if its look wasn't saved when it began.
 pub fn give_up(id: ClassId) {
   met.use_up_look(id)
-  if shelf.look() is some(kept) and kept.id == id and not kept.is_finished() { shelf.clear() }
+  if shelf.read() is some(kept) and kept.id == id and not kept.is_finished() { shelf.clear() }
 }
 
 fn keep() {
   now = (@lesson else return).bookmark()
-  @is_kept = now.may_replace(shelf.look()) and shelf.put(now)
+  @is_kept = now.may_replace(shelf.read()) and shelf.put(now)
 }
 
 live other_tabs = storage.watch(shelf.key, on.outside_change: hear_other_tabs())
@@ -119,7 +119,7 @@ fn hear_other_tabs() {
 
 // Returns true if another tab has played on from what this one shows, or has given it up.
 fn catch_up() -> Bool {
-  kept = shelf.look()
+  kept = shelf.read()
   own = (@lesson else return false).bookmark()
   if kept == own or own.is_finished() { return false }
 

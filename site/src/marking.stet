@@ -32,7 +32,7 @@ pub live has_unsaved_marks = not @markbook.unsaved.is_empty()
 pub fn record(finished: Lesson) {
   proved require finished.is_finished()
 
-  read_marks_again()
+  read_marks_and_met_classes()
   @markbook.add(Taught { id: finished.id, marks: mark(finished.answers) })
   if @has_unsaved_marks { save() }
 
@@ -41,27 +41,28 @@ pub fn record(finished: Lesson) {
 }
 
 fn save() {
-  read_marks_again()
+  read_marks_and_met_classes()
   earlier = Storage.get(:local, key)
   is_damaged = @saved.value.has_untold_loss and earlier != json.encode(@saved.value)
   if not Storage.set(:local, key, json.encode(@career)) { return }
   if is_damaged { _ = Storage.set(:local, replaced_key, earlier) }
-  read_marks_again()
+  read_marks_and_met_classes()
 }
 
-pub fn read_marks_again() {
+// It takes the met classes to tell another tab's clearing from damage to the record of clearings.
+pub fn read_marks_and_met_classes() {
   @saved.read_again()
   met.read_again()
-  @markbook.catch_up(@saved.value, met.looks)
+  @markbook.take_in(@saved.value, met.looks)
 }
 
-live other_tabs = storage.watch(key, on.outside_change: read_marks_again())
+live other_tabs = storage.watch(key, on.outside_change: read_marks_and_met_classes())
 
 // A tab that's frozen in the background misses what the others save.
 task read_on_waking {
   run while own_tab.visible
 
-  read_marks_again()
+  read_marks_and_met_classes()
 }
 
 // Returns true once for each time that saved marks have been lost.
@@ -73,18 +74,18 @@ pub fn take_news_of_loss() -> Bool {
 }
 
 // A waiting report goes too. Returns false, with nothing changed, if the browser refuses.
-pub fn erase_marks() -> Bool {
-  kept = shelf.look()
-  read_marks_again()
+pub fn clear_without_asking() -> Bool {
+  kept = shelf.read()
+  read_marks_and_met_classes()
   earlier = Storage.get(:local, key)
   if not Storage.set(:local, key, json.encode(@career.after_clearing(kept))) { return false }
   if kept is some(report) and report.is_finished() and not shelf.clear() {
     _ = Storage.set(:local, key, earlier)
-    _ = shelf.look()
+    _ = shelf.read()
     return false
   }
 
-  read_marks_again()
+  read_marks_and_met_classes()
 
   // Text that was set aside has marks in it too.
   for aside in [unread_key, replaced_key] { _ = Storage.set(:local, aside, none) }

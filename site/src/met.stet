@@ -32,7 +32,7 @@ pub fn take_first_look(id: ClassId) -> Bool {
 }
 
 pub fn use_up_look(id: ClassId) {
-  _ = @unsaved.use_up(id)
+  @unsaved.use_up(id)
   save()
 }
 

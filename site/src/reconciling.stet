@@ -11,10 +11,10 @@ pub var has_dropped_lesson = false
 
 pub fn reconcile_saves() {
   // This tab may not have heard yet of the saves that went with the kept lesson.
-  marking.read_marks_again()
+  marking.read_marks_and_met_classes()
   drop_cleared_report()
 
-  resumed = shelf.look().map(kept => Lesson.resume(kept))
+  resumed = shelf.read().map(kept => Lesson.resume(kept))
   @has_dropped_lesson = is_unsound(resumed)
   if @has_dropped_lesson {
     shelf.clear()
@@ -26,7 +26,9 @@ pub fn reconcile_saves() {
 
 // A report that has outlasted its cleared marks is no loss, so it goes without a notice.
 fn drop_cleared_report() {
-  if shelf.look() is some(report) and report.is_finished() and marking.career.cleared.has(report.id) {
+  if shelf.read() is some(report)
+      and report.is_finished()
+      and marking.career.cleared.has(report.id) {
     shelf.clear()
   }
 }

@@ -5,14 +5,14 @@ import ./rules/bookmark { Bookmark }
 
 pub const key = "lesson"
 
-// What was there when this tab last looked.
+// What was there when this tab last read it.
 pub var bookmark: Bookmark? = stored()
 
 fn stored() -> Bookmark? { json.try_decode<Bookmark>(try Storage.get(:local, key)) }
 
 pub fn is_damaged() -> Bool { Storage.get(:local, key) is not none and stored() is none }
 
-pub fn look() -> Bookmark? {
+pub fn read() -> Bookmark? {
   @bookmark = stored()
   @bookmark
 }

@@ -11,14 +11,10 @@ pub fn read_looks(text: Str) -> Looks? {
   Looks { classes: salvage<ClassId>(text) }
 }
 
-// Uses up the look at this class. Returns false if it had already gone.
-pub fn Looks.use_up(edit self, id: ClassId) -> Bool {
-  claim result == not old @classes.has(id)
-  claim @classes == if result { old @classes + [id] } else { old @classes }
+pub fn Looks.use_up(edit self, id: ClassId) {
+  claim @classes == if old @classes.has(id) { old @classes } else { old @classes + [id] }
 
-  if @classes.has(id) { return false }
-  @classes.push(id)
-  true
+  if not @classes.has(id) { @classes.push(id) }
 }
 
 pub fn Looks.along_with(self, others: Looks) -> Looks {

@@ -1,4 +1,4 @@
-// One tab's marks: those that were saved when it last looked, and those that it has yet to save.
+// One tab's marks: those that were saved when it last read them, and those that it has yet to save.
 import ./bookmark { Bookmark }
 import ./career { Career, Taught }
 import ./looks { Looks }
@@ -42,8 +42,9 @@ pub fn Markbook.add(edit self, class: Taught) {
   @unsaved.push(class)
 }
 
-// Takes in what's saved now. A class stops waiting only if it's there, or the marks were cleared.
-pub fn Markbook.catch_up(edit self, stored: Career, begun: Looks) {
+// `stored` is what's saved now. A class stops waiting only if it's there, or the marks were
+// cleared.
+pub fn Markbook.take_in(edit self, stored: Career, begun: Looks) {
   claim @saved == stored
   claim every class: Taught {
     @unsaved.has(class)
@@ -79,6 +80,6 @@ pub proof fn only_clearing_takes_marks(
 }
 
 fn shown_after(take book: Markbook, stored: Career, begun: Looks) -> List<Taught> {
-  book.catch_up(stored, begun)
+  book.take_in(stored, begun)
   book.career().classes
 }

@@ -38,7 +38,7 @@ pub view WelcomeNote() {
   var day = invitation.read_code(@code else "")?.day else Day.ordinary
   var has_lost_marks = false
 
-  task look_for_loss {
+  task check_saves {
     reconciling.reconcile_saves()
     @has_lost_marks = marking.take_news_of_loss()
 
@@ -80,7 +80,7 @@ pub view WelcomeNote() {
     </div>
     <Choices code={@code} day={edit @day}/>
     if clearing.has_marks {
-      <button class="link clear" on.click={clearing.clear_marks()}>"Clear my marks"</button>
+      <button class="link clear" on.click={clearing.ask_then_clear()}>"Clear my marks"</button>
     }
   </div>
 }
