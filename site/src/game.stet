@@ -5,7 +5,7 @@ import widgets/dialog
 import ./marking
 import ./met
 import ./reconciling { reconcile_saves }
-import ./rules/bookmark { Bookmark }
+import ./rules/bookmark { Bookmark, unfinished_lesson }
 import ./rules/lesson { Lesson }
 import ./rules/lineup { Place }
 import ./rules/roster { ClassId, Day, last_class_number }
@@ -40,12 +40,12 @@ pub action begin(size: ClassSize, day: Day, wanted: ClassId? = none) {
   skip if running
 
   // Another tab may begin a class while the question is open, and that one needs a yes too.
-  while shelf.read() is some(kept) and not kept.is_finished() {
+  while unfinished_lesson(shelf.read()) is some(unfinished) {
     if not await confirm_giving_up("Give up your unfinished class?", "Give it up", "Keep it") {
       return
     }
 
-    give_up(kept.id)
+    give_up(unfinished)
   }
 
   var id = wanted else draw_class(size, day)
@@ -95,7 +95,7 @@ fn confirm_giving_up(question: Str, accept: Str, decline: Str) -> Bool {
 // The class stays met, even if its look wasn't saved when it began.
 pub fn give_up(id: ClassId) {
   met.use_up_look(id)
-  if shelf.read() is some(kept) and kept.id == id and not kept.is_finished() { shelf.clear() }
+  if unfinished_lesson(shelf.read()) == id { shelf.clear() }
 }
 
 fn keep() {

@@ -4,6 +4,7 @@ import json
 import storage
 import tab as own_tab
 import ./met
+import ./rules/bookmark { waiting_report }
 import ./rules/career { Career, Taught, read_career }
 import ./rules/lesson { Lesson }
 import ./rules/markbook { Markbook }
@@ -79,7 +80,7 @@ pub fn clear_without_asking() -> Bool {
   read_marks_and_met_classes()
   earlier = Storage.get(:local, key)
   if not Storage.set(:local, key, json.encode(@career.after_clearing(kept))) { return false }
-  if kept is some(report) and report.is_finished() and not shelf.clear() {
+  if waiting_report(kept) is not none and not shelf.clear() {
     _ = Storage.set(:local, key, earlier)
     _ = shelf.read()
     return false

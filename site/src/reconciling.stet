@@ -2,6 +2,7 @@
 // without the others. This brings them back into agreement before a kept lesson is offered or used.
 import ./marking
 import ./met
+import ./rules/bookmark { waiting_report }
 import ./rules/lesson { Lesson }
 import ./rules/marks { mark }
 import ./shelf
@@ -26,11 +27,7 @@ pub fn reconcile_saves() {
 
 // A report that has outlasted its cleared marks is no loss, so it goes without a notice.
 fn drop_cleared_report() {
-  if shelf.read() is some(report)
-      and report.is_finished()
-      and marking.career.cleared.has(report.id) {
-    shelf.clear()
-  }
+  if waiting_report(shelf.read()) is some(id) and marking.career.cleared.has(id) { shelf.clear() }
 }
 
 // Whether the shelf has a lesson that can't be read, or that no play could have left there.

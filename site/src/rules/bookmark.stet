@@ -22,6 +22,17 @@ pub fn Bookmark.is_finished(self) -> Bool {
   @progress is :calling(places) and places.size == @id.size.calls()
 }
 
+// What's kept is either an unfinished lesson or a report that's waiting. These give its class.
+pub fn unfinished_lesson(kept: Bookmark?) -> ClassId? {
+  bookmark = try kept
+  if bookmark.is_finished() { none } else { bookmark.id }
+}
+
+pub fn waiting_report(kept: Bookmark?) -> ClassId? {
+  bookmark = try kept
+  if bookmark.is_finished() { bookmark.id } else { none }
+}
+
 // Whether a lesson at `earlier` is here already, or could get here by playing on.
 pub fn Bookmark.follows(self, earlier: Bookmark) -> Bool {
   if @id != earlier.id { return false }

@@ -1,6 +1,6 @@
 // The marks of every class that has been finished. One class is mostly luck, but several aren't.
 import json { Json }
-import ./bookmark { Bookmark }
+import ./bookmark { Bookmark, waiting_report }
 import ./lineup { Disguise }
 import ./looks { Looks }
 import ./marks { Comparison, Marks, Tally }
@@ -95,10 +95,7 @@ pub fn Career.marked_classes(self, kept: Bookmark?) -> List<ClassId> {
   claim if @classes.all_distinct(class => class.id) { result.all_distinct(id => id) }
 
   var ids = @classes.map(class => class.id)
-  if kept is some(report) and report.is_finished() and not @has_taught(report.id) {
-    ids.push(report.id)
-  }
-
+  if waiting_report(kept) is some(id) and not @has_taught(id) { ids.push(id) }
   ids
 }
 

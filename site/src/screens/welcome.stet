@@ -5,7 +5,7 @@ import ../game
 import ../marking
 import ../met { has_met }
 import ../reconciling
-import ../rules/bookmark { Bookmark }
+import ../rules/bookmark { Bookmark, unfinished_lesson }
 import ../rules/invitation
 import ../rules/roster { ClassId, Day, enroll }
 import ../rules/schedule { ClassSize }
@@ -108,11 +108,7 @@ view Choices(code: Text?, edit day: Day) {
   live sent = invitation.read_code(code else "")
   var size = @sent?.size else ClassSize.small
   live is_invited = @sent is some(id) and id.size == @size and id.day == @day and not has_met(id)
-  live unfinished = if shelf.bookmark is some(kept) and not kept.is_finished() {
-    some(kept.id)
-  } else {
-    none
-  }
+  live unfinished = unfinished_lesson(shelf.bookmark)
 
   fn begin() {
     game.begin(@size, @day, wanted: if @is_invited { @sent } else { none })
