@@ -5,7 +5,8 @@ import storage
 import tab as own_tab
 import ./met
 import ./rules/bookmark { waiting_report }
-import ./rules/career { Career, Taught, read_career }
+import ./rules/career { Career, Taught }
+import ./rules/career_reader { read_career }
 import ./rules/lesson { Lesson }
 import ./rules/markbook { Markbook }
 import ./rules/marks { mark }

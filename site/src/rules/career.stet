@@ -5,7 +5,6 @@ import ./lineup { Disguise }
 import ./looks { Looks }
 import ./marks { Comparison, Marks, Tally }
 import ./roster { ClassId, Day }
-import ./salvage { salvage }
 import ./schedule { Orientation }
 
 pub data Taught { id: ClassId, marks: Marks }
@@ -23,47 +22,6 @@ pub data Career {
 }
 
 pub Career is Json
-
-// Keeps each class that can be read, and notes a loss unless the marks are known to be whole.
-pub fn read_career(text: Str) -> Career? {
-  whole = json.try_decode<Career>(text) else Career {
-    ..(read_before_cleared(text) else Career { has_untold_loss: true }),
-    cleared: salvage<ClassId>(text.cut_text(`"cleared"`).1 else ""),
-  }
-
-  // A list that's missing, or whose name is damaged, reads as an empty one.
-  classes =
-    first_of_each(if whole.classes.is_empty() { salvage<Taught>(text) } else { whole.classes })
-  has_untold_loss = whole.has_untold_loss or classes.size != whole.classes.size or not text.has('[')
-  Career { ..whole, classes, has_untold_loss }
-}
-
-expect read_career(`{}`) == Career { has_untold_loss: true }
-
-// Reads a save as if it ended where the record of cleared classes begins. With no loss to tell,
-// that's just after the first `false`, as the marks have no Bools.
-fn read_before_cleared(text: Str) -> Career? {
-  (before, some(_)) = text.cut_text("false") else return none
-  json.try_decode<Career>("{before}false\}")
-}
-
-fn first_of_each(found: [Taught]) -> List<Taught> {
-  claim result.all_distinct(class => class.id)
-  claim every class in found {
-    any kept in result { kept.id == class.id }
-  }
-
-  claim every kept in result { found.has(kept) }
-
-  var classes = List<Taught>(), seen = Set<ClassId>()
-  for class in found {
-    if seen.has(class.id) { continue }
-    seen.add(class.id)
-    classes.push(class)
-  }
-
-  classes
-}
 
 // That's still so once its marks have been cleared.
 pub fn Career.has_taught(self, id: ClassId) -> Bool {

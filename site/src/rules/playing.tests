@@ -1,9 +1,10 @@
 // Helpers for the tests that play through a lesson.
+import ./career { Taught }
 import ./child { Child }
 import ./lesson { Call, Lesson }
 import ./lineup { Place }
 import ./marks { Comparison, Marks, Tally }
-import ./roster { ClassId, ClassNumber }
+import ./roster { ClassId, ClassNumber, Day }
 
 pub fn start_calling(id: ClassId) -> Lesson {
   var lesson = Lesson(id)
@@ -58,4 +59,9 @@ pub fn out_of(asked: Int, rights: [Int]) -> Marks {
     features: Comparison { upright: tallies[0], inverted: tallies[1] },
     spacing: Comparison { upright: tallies[2], inverted: tallies[3] },
   }
+}
+
+// A finished class of four, with a different mark in each bar.
+pub fn taught(number: Int, day: Day = :ordinary) -> Taught {
+  Taught { id: ClassId { number, size: :small, day }, marks: out_of(4, [4, 3, 2, 1]) }
 }
