@@ -6,7 +6,7 @@ import tab as own_tab
 import ./met
 import ./rules/bookmark { waiting_report }
 import ./rules/career { Career, Taught }
-import ./rules/career_reader { read_career }
+import ./rules/career_reader { CheckedCareer }
 import ./rules/lesson { Lesson }
 import ./rules/markbook { Markbook }
 import ./rules/marks { mark }
@@ -23,9 +23,9 @@ const unread_key = "{key}.unread"
 
 // The slot is only read, and never saved through. Once a save of its own had failed, it would keep
 // its value whatever other tabs saved, and then save no more.
-live saved = storage.slot(key, Career {}, from_text: read_career)
+live saved = storage.slot(key, CheckedCareer.empty(), from_text: CheckedCareer.read)
 
-var markbook = Markbook(@saved.value)
+var markbook = Markbook(@saved.value.career)
 
 // What was saved when this tab last read it, with any marks that the tab couldn't save.
 pub live career = @markbook.career()
@@ -45,7 +45,7 @@ pub fn record(finished: Lesson) {
 fn save() {
   read_marks_and_met_classes()
   earlier = Storage.get(:local, key)
-  is_damaged = @saved.value.has_untold_loss and earlier != json.encode(@saved.value)
+  is_damaged = @saved.value.career.has_untold_loss and earlier != json.encode(@saved.value.career)
   if not Storage.set(:local, key, json.encode(@career)) { return }
   if is_damaged { _ = Storage.set(:local, replaced_key, earlier) }
   read_marks_and_met_classes()
@@ -55,7 +55,7 @@ fn save() {
 pub fn read_marks_and_met_classes() {
   @saved.read_again()
   met.read_again()
-  @markbook.take_in(@saved.value, met.looks)
+  @markbook.take_in(@saved.value.career, met.looks)
 }
 
 live other_tabs = storage.watch(key, on.outside_change: read_marks_and_met_classes())

@@ -4,13 +4,14 @@
 //
 // Each class that can still be read survives. A loss is noted, and so brings a notice, unless the
 // marks are known to be whole.
-import json
+import json { Json }
 import ./career { Career, Taught }
 import ./roster { ClassId }
 import ./salvage { salvage }
 
-// It reads any text. The result is only optional because a storage.slot asks for that.
-pub fn read_career(text: Str) -> Career? {
+pub fn read_career(text: Str) -> Career {
+  claim result.classes.all_distinct(class => class.id)
+
   if json.try_decode<Career>(text) is some(whole) { return check_classes(whole, text) }
 
   // The record of cleared classes holds no marks. So if the damage is only there, the record keeps
@@ -35,10 +36,12 @@ fn read_without_cleared(text: Str) -> Career? {
 
 // Damage can leave good JSON behind, so a list of classes that was read may still be wrong.
 fn check_classes(found: Career, text: Str) -> Career {
-  if found.classes.is_empty() { return check_empty_list(found, text) }
+  if found.classes.is_empty() { check_empty_list(found, text) } else { drop_repeats(found) }
+}
 
-  // A class that's there twice counts once. That's a loss, as the second may have been another
-  // class until its number was damaged.
+// A class that's there twice counts once. That's a loss, as the second may have been another class
+// until its number was damaged.
+fn drop_repeats(found: Career) -> Career {
   classes = first_of_each(found.classes)
   has_repeat = classes.size != found.classes.size
   Career { ..found, classes, has_untold_loss: found.has_untold_loss or has_repeat }
@@ -71,4 +74,23 @@ fn first_of_each(found: [Taught]) -> List<Taught> {
   }
 
   classes
+}
+
+// What read_career gave. No proof can follow a value through a storage.slot, so the slot holds this
+// type, which brings the claim along. Its saved form is just the Career's.
+pub type CheckedCareer { pub readonly career: Career }
+  claim @career.classes.all_distinct(class => class.id)
+
+pub fn CheckedCareer.empty() -> CheckedCareer { CheckedCareer { career: Career {} } }
+
+pub fn CheckedCareer.read(text: Str) -> CheckedCareer? {
+  CheckedCareer { career: read_career(text) }
+}
+
+pub CheckedCareer is StandIn {
+  fn stand_in(self) -> Career { @career }
+
+  fn from_stand_in(take career: Career) -> CheckedCareer? {
+    CheckedCareer { career: drop_repeats(career) }
+  }
 }

@@ -38,7 +38,7 @@ test "no damaged character moves a class to the other day" {
   saved = json.encode(Career { classes: [class] })
   smudge = each("", "x", `"`, ",", "\{", "}")
   for at in 0..saved.size {
-    career = read_career("{saved[..at]}{smudge}{saved[at + 1..]}") else panic("it reads any text")
+    career = read_career("{saved[..at]}{smudge}{saved[at + 1..]}")
     expect career.classes == [class] or career == Career { has_untold_loss: true }
   }
 }
@@ -62,7 +62,7 @@ test "wherever a save is damaged, lost marks are told, and the record of cleared
   smudge = each("", "x", "7", `"`, ",", "\{", "}", "]", "false")
   for at in 0..saved.size {
     for end in [at + 1, min(at + 5, saved.size), saved.size] {
-      career = read_career("{saved[..at]}{smudge}{saved[end..]}") else panic("it reads any text")
+      career = read_career("{saved[..at]}{smudge}{saved[end..]}")
       expect career.classes.size == classes.size or career.has_untold_loss
       expect classes.all(class => not career.cleared.has(class.id))
       if at >= record_start(saved) {

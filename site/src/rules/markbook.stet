@@ -9,20 +9,22 @@ pub type Markbook {
   // The saved marks go on noting a loss if there's no room to note that it's been told.
   is_loss_told: Bool,
 }
-  // No class waits to be saved twice, or once it's been saved or listed as cleared.
+  // No class is saved twice. None waits to be saved twice, or once it's been saved or listed as
+  // cleared.
+  claim @saved.classes.all_distinct(class => class.id)
   claim @unsaved.all_distinct(class => class.id)
   claim every class in @unsaved { not @saved.has_taught(class.id) }
 
 pub fn Markbook.new(saved: Career) -> Markbook {
+  proved require saved.classes.all_distinct(class => class.id)
+
   Markbook { saved, unsaved: [], is_loss_told: false }
 }
 
 // What the tab shows, and tries to save.
 pub fn Markbook.career(self) -> Career {
   claim result.classes == @saved.classes + @unsaved and result.cleared == @saved.cleared
-  claim if @saved.classes.all_distinct(class => class.id) {
-    result.classes.all_distinct(class => class.id)
-  }
+  claim result.classes.all_distinct(class => class.id)
 
   Career {
     ..@saved,
@@ -45,6 +47,7 @@ pub fn Markbook.add(edit self, class: Taught) {
 // `stored` is what's saved now. A class stops waiting only if it's there, or the marks were
 // cleared.
 pub fn Markbook.take_in(edit self, stored: Career, begun: Looks) {
+  proved require stored.classes.all_distinct(class => class.id)
   claim @saved == stored
   claim every class: Taught {
     @unsaved.has(class)
@@ -80,6 +83,8 @@ pub proof fn only_clearing_takes_marks(
 }
 
 fn shown_after(take book: Markbook, stored: Career, begun: Looks) -> List<Taught> {
+  proved require stored.classes.all_distinct(class => class.id)
+
   book.take_in(stored, begun)
   book.career().classes
 }
