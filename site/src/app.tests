@@ -1,5 +1,6 @@
 import test_tabs { css, open_tab, wait }
-import ./teacher { learn_class, teach_class }
+import ./helpers/page { already_met }
+import ./helpers/teacher { all_right, learn_class, teach_class }
 
 with test_tabs
 
@@ -66,7 +67,7 @@ test "without storage, reloading asks during a lesson, but not before it or at t
   tab.reload()
   expect tab.browser_messages() == ["Leave site?"]
 
-  _ = teach_class(tab, "0000 0000 0000 0000")
+  _ = teach_class(tab, all_right)
   tab.reload()
   expect tab.browser_messages() == ["Leave site?"]
 }
@@ -110,9 +111,9 @@ test "without storage, an open page still remembers its classes and their marks"
   set_time_limit(120s)
   tab = open_tab("/?class=small-417")
   tab.set_storage_full(true)
-  _ = teach_class(tab, "0000 0000 0000 0000")
+  _ = teach_class(tab, all_right)
   tab.click("Staff room")
-  expect tab.is_visible("You’ve met that class. Here’s a new one.")
-  _ = teach_class(tab, "0000 0000 0000 0000")
+  expect tab.is_visible(already_met)
+  _ = teach_class(tab, all_right)
   expect tab.is_visible("All 2 classes")
 }

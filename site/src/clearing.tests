@@ -1,8 +1,9 @@
 // Clears the marks on the page.
-import test_tabs { BrowserTab, css, open_blank_tab, open_tab, role, wait }
-import ./teacher {
-  all_right, bars, clear_marks, copy_storage_unheard, finish, follow_link, keys_for_417,
-  learn_class, press_keys, question, spans, teach_class,
+import test_tabs { BrowserTab, css, open_blank_tab, open_tab, wait }
+import ./helpers/page { already_met, bars, lost_marks, question, spans }
+import ./helpers/saves { copy_storage_unheard }
+import ./helpers/teacher {
+  all_right, clear_marks, finish, follow_link, keys_for_417, learn_class, press_keys, teach_class,
 }
 
 with test_tabs
@@ -124,7 +125,7 @@ test "a cleared class stays met, even if only its marks said so" {
   tab.reload()
   clear_marks(tab, "1 class")
   tab.reload()
-  expect tab.is_visible("You’ve met that class. Here’s a new one.") and is_afresh(tab)
+  expect tab.is_visible(already_met) and is_afresh(tab)
 }
 
 test "a yes doesn't clear a class that another tab finished while the question was open" {
@@ -252,7 +253,7 @@ test "clearing leaves no copy of damaged marks, and no warning about them" {
   saved = tab.stored(:local, "career") else panic("the classes were saved")
   tab.store(:local, "career", saved.replace(`"small"`, "chalk dust"))
   tab.reload()
-  expect tab.texts(css(".loss")) == ["Some saved marks couldn’t be read."]
+  expect tab.texts(css(".loss")) == [lost_marks]
   expect tab.stored_keys(:local) == ["career", "career.replaced", "lesson", "looks"]
 
   clear_marks(tab, "1 class")
@@ -363,7 +364,7 @@ test "damage to the record of cleared classes brings no notice, and costs no mar
   tab.visit("/")
   expect is_afresh(tab)
   tab.visit("/?class=small-2")
-  expect tab.is_visible("You’ve met that class. Here’s a new one.")
+  expect tab.is_visible(already_met)
 
   tab.store(:local, "career", whole)
   finish(tab, ["small-3"])
@@ -378,7 +379,7 @@ test "damage to the record of cleared classes brings no notice, and costs no mar
 
   tab.store(:local, "career", saved.replace("medium", "mxdium"))
   tab.visit("/")
-  expect tab.texts(css(".loss")) == ["Some saved marks couldn’t be read."]
+  expect tab.texts(css(".loss")) == [lost_marks]
   tab.click(button)
   expect question(tab) == ["Clear the marks of 1 class?"]
 }

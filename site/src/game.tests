@@ -1,15 +1,12 @@
-import json
 import random
 import test_tabs { BrowserTab, css, open_blank_tab, open_tab, role, wait }
-import ./rules/career { Career }
-import ./teacher {
-  Teacher, copy_storage_unheard, follow_link, keys_for_417, learn_class, press_keys,
-}
+import ./helpers/page { already_met, bars }
+import ./helpers/saves { copy_storage_unheard, saved_classes }
+import ./helpers/teacher { Teacher, all_right, follow_link, keys_for_417, learn_class, press_keys }
 
 with test_tabs
 
-const already_met = "You’ve met that class. Here’s a new one."
-const question = "Give up your unfinished class?"
+const giving_up_question = "Give up your unfinished class?"
 
 test "a friend's challenge can be finished after the tab is closed" {
   teacher = follow_link("small-417")
@@ -134,7 +131,7 @@ test "an answer stands if the page is reloaded while its verdict shows" {
   wait(1s)
   press_keys(tab, "331 4234 4421 2124")
   expect tab.texts(css("h1")) == ["You got 15 of 16 calls right."]
-  expect tab.texts(css(".count")) == ["4 of 4", "3 of 4", "4 of 4", "4 of 4"]
+  expect bars(tab) == ["4 of 4", "3 of 4", "4 of 4", "4 of 4"]
   expect tab.texts(role(:tab)) == ["1. Gus"]
   tab.type("Turn by hand", "180")
   expect tab.texts(css(".explanation p"))
@@ -160,7 +157,7 @@ test "a second tab can't mend a miss, and the class counts once" {
       and tab.texts(role(:tab)) == ["1. Gus"]
   }
 
-  expect counted(first) == [417]
+  expect saved_classes(first) == [417]
 }
 
 test "beginning another class asks before it gives up an unfinished one" {
@@ -168,7 +165,7 @@ test "beginning another class asks before it gives up an unfinished one" {
   press_keys(tab, "4331 4")
   tab.visit("/?class=large-52")
   tab.click("Meet the class")
-  expect tab.is_visible(question)
+  expect tab.is_visible(giving_up_question)
   tab.click("Keep it")
   tab.click("Carry on")
   expect tab.is_visible("Call 6 of 16")
@@ -187,7 +184,7 @@ test "a yes doesn't give up a class that another tab began while the question wa
   for tab in [slow, quick] { tab.click("Meet the class") }
   quick.click("Give it up")
   slow.click("Give it up")
-  expect slow.is_visible(question) and quick.is_visible("Pupil 1 of 4")
+  expect slow.is_visible(giving_up_question) and quick.is_visible("Pupil 1 of 4")
 }
 
 test "a tab whose lesson has been given up returns to the welcome screen" {
@@ -260,16 +257,16 @@ test "a class that's left during its last verdict keeps its marks, its report an
     tab.reload()
     tab.click("See your report")
     expect tab.texts(css("h1")) == ["You got 15 of 16 calls right."]
-    expect tab.texts(css(".count")) == ["3 of 4", "4 of 4", "4 of 4", "4 of 4"]
+    expect bars(tab) == ["3 of 4", "4 of 4", "4 of 4", "4 of 4"]
   }
 
   wait(1s)
   tab.click("Challenge a friend")
   expect tab.copied()?.ends_with("/?class=small-417") == true
 
-  follow_link("small-1").answer("0000 0000 0000 0000")
+  follow_link("small-1").answer(all_right)
   tab.click("All 2 classes")
-  expect tab.texts(css(".count")) == ["7 of 8", "8 of 8", "8 of 8", "8 of 8"]
+  expect bars(tab) == ["7 of 8", "8 of 8", "8 of 8", "8 of 8"]
 }
 
 type WayOut = reload | close | staff_room
@@ -290,9 +287,9 @@ test "however and whenever a finished class is left, it counts once and its repo
   )
   leaving = follow_link("small-417").tab
   press_keys(leaving, "4331 4234 4421 212")
-  expect counted(leaving) == []
+  expect saved_classes(leaving) == []
   leaving.press("4")
-  expect counted(leaving) == [417]
+  expect saved_classes(leaving) == [417]
 
   wait(delay)
   match way_out {
@@ -305,13 +302,7 @@ test "however and whenever a finished class is left, it counts once and its repo
   expect tab.texts(css(".kept button")) == ["See your report"]
   tab.click("See your report")
   expect tab.texts(css("h1")) == ["You got 16 of 16 calls right."]
-  expect counted(tab) == [417] and tab.browser_messages() == []
-}
-
-// The numbers of the classes whose marks are saved.
-fn counted(tab: BrowserTab) -> List<Int> {
-  json.decode<Career>(tab.stored(:local, "career") else return []).classes
-    .map(class => class.id.number)
+  expect saved_classes(tab) == [417] and tab.browser_messages() == []
 }
 
 test "a report is offered until it's left or another class begins, and neither asks" {
@@ -332,7 +323,7 @@ test "a report is offered until it's left or another class begins, and neither a
   }
 
   tab.reload()
-  expect tab.texts(css(".kept button")) == offers and counted(tab) == [417]
+  expect tab.texts(css(".kept button")) == offers and saved_classes(tab) == [417]
 }
 
 test "a kept report whose marks weren't saved counts when the page is next opened" {
@@ -340,7 +331,7 @@ test "a kept report whose marks weren't saved counts when the page is next opene
   press_keys(tab, keys_for_417)
   tab.store(:local, "career", none)
   tab.reload()
-  expect counted(tab) == [417]
+  expect saved_classes(tab) == [417]
 }
 
 test "without storage, leaving during the last verdict still asks" {

@@ -1,24 +1,18 @@
 // Plays on the page while the browser's storage fills up, and has room again.
 import json
 import test_tabs { BrowserTab, css, open_tab, role, wait }
+import ./helpers/page { already_met, bars, is_warned, lost_marks, question, spans }
+import ./helpers/saves { saved_classes, saved_looks }
+import ./helpers/teacher { all_right, clear_marks, finish, learn_class, teach_class }
 import ./rules/bookmark { Bookmark }
-import ./rules/career { Career }
 import ./rules/invitation { code_for }
-import ./rules/looks { Looks }
 import ./rules/playing { calls_of, place_of_pupil }
 import ./rules/roster { ClassId }
-import ./teacher { all_right, bars, clear_marks, finish, learn_class, question, spans, teach_class }
 
 with test_tabs
 
-const already_met = "You’ve met that class. Here’s a new one."
-
 fn is_met(code: Str) -> Bool {
   open_tab("/?class={code}").texts(css(".invitation")) == [already_met]
-}
-
-fn is_warned(tab: BrowserTab) -> Bool {
-  tab.screen().replace("’", "'").contains("couldn't be saved")
 }
 
 // What "Clear my marks" asks after a reload.
@@ -126,7 +120,7 @@ test "a loss is told once, with no other warning, even if there's no room to not
   tab.store(:local, "career", "chalk dust")
   tab.set_storage_full(true)
   tab.reload()
-  expect tab.texts(role(:alert)) == ["Some saved marks couldn’t be read."]
+  expect tab.texts(role(:alert)) == [lost_marks]
 
   for button in ["Meet the class", "Staff room", "Leave"] { tab.click(button) }
   expect tab.texts(role(:alert)) == []
@@ -205,15 +199,6 @@ test "whatever fails in any tab, each class is saved, warned of or cleared" (ste
       expect spans(shown) == if has_totals { ["This class", "All {classes} classes"] } else { [] }
     }
   }
-}
-
-fn saved_classes(tab: BrowserTab) -> List<Int> {
-  json.decode<Career>(tab.stored(:local, "career") else return []).classes
-    .map(class => class.id.number)
-}
-
-fn saved_looks(tab: BrowserTab) -> List<ClassId> {
-  json.decode<Looks>(tab.stored(:local, "looks") else return []).classes
 }
 
 // Returns the name of the first pupil.

@@ -1,10 +1,9 @@
 // Plays twins day on the page, from the welcome screen to the report.
 import test_tabs { BrowserTab, css, open_tab, role, wait }
-import ./teacher { Sighting, Teacher, follow_link, learn_class, look_at, member }
+import ./helpers/page { already_met, bars, damaged_link, invited, lost_lesson, lost_marks, spans }
+import ./helpers/teacher { Sighting, Teacher, all_right, follow_link, learn_class, look_at, member }
 
 with test_tabs
-
-const invited = "A friend has sent you this class."
 
 fn chosen(tab: BrowserTab) -> List<Text> { tab.texts(css("[aria-pressed=true]")) }
 
@@ -47,7 +46,7 @@ test "a link chooses its day, and choosing the other doesn't use it up" {
 
 test "a twins link can be damaged too" {
   tab = open_tab("/?class=" + each("twins-417", "twins-small-0", "twins-twins-small-4"))
-  expect tab.is_visible("That link is damaged. Here’s a new class.")
+  expect tab.is_visible(damaged_link)
   expect chosen(tab) == ["Ordinary day", "4 pupils"]
 }
 
@@ -60,7 +59,7 @@ test "the two days share one kept lesson, and meeting a class doesn't use up its
   tab.click("Give it up")
   expect learn_class(tab).memory == follow_link(second, browser: "friend").memory
   tab.visit("/?class={first}")
-  expect tab.is_visible("You’ve met that class. Here’s a new one.")
+  expect tab.is_visible(already_met)
 }
 
 test "a pair's lineup draws the same four whichever twin is called, and no other has a classmate" {
@@ -133,7 +132,6 @@ test "everyone with a link gets the same fresh orders, whatever they answer, and
 }
 
 const no_mix_ups = "You mixed up twins in 0 of 8 calls: 0 upright, 0 upside down."
-const all_right = "0000 0000 0000 0000"
 
 // Picks the other twin at each call that shows both, and gets the rest right.
 fn mix_up_twins(teacher: Teacher) {
@@ -142,8 +140,6 @@ fn mix_up_twins(teacher: Teacher) {
   }
 }
 
-fn totals_offered(tab: BrowserTab) -> List<Text> { tab.texts(css(".marks [role=tab]")) }
-
 test "a report totals only its own day's classes, once there are two" {
   set_time_limit(120s)
   for code in ["small-1", "small-2"] { follow_link(code).answer(all_right) }
@@ -151,22 +147,22 @@ test "a report totals only its own day's classes, once there are two" {
   expect tab.is_visible(invited)
   tab.click("Meet the class")
   mix_up_twins(learn_class(tab))
-  expect tab.is_visible("You got 8 of 16 calls right.") and totals_offered(tab) == []
+  expect tab.is_visible("You got 8 of 16 calls right.") and spans(tab) == []
 
   tab.click("Teach another class")
   another = learn_class(tab)
   expect another.memory.size == 4 and another.twins.size == 4
   another.answer(all_right)
   tab.click("All 2 twins classes")
-  expect tab.texts(css(".count")) == List.filled(4, "6 of 8") and tab.texts(css(".mix-ups")) == []
+  expect bars(tab) == List.filled(4, "6 of 8") and tab.texts(css(".mix-ups")) == []
   tab.click("This class")
   expect tab.texts(css(".mix-ups")) == [no_mix_ups]
 
   last = follow_link("small-3")
   last.answer(all_right)
-  expect totals_offered(last.tab) == ["This class", "All 3 classes"]
+  expect spans(last.tab) == ["This class", "All 3 classes"]
   last.tab.click("All 3 classes")
-  expect last.tab.texts(css(".count")) == List.filled(4, "12 of 12")
+  expect bars(last.tab) == List.filled(4, "12 of 12")
 }
 
 test "a damaged twins class is dropped with the same notices, and never counts as an ordinary one" {
@@ -179,15 +175,11 @@ test "a damaged twins class is dropped with the same notices, and never counts a
   }
 
   tab.reload()
-  expect tab.texts(css(".loss")) == [
-    "Some saved marks couldn’t be read.",
-    "Your saved lesson couldn’t be read, so it’s been dropped.",
-  ]
+  expect tab.texts(css(".loss")) == [lost_marks, lost_lesson]
 
   ordinary = follow_link("small-2")
   ordinary.answer(all_right)
-  expect ordinary.tab.is_visible("You got 16 of 16 calls right.")
-    and totals_offered(ordinary.tab) == []
+  expect ordinary.tab.is_visible("You got 16 of 16 calls right.") and spans(ordinary.tab) == []
 }
 
 test "a teacher who gets all right mixed up nobody, and can pass the class on" {
@@ -207,7 +199,7 @@ test "each mix-up is a miss, and the report names the twin who was picked" {
   mix_up_twins(teacher)
   tab = teacher.tab
   expect tab.is_visible("You got 8 of 16 calls right.")
-  expect tab.texts(css(".count")) == List.filled(4, "2 of 4")
+  expect bars(tab) == List.filled(4, "2 of 4")
   expect tab.texts(css(".finding")) == ["You did at least as well upside down as upright."]
   expect tab.texts(css(".mix-ups"))
     == ["You mixed up twins in 8 of 8 calls: 4 upright, 4 upside down."]
@@ -271,7 +263,7 @@ test "a visitor who's picked beside both twins is a plain miss" {
   }
 
   expect tab.is_visible("You got 21 of 24 calls right.")
-  expect tab.texts(css(".count")) == ["5 of 6", "6 of 6", "6 of 6", "4 of 6"]
+  expect bars(tab) == ["5 of 6", "6 of 6", "6 of 6", "4 of 6"]
   expect tab.texts(css(".mix-ups"))
     == ["You mixed up twins in 2 of 8 calls: 0 upright, 2 upside down."]
   expect tab.texts(css("tbody button")).sorted() == ["Missed", "Mixed up", "Mixed up"]

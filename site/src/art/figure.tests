@@ -1,6 +1,6 @@
 // These compare the whole of the SVG's text, for generated children.
 import ../rules/child { Features, Mouth, Nose, Spacing }
-import ../tracing { traced_attributes, traced_tags }
+import ../helpers/tracing { traced_attributes, traced_tags }
 
 // A drawing's tags, without their opening brackets.
 fn tags_of(child: Child) -> List<Text> {

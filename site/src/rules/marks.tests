@@ -1,6 +1,6 @@
 import ./playing { out_of, play }
 
-// By initials, the calls go: IF UF IS US, US IS UF IF, UF IF US IS, IS US IF UF.
+// The script misses 0, 1, 2 and 3 calls of the four bars. `play` has the order of the calls.
 test "each answer is counted under its own condition" {
   expect mark(play("1021 1200 0001 0000").answers) == out_of(4, [4, 3, 2, 1])
 }

@@ -29,6 +29,11 @@ pub fn calls_of(id: ClassId) -> List<Call> {
 
 // Plays a class of four. The script has a digit for each call, which is how many parts of the
 // picked face differ from the pupil's, so 0 is a right answer. Spaces are ignored.
+//
+// On an ordinary day, the pupils are called in the same order at each of the four readings. A call
+// is upright (U) or inverted (I), and its visitors differ in features (F) or in spacing (S):
+//
+//     IF UF IS US   US IS UF IF   UF IF US IS   IS US IF UF
 pub fn play(script: Str, number: ClassNumber = 1) -> Lesson {
   var lesson = start_calling(ClassId { number, size: :small })
   for digit in script.replace(" ", "").bytes {

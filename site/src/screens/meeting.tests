@@ -1,5 +1,5 @@
 import test_tabs { BoundingBox, BrowserTab, css, open_blank_tab, open_tab, wait }
-import ../teacher { follow_link }
+import ../helpers/teacher { follow_link }
 
 with test_tabs
 

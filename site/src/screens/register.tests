@@ -1,9 +1,9 @@
 import test_tabs { css, open_tab, role }
-import ../teacher { follow_link, look_at, press_keys, teach_class }
+import ../helpers/teacher { follow_link, look_at, press_keys, teach_class }
 
 with test_tabs
 
-// By initials, the calls go: IF UF IS US, US IS UF IF, UF IF US IS, IS US IF UF.
+// The script has a group of digits for each reading, and in it a digit for each pupil.
 test "the register has each pupil's four answers, and opens any mistake" {
   set_time_limit(120s)
   tab = open_tab("/")

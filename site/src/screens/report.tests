@@ -1,9 +1,12 @@
 import json
 import test_tabs { BoundingBox, BrowserTab, css, open_tab, role, wait }
+import ../helpers/page { bars }
+import ../helpers/teacher {
+  Sighting, Teacher, all_right, follow_link, learn_class, look_at, teach_class,
+}
 import ../rules/career { Career, Taught }
 import ../rules/playing { out_of }
 import ../rules/roster { ClassId }
-import ../teacher { Sighting, Teacher, bars, follow_link, learn_class, look_at, teach_class }
 
 with test_tabs
 
@@ -31,7 +34,7 @@ test "a class with six misses gets its verdicts and its report" {
   expect tab.texts(role(:tab)) == ["1. Noor", "2. Noor", "3. Teo"]
 }
 
-// By initials, the calls go: IF UF IS US, US IS UF IF, UF IF US IS, IS US IF UF.
+// The script misses 0, 1, 2 and 4 calls of the four bars, in the chart's order.
 test "the chart compares upright with upside down for both kinds of visitor" {
   tab = open_tab("/")
   _ = teach_class(tab, "1021 1200 0001 1000")
@@ -43,38 +46,39 @@ test "the chart compares upright with upside down for both kinds of visitor" {
   expect tab.texts(css(".finding")) == ["Upside down, you lost the most on spacing."]
   expect tab.has_text(css(".results .aside"), "luck. Earlier lineups can help with later ones.")
 
-  bars = [
+  selectors = [
     ".by-features .upright",
     ".by-features .inverted",
     ".by-spacing .upright",
     ".by-spacing .inverted",
   ]
-  expect bars.filter_map(bar => tab.attribute(css("{bar} rect"), "height"))
+  expect selectors.filter_map(bar => tab.attribute(css("{bar} rect"), "height"))
     == ["200", "150", "100", "0"]
-  expect bars.filter_map(bar => tab.attribute(css("{bar} rect"), "y")) == ["30", "80", "130", "230"]
+  expect selectors.filter_map(bar => tab.attribute(css("{bar} rect"), "y"))
+    == ["30", "80", "130", "230"]
   expect tab.attribute(css(".guessing"), "d") == "M8 180 H432"
 }
 
 test "another class starts afresh, and the marks add up across a reload" {
   set_time_limit(120s)
   tab = open_tab("/")
-  _ = teach_class(tab, "0000 0000 0000 0000")
+  _ = teach_class(tab, all_right)
   expect tab.count(role(:tab)) == 0
   _ = teach_class(tab, "1111 1111 1111 1111")
   expect tab.texts(css("h1")) == ["You got 0 of 16 calls right."]
 
   tab.reload()
   _ = teach_class(tab, "1021 1200 0001 1000")
-  expect tab.texts(css(".count")) == ["4 of 4", "3 of 4", "2 of 4", "0 of 4"]
+  expect bars(tab) == ["4 of 4", "3 of 4", "2 of 4", "0 of 4"]
   tab.click("All 3 classes")
-  expect tab.texts(css(".count")) == ["8 of 12", "7 of 12", "6 of 12", "4 of 12"]
+  expect bars(tab) == ["8 of 12", "7 of 12", "6 of 12", "4 of 12"]
   expect tab.texts(css(".percent")) == ["67%", "58%", "50%", "33%"]
 }
 
 test "each finding has its sentence, and the one for all classes comes from their totals" {
   set_time_limit(120s)
   tab = open_tab("/")
-  _ = teach_class(tab, "0000 0000 0000 0000")
+  _ = teach_class(tab, all_right)
   career = json.decode<Career>(tab.stored(:local, "career") else panic("the class was saved"))
 
   // Another tab finishes a class of six with these marks.
@@ -87,7 +91,7 @@ test "each finding has its sentence, and the one for all classes comes from thei
     other = Taught { id: ClassId { number: 1, size: :medium }, marks: out_of(6, rights) }
     tab.store(:local, "career", json.encode(Career { classes: career.classes + [other] }))
     tab.click("All 2 classes")
-    expect tab.texts(css(".count")) == rights.map(right => "{4 + right} of 10")
+    expect bars(tab) == rights.map(right => "{4 + right} of 10")
     expect tab.texts(css(".finding")) == [sentence]
     expect tab.has_text(css(".results"), "Each bar here is 10 calls")
 
@@ -100,7 +104,7 @@ test "the report comes even if the storage is damaged and full" {
   tab = open_tab("/")
   tab.store(:local, "career", "chalk dust")
   tab.set_storage_full(true)
-  _ = teach_class(tab, "0000 0000 0000 0000")
+  _ = teach_class(tab, all_right)
   expect tab.texts(css("h1")) == ["You got 16 of 16 calls right."]
 }
 
@@ -108,7 +112,7 @@ test "a class of six is marked out of six, and is followed by another of six" {
   tab = open_tab("/")
   tab.click("6 pupils")
   _ = teach_class(tab, "100000 000000 000000 000000")
-  expect tab.texts(css(".count")) == ["6 of 6", "5 of 6", "6 of 6", "6 of 6"]
+  expect bars(tab) == ["6 of 6", "5 of 6", "6 of 6", "6 of 6"]
   tab.click("Teach another class")
   expect tab.is_visible("Pupil 1 of 6")
 }
@@ -132,7 +136,7 @@ test "tabs that play at the same time each keep their marks, but a class counts 
   }
 
   teachers[0].tab.click("All 2 classes")
-  expect teachers[0].tab.texts(css(".count")) == ["4 of 8", "4 of 8", "4 of 8", "4 of 8"]
+  expect bars(teachers[0].tab) == ["4 of 8", "4 of 8", "4 of 8", "4 of 8"]
 }
 
 // Picks the child who is described so, and returns how they were drawn.

@@ -1,6 +1,6 @@
 import test_tabs { css, open_tab, role, wait }
-import ../teacher { Teacher, learn_class, member, study_class }
-import ../tracing { Aspect, Tracing, traced_attributes }
+import ../helpers/teacher { Teacher, learn_class, member, study_class }
+import ../helpers/tracing { Aspect, Tracing, traced_attributes }
 
 with test_tabs
 

@@ -1,10 +1,8 @@
 import test_tabs { css, open_tab, wait }
-import ../teacher { follow_link, learn_class, look_at }
+import ../helpers/page { already_met, damaged_link, invited }
+import ../helpers/teacher { all_right, follow_link, learn_class, look_at }
 
 with test_tabs
-
-const invited = "A friend has sent you this class."
-const already_met = "You’ve met that class. Here’s a new one."
 
 test "a friend gets the same pupils and visitors, and whoever has taught them gets new ones" {
   set_time_limit(120s)
@@ -12,7 +10,7 @@ test "a friend gets the same pupils and visitors, and whoever has taught them ge
   tab.click("Meet the class")
   teacher = learn_class(tab)
   first_lineup = teacher.lineup()
-  teacher.answer("0000 0000 0000 0000")
+  teacher.answer(all_right)
   tab.click("Challenge a friend")
   link = tab.copied() else panic("the link was copied")
   address = "/?" + (link.cut('?').1 else panic("the link has a query"))
@@ -42,14 +40,14 @@ test "a link sets the size, and choosing another gives up the invitation" {
 
 test "a damaged link says so, and still gives a class" {
   tab = open_tab("/?class=lar")
-  expect tab.is_visible("That link is damaged. Here’s a new class.")
+  expect tab.is_visible(damaged_link)
   tab.click("Meet the class")
   expect tab.is_visible("Pupil 1 of 4")
 }
 
 test "a link is damaged unless it's just a size and a number that's in range" {
   tab = open_tab("/?class=" + each("", "SMALL-417", "small-417.", "large-100000"))
-  expect tab.is_visible("That link is damaged. Here’s a new class.")
+  expect tab.is_visible(damaged_link)
   tab.visit("/?class=large-99999")
   expect tab.is_visible(invited)
 }

@@ -1,5 +1,5 @@
 import test_tabs { BrowserTab, css, open_tab, role, wait }
-import ../teacher { learn_class, look_at, teach_class }
+import ../helpers/teacher { learn_class, look_at, teach_class }
 
 with test_tabs
 

@@ -1,35 +1,28 @@
 import json
 import test_tabs { css, open_blank_tab, open_tab, wait }
+import ../helpers/page { already_met, bars, lost_lesson, lost_marks }
+import ../helpers/teacher {
+  clear_marks, finish, follow_link, keys_for_417, learn_class, press_keys,
+}
 import ../rules/career { Taught }
 import ../rules/playing { out_of }
 import ../rules/roster { ClassId }
-import ../teacher {
-  clear_marks, finish, follow_link, keys_for_417, learn_class, press_keys, teach_class,
-}
 
 with test_tabs
-
-const lost_marks = "Some saved marks couldn’t be read."
-const lost_lesson = "Your saved lesson couldn’t be read, so it’s been dropped."
 
 test "one damaged class costs no other its marks, and the welcome screen says so once" {
   set_time_limit(120s)
   tab = open_tab("/")
-  for number in 1..=3 {
-    tab.visit("/?class=small-{number}")
-    _ = teach_class(tab, "0000 0000 0000 0000")
-  }
-
+  finish(tab, ["small-1", "small-2", "small-3"])
   saved = tab.stored(:local, "career") else panic("the classes were saved")
   tally = `"number":2,"size":"small"},"marks":{"features":{"upright":{"right":`
   tab.store(:local, "career", saved.replace("{tally}4", "{tally}5"))
   tab.reload()
   expect tab.texts(css(".loss")) == [lost_marks]
 
-  tab.visit("/?class=small-4")
-  _ = teach_class(tab, "0000 0000 0000 0000")
+  finish(tab, ["small-4"])
   tab.click("All 3 classes")
-  expect tab.texts(css(".count")) == ["12 of 12", "12 of 12", "12 of 12", "12 of 12"]
+  expect bars(tab) == ["12 of 12", "12 of 12", "12 of 12", "12 of 12"]
   tab.visit("/")
   expect tab.texts(css(".loss")) == []
 }
@@ -71,7 +64,7 @@ test "whatever damages a class, and whenever, the others count and the loss is t
   if is_during_lesson { tab.store(:local, "career", saved) }
   press_keys(tab, keys_for_417)
   tab.click("All 3 classes")
-  expect tab.texts(css(".count")) == List.filled(4, "{11 - rights[damaged]} of 12")
+  expect bars(tab) == List.filled(4, "{11 - rights[damaged]} of 12")
 
   for _ in 0..2 {
     tab.reload()
@@ -85,7 +78,7 @@ test "damage to the record of one look gives no second look at another class" {
   tab = open_tab("/?class=small-417")
   damaged = each(`{"number":0,"size":"small"}`, `{"number":5,"si`, "null")
   tab.store(:local, "looks", `{"classes":[` + damaged + `,{"number":417,"size":"small"}]}`)
-  expect tab.texts(css(".invitation")) == ["You’ve met that class. Here’s a new one."]
+  expect tab.texts(css(".invitation")) == [already_met]
 }
 
 test "the welcome screen says so once if no marks can be read" {
@@ -175,5 +168,5 @@ test "what the page saved before there was a twins day carries on, and adds up" 
   expect tab.texts(css("h1")) == ["You got 16 of 16 calls right."]
   expect not tab.screen().lower_ascii().contains("twin")
   tab.click("All 2 classes")
-  expect tab.texts(css(".count")) == ["8 of 8", "8 of 8", "8 of 8", "8 of 8"]
+  expect bars(tab) == ["8 of 8", "8 of 8", "8 of 8", "8 of 8"]
 }

@@ -1,6 +1,7 @@
-// Helpers for page tests. A Teacher plays as a person does, by remembering what was drawn, and
-// knows nothing of the game's state.
+// Plays on the page. A Teacher plays as a person does, by remembering what was drawn, and knows
+// nothing of the game's state.
 import test_tabs { BrowserTab, css, open_tab, wait }
+import ./page { question }
 
 // A glance at a child, which is enough to play by: the shapes of the nose and the mouth, where the
 // parts are, and the fringe and the robe. tracing.tests compares whole drawings.
@@ -100,7 +101,8 @@ pub fn Teacher.pick(self, place: Int) {
 
 // Plays a whole class, from the main button of the welcome or of a report. The script has a digit
 // for each call, which is how many parts of the picked face differ, so 0 is a right answer.
-// Returns the pupils' names, in the order that they were met.
+// rules/playing.tests has the order of the calls. Returns the pupils' names, in the order that they
+// were met.
 pub fn teach_class(tab: BrowserTab, script: Str) -> List<Text> {
   tab.click(css("button.primary"))
   teacher = learn_class(tab)
@@ -140,13 +142,7 @@ pub fn Teacher.bar(self) -> Int {
   2 * Int(is_by_spacing) + @tab.count(css(".lineup.inverted"))
 }
 
-// Gives one browser what another has saved, as a frozen tab would find it.
-pub fn copy_storage_unheard(from: BrowserTab, to: BrowserTab) {
-  for key in from.stored_keys(:local) + to.stored_keys(:local) {
-    to.store(:local, key, from.stored(:local, key), is_heard: false)
-  }
-}
-
+// The script that gets every call of a class of four right.
 pub const all_right = "0000 0000 0000 0000"
 
 // Gets every call of each of these classes right, and stops at the last one's report.
@@ -157,15 +153,8 @@ pub fn finish(tab: BrowserTab, codes: [Str]) {
   }
 }
 
-pub fn question(tab: BrowserTab) -> List<Text> { tab.texts(css("dialog h2")) }
-
 pub fn clear_marks(tab: BrowserTab, classes: Str) {
   tab.click("Clear my marks")
   expect question(tab) == ["Clear the marks of {classes}?"]
   tab.click("Clear them")
 }
-
-// What the report offers to chart. That's nothing if it has no totals.
-pub fn spans(tab: BrowserTab) -> List<Text> { tab.texts(css(".marks [role=tab]")) }
-
-pub fn bars(tab: BrowserTab) -> List<Text> { tab.texts(css(".count")) }
