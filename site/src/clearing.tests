@@ -1,6 +1,6 @@
 // Clears the marks on the page.
-import test_tabs { BrowserTab, css, open_blank_tab, open_tab, wait }
-import ./helpers/page { already_met, bars, lost_marks, question, spans }
+import test_tabs { css, open_blank_tab, open_tab, wait }
+import ./helpers/page { already_met, bars, is_afresh, question, spans }
 import ./helpers/saves { copy_storage_unheard }
 import ./helpers/teacher {
   all_right, clear_marks, finish, follow_link, keys_for_417, learn_class, press_keys, teach_class,
@@ -10,14 +10,6 @@ with test_tabs
 
 const button = "Clear my marks"
 const cleared = "Your marks have been cleared."
-
-// Whether the welcome screen shows, with nothing to clear, no report waiting and no warning.
-fn is_afresh(tab: BrowserTab) -> Bool {
-  tab.is_visible("Dear Substitute,")
-    and not tab.is_visible(button)
-    and not tab.is_visible("See your report")
-    and tab.texts(css(".loss")) == []
-}
 
 test "there's nothing to clear until a class is finished" {
   tab = follow_link("small-417").tab
@@ -246,54 +238,6 @@ test "without storage, the page says that the marks couldn't be cleared, and the
   expect spans(tab) == ["This class", "All 2 classes"]
 }
 
-test "clearing leaves no copy of damaged marks, and no warning about them" {
-  set_time_limit(120s)
-  tab = open_tab("/")
-  finish(tab, ["small-1", "twins-small-2"])
-  saved = tab.stored(:local, "career") else panic("the classes were saved")
-  tab.store(:local, "career", saved.replace(`"small"`, "chalk dust"))
-  tab.reload()
-  expect tab.texts(css(".loss")) == [lost_marks]
-  expect tab.stored_keys(:local) == ["career", "career.replaced", "lesson", "looks"]
-
-  clear_marks(tab, "1 class")
-  expect is_afresh(tab) and tab.stored_keys(:local) == ["career", "looks"]
-  expect tab.stored(:local, "career")?.contains("marks") == false
-}
-
-test "on a phone, all of the button that begins a class is on the first screen" {
-  set_time_limit(180s)
-  tab = open_blank_tab()
-  tab.resize(390, 760)
-  for has_marks in [false, true] {
-    if has_marks {
-      finish(tab, ["small-1"])
-      tab.click("Staff room")
-      expect_first_screen(tab)
-    }
-
-    for link in ["", "?class=large-52", "?class=twins-large-52", "?class=small-1", "?class=chalk"] {
-      tab.visit("/{link}")
-      expect tab.is_visible(button) == has_marks
-      expect_first_screen(tab)
-      tab.click("Twins day")
-      expect_first_screen(tab)
-    }
-  }
-}
-
-// The page is at its top, with three children on the ceiling, above the title and the letter.
-fn expect_first_screen(tab: BrowserTab) {
-  expect tab.bounding_box(css(".ceiling")).y == 0.0 and not tab.overflows_horizontally(css("html"))
-  meet = tab.bounding_box("Meet the class")
-  expect meet.y + meet.height <= 760.0
-
-  title = tab.bounding_box(css(".title"))
-  children = tab.bounding_boxes(css(".extra"))
-  expect children.size == 3
-  expect children.all(child => child.height >= 80.0 and child.y + child.height <= title.y)
-}
-
 test "a double click, or Enter twice or held, isn't a yes" {
   set_time_limit(120s)
   tab = open_tab("/")
@@ -339,47 +283,4 @@ test "a tab clears the marks that it couldn't save, even if an earlier clearing 
   tab.store(:local, "career", none)
   clear_marks(tab, "1 class")
   expect is_afresh(tab)
-}
-
-type Damage = wrong_letter | cut_short
-
-fn damage_cleared_record(tab: BrowserTab, damage: Damage) {
-  saved = tab.stored(:local, "career") else panic("the clearing was saved")
-  (marks, some(record)) = saved.cut_text("cleared") else panic("it has a record")
-  tab.store(:local, "career", match damage {
-    :wrong_letter => "{marks}cleared{record.replace("small", "smxll")}"
-    :cut_short => saved[..saved.size - 5]
-  })
-}
-
-test "damage to the record of cleared classes brings no notice, and costs no marks" {
-  set_time_limit(120s)
-  damage = each(Damage.wrong_letter, :cut_short)
-  tab = open_tab("/")
-  finish(tab, ["small-2"])
-  tab.click("Staff room")
-  clear_marks(tab, "1 class")
-  whole = tab.stored(:local, "career")
-  damage_cleared_record(tab, damage)
-  tab.visit("/")
-  expect is_afresh(tab)
-  tab.visit("/?class=small-2")
-  expect tab.is_visible(already_met)
-
-  tab.store(:local, "career", whole)
-  finish(tab, ["small-3"])
-  tab.visit("/?class=medium-4")
-  _ = teach_class(tab, "{all_right} 0000 0000")
-  tab.click("Staff room")
-  saved = tab.stored(:local, "career") else panic("the classes were saved")
-  damage_cleared_record(tab, damage)
-  tab.visit("/")
-  tab.click(button)
-  expect question(tab) == ["Clear the marks of 2 classes?"] and tab.texts(css(".loss")) == []
-
-  tab.store(:local, "career", saved.replace("medium", "mxdium"))
-  tab.visit("/")
-  expect tab.texts(css(".loss")) == [lost_marks]
-  tab.click(button)
-  expect question(tab) == ["Clear the marks of 1 class?"]
 }

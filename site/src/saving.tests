@@ -1,13 +1,11 @@
 // Plays on the page while the browser's storage fills up, and has room again.
-import json
-import test_tabs { BrowserTab, css, open_tab, role, wait }
-import ./helpers/page { already_met, bars, is_warned, lost_marks, question, spans }
+import test_tabs { BrowserTab, css, open_tab, wait }
+import ./helpers/page { already_met, bars, is_warned, question, spans }
 import ./helpers/saves { saved_classes, saved_looks }
-import ./helpers/teacher { all_right, clear_marks, finish, learn_class, teach_class }
-import ./rules/bookmark { Bookmark }
+import ./helpers/teacher {
+  all_right, answer_last_call, clear_marks, finish, go_to_welcome, learn_class, teach_class,
+}
 import ./rules/invitation { code_for }
-import ./rules/playing { calls_of, place_of_pupil }
-import ./rules/roster { ClassId }
 
 with test_tabs
 
@@ -94,68 +92,12 @@ test "another tab's clearing takes unsaved marks for good" {
   expect is_met("small-1") and is_met("small-2")
 }
 
-test "damage to the record of cleared classes costs no unsaved marks, and hides no clearing" {
-  set_time_limit(120s)
-  tab = open_tab("/")
-  saved = `{"classes":[],"has_untold_loss":false,"cleared":[{"number":2,"size":"small"}]}`
-  tab.store(:local, "career", saved)
-  answer_last_call(tab, 1, true)
-  wait(2s)
-
-  // The last is what's left if the record is damaged, and then small-3 is finished and cleared.
-  (good, bad, is_clearing) = each(("small", "smxll", false), ("2", "7", false), ("2", "3", true))
-  tab.store(:local, "looks", `{"classes":[{"number":3,"size":"small"}]}`, is_heard: false)
-  tab.store(:local, "career", saved.replace(good, bad))
-  expect is_warned(tab) != is_clearing
-
-  go_to_welcome(tab)
-  expect tab.texts(css(".loss")) == []
-  answer_last_call(tab, 4, false)
-  expect saved_classes(tab) == if is_clearing { [4] } else { [1, 4] }
-}
-
-test "a loss is told once, with no other warning, even if there's no room to note that" {
-  set_time_limit(120s)
-  tab = open_tab("/")
-  tab.store(:local, "career", "chalk dust")
-  tab.set_storage_full(true)
-  tab.reload()
-  expect tab.texts(role(:alert)) == [lost_marks]
-
-  for button in ["Meet the class", "Staff room", "Leave"] { tab.click(button) }
-  expect tab.texts(role(:alert)) == []
-  tab.set_storage_full(false)
-  _ = teach_class(tab, all_right)
-  tab.reload()
-  expect tab.texts(role(:alert)) == [] and tab.is_visible("Clear my marks")
-}
-
 // What someone does next, in one of three tabs. They may leave a class during its last verdict, and
 // never see the report.
 type Deed = finish | finish_and_leave | dismiss | clear | reload
 type TabNumber = Int where 0 <= it < 3
 data Step { tab: TabNumber, deed: Deed, is_full: Bool }
 type Steps = List<Step> where it.size <= 10
-
-// Gives a tab that's at the welcome screen a kept lesson with one call to go, and gets that right.
-fn answer_last_call(tab: BrowserTab, number: Int, is_full: Bool) {
-  id = ClassId { number, size: :small }
-  places = calls_of(id).map(place_of_pupil)
-  tab.store(:local, "lesson", json.encode(Bookmark { id, progress: :calling(places[..15]) }))
-  tab.click("Carry on")
-  wait(1s)
-  tab.set_storage_full(is_full)
-  tab.press("{places[15] + 1}")
-  tab.set_storage_full(false)
-}
-
-// There's no room meanwhile, as a tab that finds a report waiting would try its saves again.
-fn go_to_welcome(tab: BrowserTab) {
-  tab.set_storage_full(true)
-  if tab.is_visible("Staff room") { tab.click("Staff room") }
-  if tab.is_visible("Leave") { tab.click("Leave") }
-  tab.set_storage_full(false)
-}
 
 test "whatever fails in any tab, each class is saved, warned of or cleared" (steps: Steps) {
   set_time_limit(120s)

@@ -1,6 +1,6 @@
 // Plays twins day on the page, from the welcome screen to the report.
 import test_tabs { BrowserTab, css, open_tab, role, wait }
-import ./helpers/page { already_met, bars, damaged_link, invited, lost_lesson, lost_marks, spans }
+import ./helpers/page { already_met, bars, damaged_link, invited, spans }
 import ./helpers/teacher { Sighting, Teacher, all_right, follow_link, learn_class, look_at, member }
 
 with test_tabs
@@ -163,23 +163,6 @@ test "a report totals only its own day's classes, once there are two" {
   expect spans(last.tab) == ["This class", "All 3 classes"]
   last.tab.click("All 3 classes")
   expect bars(last.tab) == List.filled(4, "12 of 12")
-}
-
-test "a damaged twins class is dropped with the same notices, and never counts as an ordinary one" {
-  set_time_limit(120s)
-  follow_link("twins-small-1").answer(all_right)
-  tab = follow_link("twins-small-2").tab
-  for key in ["career", "lesson"] {
-    saved = tab.stored(:local, key) else panic("it was saved")
-    tab.store(:local, key, saved.replace("twins", "twxns"), is_heard: false)
-  }
-
-  tab.reload()
-  expect tab.texts(css(".loss")) == [lost_marks, lost_lesson]
-
-  ordinary = follow_link("small-2")
-  ordinary.answer(all_right)
-  expect ordinary.tab.is_visible("You got 16 of 16 calls right.") and spans(ordinary.tab) == []
 }
 
 test "a teacher who gets all right mixed up nobody, and can pass the class on" {

@@ -18,3 +18,11 @@ pub fn bars(tab: BrowserTab) -> List<Text> { tab.texts(css(".count")) }
 
 // Whether the tab says that it has marks which couldn't be saved.
 pub fn is_warned(tab: BrowserTab) -> Bool { tab.screen().contains("couldn’t be saved") }
+
+// Whether the welcome screen shows, with nothing to clear, no report waiting and no warning.
+pub fn is_afresh(tab: BrowserTab) -> Bool {
+  tab.is_visible("Dear Substitute,")
+    and not tab.is_visible("Clear my marks")
+    and not tab.is_visible("See your report")
+    and tab.texts(css(".loss")) == []
+}

@@ -21,3 +21,8 @@ pub fn copy_storage_unheard(from: BrowserTab, to: BrowserTab) {
     to.store(:local, key, from.stored(:local, key), is_heard: false)
   }
 }
+
+// A kept lesson's text, which is written out by hand to pin the saved format.
+pub fn small_lesson(number: Int, progress: Str) -> Text {
+  `{"id":{"number":` + "{number}" + `,"size":"small"},"progress":` + progress + "}"
+}

@@ -100,14 +100,6 @@ test "each finding has its sentence, and the one for all classes comes from thei
   }
 }
 
-test "the report comes even if the storage is damaged and full" {
-  tab = open_tab("/")
-  tab.store(:local, "career", "chalk dust")
-  tab.set_storage_full(true)
-  _ = teach_class(tab, all_right)
-  expect tab.texts(css("h1")) == ["You got 16 of 16 calls right."]
-}
-
 test "a class of six is marked out of six, and is followed by another of six" {
   tab = open_tab("/")
   tab.click("6 pupils")

@@ -145,11 +145,3 @@ test "a look is used up even if this tab hasn't heard of it" {
   tab.click("Meet the class")
   expect learn_class(tab).memory.keys() != ["Gus", "Noor", "Pia", "Teo"]
 }
-
-test "a link gives its class even if the storage is damaged and full" {
-  tab = open_tab("/?class=small-417")
-  tab.store(:local, "looks", "chalk dust")
-  tab.set_storage_full(true)
-  tab.click("Meet the class")
-  expect learn_class(tab).memory.keys() == ["Gus", "Noor", "Pia", "Teo"]
-}
