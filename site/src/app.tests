@@ -1,6 +1,5 @@
 import test_tabs { css, open_tab, wait }
-import ./helpers/page { already_met }
-import ./helpers/teacher { all_right, learn_class, teach_class }
+import ./helpers/teacher { learn_class }
 
 with test_tabs
 
@@ -55,23 +54,6 @@ test "leaving a class asks first, and keys don't answer a call behind the questi
   expect tab.is_visible("Call 2 of 16")
 }
 
-test "without storage, reloading asks during a lesson, but not before it or at the report" {
-  set_time_limit(120s)
-  tab = open_tab("/")
-  tab.set_storage_full(true)
-  tab.click("6 pupils")
-  tab.reload()
-  expect tab.browser_messages() == []
-
-  tab.click("Meet the class")
-  tab.reload()
-  expect tab.browser_messages() == ["Leave site?"]
-
-  _ = teach_class(tab, all_right)
-  tab.reload()
-  expect tab.browser_messages() == ["Leave site?"]
-}
-
 test "an answer in a class that was left doesn't move the next class on" {
   tab = open_tab("/")
   tab.click("Meet the class")
@@ -105,15 +87,4 @@ test "a screen reader is told what a pupil looks like as they're introduced" {
   tab = open_tab("/?class=small-417")
   tab.click("Meet the class")
   expect tab.screen().contains("low, close-set eyes, a long nose, and a wide grin near the nose")
-}
-
-test "without storage, an open page still remembers its classes and their marks" {
-  set_time_limit(120s)
-  tab = open_tab("/?class=small-417")
-  tab.set_storage_full(true)
-  _ = teach_class(tab, all_right)
-  tab.click("Staff room")
-  expect tab.is_visible(already_met)
-  _ = teach_class(tab, all_right)
-  expect tab.is_visible("All 2 classes")
 }

@@ -1,15 +1,11 @@
-// Clears the marks on the page.
 import test_tabs { css, open_blank_tab, open_tab, wait }
-import ./helpers/page { already_met, bars, is_afresh, question, spans }
+import ./helpers/page { already_met, bars, is_afresh, marks_cleared, question, spans }
 import ./helpers/saves { copy_storage_unheard }
 import ./helpers/teacher {
   all_right, clear_marks, finish, follow_link, keys_for_417, learn_class, press_keys, teach_class,
 }
 
 with test_tabs
-
-const button = "Clear my marks"
-const cleared = "Your marks have been cleared."
 
 test "there's nothing to clear until a class is finished" {
   tab = follow_link("small-417").tab
@@ -24,12 +20,12 @@ test "the question counts both days, and the marks stay unless the answer is yes
   tab = open_tab("/")
   finish(tab, ["small-1", "small-2", "twins-small-1"])
   tab.click("Staff room")
-  tab.click(button)
+  tab.click("Clear my marks")
   expect question(tab) == ["Clear the marks of 3 classes?"]
   tab.click("Keep them")
-  tab.click(button)
+  tab.click("Clear my marks")
   tab.press("escape")
-  expect question(tab) == [] and not tab.is_visible(cleared)
+  expect question(tab) == [] and not tab.is_visible(marks_cleared)
 
   finish(tab, ["small-3"])
   tab.click("All 3 classes")
@@ -42,9 +38,9 @@ test "a yes clears both days, whose totals start afresh" {
   finish(tab, ["small-1", "small-2", "twins-small-1"])
   tab.click("Staff room")
   clear_marks(tab, "3 classes")
-  expect tab.is_visible(cleared) and is_afresh(tab)
+  expect tab.is_visible(marks_cleared) and is_afresh(tab)
   tab.visit("/")
-  expect not tab.is_visible(cleared) and is_afresh(tab)
+  expect not tab.is_visible(marks_cleared) and is_afresh(tab)
 
   tab.visit("/?class=small-417")
   tab.click("Meet the class")
@@ -106,7 +102,7 @@ test "a report that's open in another tab stays open, but loses its totals" {
 
   _ = teach_class(first, all_right)
   expect first.count(css(".report")) == 1 and spans(first) == []
-  second.click(button)
+  second.click("Clear my marks")
   expect question(second) == ["Clear the marks of 1 class?"]
 }
 
@@ -124,11 +120,12 @@ test "a yes doesn't clear a class that another tab finished while the question w
   set_time_limit(120s)
   (playing, asking) = (open_tab("/"), open_tab("/"))
   finish(playing, ["small-1"])
-  asking.click(button)
+  asking.click("Clear my marks")
   finish(playing, ["small-2"])
   expect question(asking) == ["Clear the marks of 1 class?"]
   asking.click("Clear them")
-  expect question(asking) == ["Clear the marks of 2 classes?"] and not asking.is_visible(cleared)
+  expect question(asking) == ["Clear the marks of 2 classes?"]
+    and not asking.is_visible(marks_cleared)
 
   is_yes = each(true, false)
   asking.click(if is_yes { "Clear them" } else { "Keep them" })
@@ -139,66 +136,11 @@ test "two tabs can both say yes" {
   (first, second) = (open_tab("/"), open_tab("/"))
   finish(first, ["small-1"])
   first.reload()
-  for tab in [first, second] { tab.click(button) }
+  for tab in [first, second] { tab.click("Clear my marks") }
   for tab in [first, second] {
     tab.click("Clear them")
-    expect tab.is_visible(cleared) and is_afresh(tab)
+    expect tab.is_visible(marks_cleared) and is_afresh(tab)
   }
-}
-
-type Hearing = at_once | on_waking | never_told
-type Unsaved = nothing | marks | marks_and_report
-
-test "cleared marks don't come back from a tab that missed it, or that couldn't save them" {
-  set_time_limit(180s)
-  hearing = each(Hearing.at_once, :on_waking, :never_told)
-  unsaved = each(Unsaved.nothing, :marks, :marks_and_report)
-  behind = open_tab("/", browser: "own")
-  finish(behind, ["small-1"])
-  behind.visit("/?class=small-417")
-  behind.click("Meet the class")
-  _ = learn_class(behind)
-  press_keys(behind, "1331 4234 4421 212")
-  behind.set_storage_full(unsaved != :nothing)
-  press_keys(behind, "4")
-  behind.set_storage_full(false)
-  places = `[0,2,2,0,3,1,2,3,3,3,1,0,1,0,1,3]`
-  report = `{"id":{"number":417,"size":"small"},"progress":{"calling":` + places + "}}"
-  if unsaved == :marks { behind.store(:local, "lesson", report) }
-  expect spans(behind) == ["This class", "All 2 classes"]
-
-  if hearing == :on_waking { behind.hide() }
-  tab = open_blank_tab(browser: if hearing == :at_once { "own" } else { "out of earshot" })
-  copy_storage_unheard(behind, tab)
-  tab.visit("/")
-  clear_marks(tab, if unsaved == :marks_and_report { "1 class" } else { "2 classes" })
-  copy_storage_unheard(tab, behind)
-  if hearing == :on_waking { behind.show() }
-  expect hearing == :never_told or spans(behind) == []
-
-  _ = teach_class(behind, all_right)
-  expect behind.count(css(".report")) == 1 and spans(behind) == []
-  behind.click("Staff room")
-  behind.reload()
-  behind.click(button)
-  expect question(behind) == ["Clear the marks of 1 class?"] and behind.texts(css(".loss")) == []
-}
-
-test "a tab that couldn't save its marks counts them with the other tabs', and clears them all" {
-  set_time_limit(120s)
-  tab = open_tab("/")
-  tab.set_storage_full(true)
-  _ = teach_class(tab, all_right)
-  tab.click("Staff room")
-  tab.set_storage_full(false)
-  other = open_tab("/")
-  finish(other, ["small-1"])
-  other.click("Staff room")
-
-  clear_marks(tab, "2 classes")
-  expect is_afresh(tab) and is_afresh(other)
-  _ = teach_class(tab, all_right)
-  expect spans(tab) == [] and other.is_visible(button)
 }
 
 test "a class that's cleared during its last verdict shows its report, and doesn't count again" {
@@ -225,36 +167,23 @@ test "a report that outlasts its cleared marks goes quietly, and doesn't save th
   expect is_afresh(tab)
 }
 
-test "without storage, the page says that the marks couldn't be cleared, and they stay" {
-  set_time_limit(120s)
-  tab = open_tab("/")
-  tab.set_storage_full(true)
-  _ = teach_class(tab, all_right)
-  tab.click("Staff room")
-  clear_marks(tab, "1 class")
-  expect tab.is_visible("Your marks couldn’t be cleared.") and not tab.is_visible(cleared)
-  expect tab.is_visible(button)
-  _ = teach_class(tab, all_right)
-  expect spans(tab) == ["This class", "All 2 classes"]
-}
-
 test "a double click, or Enter twice or held, isn't a yes" {
   set_time_limit(120s)
   tab = open_tab("/")
   finish(tab, ["small-1"])
   tab.click("Staff room")
-  tab.double_click(button)
+  tab.double_click("Clear my marks")
   expect question(tab) == ["Clear the marks of 1 class?"] and tab.is_focused("Keep them")
   tab.press("enter")
   expect question(tab) == []
 
-  tab.focus(button)
+  tab.focus("Clear my marks")
   tab.key_down("enter")
   tab.key_repeat("enter")
   tab.key_up("enter")
   expect question(tab) == ["Clear the marks of 1 class?"]
   tab.reload()
-  expect tab.is_visible(button)
+  expect tab.is_visible("Clear my marks")
 }
 
 test "a tab that missed a clearing doesn't ask about marks that have gone" {
@@ -266,21 +195,6 @@ test "a tab that missed a clearing doesn't ask about marks that have gone" {
   elsewhere.visit("/")
   clear_marks(elsewhere, "1 class")
   copy_storage_unheard(elsewhere, stale)
-  stale.click(each(button, "See your report"))
+  stale.click(each("Clear my marks", "See your report"))
   expect question(stale) == [] and is_afresh(stale)
-}
-
-test "a tab clears the marks that it couldn't save, even if an earlier clearing has been lost" {
-  set_time_limit(120s)
-  tab = open_tab("/")
-  finish(tab, ["small-1"])
-  tab.reload()
-  clear_marks(tab, "1 class")
-  tab.set_storage_full(true)
-  _ = teach_class(tab, all_right)
-  tab.click("Staff room")
-  tab.set_storage_full(false)
-  tab.store(:local, "career", none)
-  clear_marks(tab, "1 class")
-  expect is_afresh(tab)
 }

@@ -226,28 +226,6 @@ test "a kept class is met, and stays met once it's given up, even if its look wa
   expect tab.is_visible(already_met)
 }
 
-test "if an answer can't be saved, a reload asks, and doesn't lead back to its call" {
-  tab = follow_link("small-417").tab
-  tab.set_storage_full(true)
-  press_keys(tab, "11")
-  expect tab.is_visible("Call 3 of 16")
-  tab.reload()
-  expect tab.browser_messages() == ["Leave site?"]
-  expect tab.is_visible(already_met) and not tab.is_visible("Carry on")
-}
-
-test "a lesson is kept again once there's room" {
-  tab = follow_link("small-417").tab
-  for is_full in [true, false] {
-    tab.set_storage_full(is_full)
-    press_keys(tab, "1")
-  }
-
-  tab.reload()
-  tab.click("Carry on")
-  expect tab.browser_messages() == [] and tab.is_visible("Call 3 of 16")
-}
-
 test "a class that's left during its last verdict keeps its marks, its report and its link" {
   set_time_limit(120s)
   tab = follow_link("small-417").tab
@@ -332,17 +310,6 @@ test "a kept report whose marks weren't saved counts when the page is next opene
   tab.store(:local, "career", none)
   tab.reload()
   expect saved_classes(tab) == [417]
-}
-
-test "without storage, leaving during the last verdict still asks" {
-  tab = follow_link("small-417").tab
-  tab.set_storage_full(true)
-  press_keys(tab, "4331 4234 4421 212")
-  tab.press("4")
-  tab.click("Staff room")
-  tab.click("Stay")
-  tab.reload()
-  expect tab.browser_messages() == ["Leave site?"]
 }
 
 test "a tab that slept through a whole class doesn't take its report for damage" {

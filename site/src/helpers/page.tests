@@ -1,9 +1,10 @@
 // The page's words, and ways to read it back, that several files of tests need.
-import test_tabs { BrowserTab, css }
+import test_tabs { BrowserTab, css, open_tab }
 
 pub const invited = "A friend has sent you this class."
 pub const already_met = "You’ve met that class. Here’s a new one."
 pub const damaged_link = "That link is damaged. Here’s a new class."
+pub const marks_cleared = "Your marks have been cleared."
 pub const lost_marks = "Some saved marks couldn’t be read."
 pub const lost_lesson = "Your saved lesson couldn’t be read, so it’s been dropped."
 
@@ -25,4 +26,9 @@ pub fn is_afresh(tab: BrowserTab) -> Bool {
     and not tab.is_visible("Clear my marks")
     and not tab.is_visible("See your report")
     and tab.texts(css(".loss")) == []
+}
+
+// Whether a link to this class is turned away, in a new tab.
+pub fn is_met(code: Str) -> Bool {
+  open_tab("/?class={code}").texts(css(".invitation")) == [already_met]
 }

@@ -182,3 +182,6 @@ pub fn go_to_welcome(tab: BrowserTab) {
   if tab.is_visible("Leave") { tab.click("Leave") }
   tab.set_storage_full(false)
 }
+
+// One of the three tabs that drawn steps are taken in.
+pub type TabNumber = Int where 0 <= it < 3

@@ -1,9 +1,7 @@
 import json
 import test_tabs { BoundingBox, BrowserTab, css, open_tab, role, wait }
 import ../helpers/page { bars }
-import ../helpers/teacher {
-  Sighting, Teacher, all_right, follow_link, learn_class, look_at, teach_class,
-}
+import ../helpers/teacher { Sighting, Teacher, all_right, follow_link, look_at, teach_class }
 import ../rules/career { Career, Taught }
 import ../rules/playing { out_of }
 import ../rules/roster { ClassId }
@@ -107,28 +105,6 @@ test "a class of six is marked out of six, and is followed by another of six" {
   expect bars(tab) == ["6 of 6", "5 of 6", "6 of 6", "6 of 6"]
   tab.click("Teach another class")
   expect tab.is_visible("Pupil 1 of 6")
-}
-
-test "tabs that play at the same time each keep their marks, but a class counts only once" {
-  set_time_limit(480s)
-  teachers = [1, 1, 2].map(number => {
-    tab = open_tab("/?class=small-{number}")
-
-    // Tabs can only have lessons of their own if there was no room to save them as they began.
-    tab.set_storage_full(true)
-    tab.click("Meet the class")
-    learn_class(tab)
-  })
-
-  for call in 1..=16 {
-    for teacher in teachers { teacher.tab.set_storage_full(call == 1) }
-    teachers[0].answer("0")
-    teachers[1].answer("1")
-    teachers[2].answer("1")
-  }
-
-  teachers[0].tab.click("All 2 classes")
-  expect bars(teachers[0].tab) == ["4 of 8", "4 of 8", "4 of 8", "4 of 8"]
 }
 
 // Picks the child who is described so, and returns how they were drawn.

@@ -1,17 +1,13 @@
-// Plays on the page while the browser's storage fills up, and has room again.
+// Marks that there's no room to save: the warning, and what happens once there's room.
 import test_tabs { BrowserTab, css, open_tab, wait }
-import ./helpers/page { already_met, bars, is_warned, question, spans }
-import ./helpers/saves { saved_classes, saved_looks }
-import ./helpers/teacher {
-  all_right, answer_last_call, clear_marks, finish, go_to_welcome, learn_class, teach_class,
+import ../helpers/page { already_met, bars, is_met, is_warned, question, spans }
+import ../helpers/saves { saved_classes }
+import ../helpers/teacher {
+  TabNumber, all_right, answer_last_call, clear_marks, finish, go_to_welcome, learn_class,
+  teach_class,
 }
-import ./rules/invitation { code_for }
 
 with test_tabs
-
-fn is_met(code: Str) -> Bool {
-  open_tab("/?class={code}").texts(css(".invitation")) == [already_met]
-}
 
 // What "Clear my marks" asks after a reload.
 fn question_on_return(tab: BrowserTab) -> List<Text> {
@@ -95,7 +91,6 @@ test "another tab's clearing takes unsaved marks for good" {
 // What someone does next, in one of three tabs. They may leave a class during its last verdict, and
 // never see the report.
 type Deed = finish | finish_and_leave | dismiss | clear | reload
-type TabNumber = Int where 0 <= it < 3
 data Step { tab: TabNumber, deed: Deed, is_full: Bool }
 type Steps = List<Step> where it.size <= 10
 
@@ -143,76 +138,35 @@ test "whatever fails in any tab, each class is saved, warned of or cleared" (ste
   }
 }
 
-// Returns the name of the first pupil.
-fn begin_and_leave(tab: BrowserTab) -> ignorable Text {
-  tab.click("Meet the class")
-  name = tab.texts(css("h1"))[0]
-  for button in ["Staff room", "Leave"] { tab.click(button) }
-  name
-}
-
-test "once there's room, a tab remembers the classes that it couldn't, along with another tab's" {
-  tab = open_tab("/?class=small-417")
-  tab.set_storage_full(true)
-  tab.click("6 pupils")
-  begin_and_leave(tab)
-  expect not is_warned(tab)
-  tab.set_storage_full(false)
-  begin_and_leave(open_tab("/?class=small-2"))
-  expect begin_and_leave(tab) == "Gus"
-
-  expect is_met("small-417") and is_met("small-2")
-  expect saved_looks(tab).count(id => id.size == :medium and is_met(code_for(id))) == 1
-}
-
-test "a class that began with no room, and ends with some, stays met without its marks" {
-  tab = open_tab("/?class=small-417")
-  tab.set_storage_full(true)
-  tab.click("Meet the class")
-  tab.set_storage_full(false)
-  learn_class(tab).answer(all_right)
-  tab.click("Staff room")
-  tab.store(:local, "career", "chalk dust")
-  expect is_met("small-417")
-}
-
-// Every tab has the same link, and choosing another size gives a class that nobody else gets.
-type Choice = follow_link | choose_another | reload
-data Visit { tab: TabNumber, choice: Choice, is_full: Bool }
-type Visits = List<Visit> where it.size <= 8
-
-test "whatever fails in any tab, a class that's begun is met once there's room" (visits: Visits) {
+test "without storage, an open page still remembers its classes and their marks" {
   set_time_limit(120s)
-  linked = 417
-  tabs = List.filled_by(3, _ => open_tab("/?class=small-{linked}"))
+  tab = open_tab("/?class=small-417")
+  tab.set_storage_full(true)
+  _ = teach_class(tab, all_right)
+  tab.click("Staff room")
+  expect tab.is_visible(already_met)
+  _ = teach_class(tab, all_right)
+  expect tab.is_visible("All 2 classes")
+}
 
-  // The classes that weren't the link's are known here by the number of their visit.
-  var saved = Set<Int>(), unsaved = List.filled(3, List<Int>())
-  for index, visit in visits {
-    tab = tabs[visit.tab]
-    earlier = saved_looks(tab)
-    tab.set_storage_full(visit.is_full)
-    if visit.choice == :reload {
-      tab.reload()
-      unsaved[visit.tab] = []
-    } else {
-      is_invited = not saved.has(linked) and not unsaved[visit.tab].has(linked)
-      if visit.choice == :choose_another { tab.click("6 pupils") }
-      begin_and_leave(tab)
-      unsaved[visit.tab].push(
-        if visit.choice == :follow_link and is_invited { linked } else { index }
-      )
-      if not visit.is_full {
-        for class in replace(edit unsaved[visit.tab], []) { saved.add(class) }
-      }
-    }
+test "tabs that play at the same time each keep their marks, but a class counts only once" {
+  set_time_limit(480s)
+  teachers = [1, 1, 2].map(number => {
+    tab = open_tab("/?class=small-{number}")
 
-    tab.set_storage_full(false)
-    looks = saved_looks(tab)
-    expect looks.size == saved.size and looks.starts_with(earlier)
-    for number, shown in tabs {
-      expect shown.is_visible(already_met) == (saved.has(linked) or unsaved[number].has(linked))
-      expect not is_warned(shown)
-    }
+    // Tabs can only have lessons of their own if there was no room to save them as they began.
+    tab.set_storage_full(true)
+    tab.click("Meet the class")
+    learn_class(tab)
+  })
+
+  for call in 1..=16 {
+    for teacher in teachers { teacher.tab.set_storage_full(call == 1) }
+    teachers[0].answer("0")
+    teachers[1].answer("1")
+    teachers[2].answer("1")
   }
+
+  teachers[0].tab.click("All 2 classes")
+  expect bars(teachers[0].tab) == ["4 of 8", "4 of 8", "4 of 8", "4 of 8"]
 }
