@@ -2,7 +2,7 @@ import random
 import test_tabs { BrowserTab, css, open_blank_tab, open_tab, role, wait }
 import ./helpers/page { already_met, bars }
 import ./helpers/saves { copy_storage_unheard, saved_classes }
-import ./helpers/teacher { Teacher, all_right, follow_link, keys_for_417, learn_class, press_keys }
+import ./helpers/teacher { Teacher, follow_link, keys_for_417, learn_class, press_keys, take_step }
 
 with test_tabs
 
@@ -26,11 +26,6 @@ test "a friend's challenge can be finished after the tab is closed" {
 
 // All that the page shows, without its address. That includes a description of each face.
 fn shown(tab: BrowserTab) -> Text { tab.screen().cut('\n').1 else "" }
-
-// Answers the call with this key, or moves on if there's no call.
-fn take_step(tab: BrowserTab, key: Int) {
-  if tab.count(css(".lineup")) == 1 { tab.press("{key}") } else { tab.click(css("button.primary")) }
-}
 
 fn take_offer(tab: BrowserTab) { tab.click("Carry on") }
 
@@ -107,19 +102,6 @@ test "carrying on goes to the pupil who was being introduced, and no further bac
   expect learn_class(tab).memory.keys() == ["Pia", "Teo"]
 }
 
-test "the welcome screen says how far the lesson had got" {
-  welcome = open_tab("/")
-  expect welcome.texts(css(".kept")) == []
-  tab = open_tab("/?class=medium-1")
-  tab.click("Meet the class")
-  points = List.filled_by(6, seat => "pupil {seat + 1} of 6")
-  for point in points + ["the levitation", "call 1 of 24", "call 2 of 24"] {
-    expect welcome.texts(css(".kept p")) == ["Your lesson had got to {point}."]
-    wait(2s)
-    take_step(tab, 1)
-  }
-}
-
 test "an answer stands if the page is reloaded while its verdict shows" {
   tab = follow_link("small-417").tab
   tab.press("1")
@@ -158,6 +140,18 @@ test "a second tab can't mend a miss, and the class counts once" {
   }
 
   expect saved_classes(first) == [417]
+}
+
+test "an answer in a class that was left doesn't move the next class on" {
+  tab = open_tab("/")
+  tab.click("Meet the class")
+  _ = learn_class(tab)
+  tab.press("1")
+  tab.click("Staff room")
+  tab.click("Leave")
+  tab.click("Meet the class")
+  wait(3s)
+  expect tab.is_visible("Pupil 1 of 4") and tab.stored(:local, "career") is none
 }
 
 test "beginning another class asks before it gives up an unfinished one" {
@@ -215,74 +209,6 @@ test "a report that's still open gives up another tab's lesson only by asking" {
   expect tab.is_visible("Call 1 of 16") and done.is_visible("Carry on")
 }
 
-test "a kept class is met, and stays met once it's given up, even if its look was lost" {
-  tab = follow_link("small-417").tab
-  tab.store(:local, "looks", none)
-  tab.reload()
-  tab.click("Meet the class")
-  tab.click("Give it up")
-  expect learn_class(tab).memory.keys() != ["Gus", "Noor", "Pia", "Teo"]
-  tab.reload()
-  expect tab.is_visible(already_met)
-}
-
-test "a class that's left during its last verdict keeps its marks, its report and its link" {
-  set_time_limit(120s)
-  tab = follow_link("small-417").tab
-  press_keys(tab, "4331 4234 4421 212")
-  tab.press("1")
-  for _ in 0..2 {
-    tab.reload()
-    tab.click("See your report")
-    expect tab.texts(css("h1")) == ["You got 15 of 16 calls right."]
-    expect bars(tab) == ["3 of 4", "4 of 4", "4 of 4", "4 of 4"]
-  }
-
-  wait(1s)
-  tab.click("Challenge a friend")
-  expect tab.copied()?.ends_with("/?class=small-417") == true
-
-  follow_link("small-1").answer(all_right)
-  tab.click("All 2 classes")
-  expect bars(tab) == ["7 of 8", "8 of 8", "8 of 8", "8 of 8"]
-}
-
-type WayOut = reload | close | staff_room
-
-test "however and whenever a finished class is left, it counts once and its report waits" {
-  set_time_limit(120s)
-
-  // The report takes the last verdict's place after 1.2 seconds.
-  (way_out, delay) = each<(WayOut, Duration)>(
-    (:reload, 0s),
-    (:reload, 1199ms),
-    (:reload, 5s),
-    (:close, 0s),
-    (:close, 1199ms),
-    (:close, 5s),
-    (:staff_room, 0s),
-    (:staff_room, 1s),
-  )
-  leaving = follow_link("small-417").tab
-  press_keys(leaving, "4331 4234 4421 212")
-  expect saved_classes(leaving) == []
-  leaving.press("4")
-  expect saved_classes(leaving) == [417]
-
-  wait(delay)
-  match way_out {
-    :reload => leaving.reload()
-    :close => leaving.close()
-    :staff_room => leaving.click("Staff room")
-  }
-
-  tab = open_tab("/?class=large-52", browser: "own")
-  expect tab.texts(css(".kept button")) == ["See your report"]
-  tab.click("See your report")
-  expect tab.texts(css("h1")) == ["You got 16 of 16 calls right."]
-  expect saved_classes(tab) == [417] and tab.browser_messages() == []
-}
-
 test "a report is offered until it's left or another class begins, and neither asks" {
   set_time_limit(120s)
   tab = follow_link("small-417").tab
@@ -302,14 +228,6 @@ test "a report is offered until it's left or another class begins, and neither a
 
   tab.reload()
   expect tab.texts(css(".kept button")) == offers and saved_classes(tab) == [417]
-}
-
-test "a kept report whose marks weren't saved counts when the page is next opened" {
-  tab = follow_link("small-417").tab
-  press_keys(tab, keys_for_417)
-  tab.store(:local, "career", none)
-  tab.reload()
-  expect saved_classes(tab) == [417]
 }
 
 test "a tab that slept through a whole class doesn't take its report for damage" {

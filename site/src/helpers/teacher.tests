@@ -185,3 +185,8 @@ pub fn go_to_welcome(tab: BrowserTab) {
 
 // One of the three tabs that drawn steps are taken in.
 pub type TabNumber = Int where 0 <= it < 3
+
+// Answers the call with this key, or moves on if there's no call.
+pub fn take_step(tab: BrowserTab, key: Int) {
+  if tab.count(css(".lineup")) == 1 { tab.press("{key}") } else { tab.click(css("button.primary")) }
+}

@@ -1,7 +1,34 @@
 import test_tabs { BoundingBox, BrowserTab, css, open_blank_tab, open_tab, wait }
-import ../helpers/teacher { follow_link }
+import ../helpers/teacher { follow_link, learn_class }
 
 with test_tabs
+
+test "a double click doesn't use up the look at a pupil" {
+  tab = open_tab("/")
+  tab.click("Meet the class")
+  wait(1s)
+  tab.double_click("Next pupil")
+  wait(1s)
+  expect tab.is_visible("Pupil 2 of 4")
+}
+
+test "each of the six noses and six mouths has a drawing of its own" {
+  seen = [1, 2, 3, 4, 5].flat_map(number => {
+    tab = open_tab("/?class=large-{number}", browser: "teacher {number}")
+    tab.click("Meet the class")
+    learn_class(tab).memory.values()
+  })
+
+  for part in [0, 1] {
+    expect Set.of(seen.map(child => child.features[part])).size == 6
+  }
+}
+
+test "a screen reader is told what a pupil looks like as they're introduced" {
+  tab = open_tab("/?class=small-417")
+  tab.click("Meet the class")
+  expect tab.screen().contains("low, close-set eyes, a long nose, and a wide grin near the nose")
+}
 
 fn is_within(inner: BoundingBox, outer: BoundingBox) -> Bool {
   // A box is measured to a fraction of a pixel.

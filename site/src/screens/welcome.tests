@@ -1,7 +1,41 @@
-import test_tabs { BrowserTab, css, open_blank_tab }
-import ../helpers/teacher { finish }
+import test_tabs { BrowserTab, css, open_blank_tab, open_tab, wait }
+import ../helpers/teacher { finish, take_step }
 
 with test_tabs
+
+test "the welcome screen says how far the lesson had got" {
+  welcome = open_tab("/")
+  expect welcome.texts(css(".kept")) == []
+  tab = open_tab("/?class=medium-1")
+  tab.click("Meet the class")
+  points = List.filled_by(6, seat => "pupil {seat + 1} of 6")
+  for point in points + ["the levitation", "call 1 of 24", "call 2 of 24"] {
+    expect welcome.texts(css(".kept p")) == ["Your lesson had got to {point}."]
+    wait(2s)
+    take_step(tab, 1)
+  }
+}
+
+test "the class is as large as the one that was chosen" {
+  (choice, pupils, calls) = each(("4 pupils", 4, 16), ("6 pupils", 6, 24), ("8 pupils", 8, 32))
+  tab = open_tab("/")
+  tab.click(choice)
+  expect tab.is_visible("{pupils} faces to learn, then {calls} calls")
+  tab.click("Meet the class")
+
+  var names = Set<Text>()
+  for number in 1..=pupils {
+    expect tab.is_visible("Pupil {number} of {pupils}") and tab.count(css(".face")) == 1
+    names.add(tab.texts(css("h1"))[0])
+    wait(1s)
+    tab.click(if number < pupils { "Next pupil" } else { "Begin the lesson" })
+  }
+
+  expect names.size == pupils
+
+  // They all float up, and that isn't a second look at anyone.
+  expect tab.count(css(".figure")) == pupils and tab.count(css(".face")) == 0
+}
 
 test "on a phone, all of the button that begins a class is on the first screen" {
   set_time_limit(180s)
