@@ -2,6 +2,14 @@
 
 @palette { color: #b5402f; gray: warm }
 
+/* These kinds of screen recur in the style sheets. A media query can't use a variable, so each one
+   repeats its threshold, under a comment that names the kind.
+
+   short      height < 30rem (480px)   a phone on its side, or the smallest upright ones
+   narrow     width < 44rem (704px)    an upright phone, or a small one on its side
+   compact    width < 58rem (928px)    a phone or a tablet, too narrow for the report's two columns
+   portrait   orientation: portrait    any screen that's at least as tall as it's wide */
+
 :root {
   --font-size: 16px;
   --font-heading: "Iowan Old Style", "Palatino Linotype", Palatino, Georgia, "Liberation Serif", serif;

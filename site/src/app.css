@@ -16,6 +16,7 @@ main { display: flex; flex: 1; flex-direction: column }
 .ghost { color: inherit }
 .ghost:hover { background: #ffffff22 }
 
+/* A short screen has a thinner ceiling. */
 @media (height < 30rem) {
   .ceiling { min-height: 2.2rem }
 }

@@ -8,8 +8,6 @@
 
 .wall, .haze, .scene { position: absolute; inset: 0; width: 100%; height: 100% }
 
-.room.fitting { min-height: 10rem }
-
 /* Whatever is in the scene sizes itself in cqw and cqh. */
 .scene { container-type: size }
 
@@ -46,11 +44,12 @@
 @keyframes twinkle { 0%, 100% { scale: 0; translate: 0 1.5rem } 50% { scale: 1 } 99% { translate: 0 -1.5rem } }
 @keyframes drift { to { translate: 0 -0.7rem } }
 
+/* A portrait screen needs the height for a lineup's two rows. */
 @media (orientation: portrait) {
   .room { min-height: 24rem }
-  .shrinking { min-height: 12.5rem }
 }
 
+/* A short screen hasn't that height to give, whichever way up it is. */
 @media (height < 30rem) {
   .room { min-height: 12rem }
 }

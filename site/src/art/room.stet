@@ -2,18 +2,9 @@
 
 type Prop = books | apple | ink | globe
 
-// How much of a small screen the room gives up to what's below it. One that's `fitting` gives up
-// enough that the page needn't scroll.
-pub type Fit = roomy | shrinking | fitting
-
 // `is_enchanted` tints the air, and `is_floating` lifts whatever is loose.
-pub view Room(
-  is_enchanted: Bool = false,
-  is_floating: Bool = false,
-  fit: Fit = :roomy,
-  children: view(),
-) {
-  <div class="room {fit.name}" class.enchanted={is_enchanted} class.floating={is_floating}>
+pub view Room(is_enchanted: Bool = false, is_floating: Bool = false, children: view()) {
+  <div class="room" class.enchanted={is_enchanted} class.floating={is_floating}>
     <Wall/>
     <div class="haze">
       for spark in 0..18 {

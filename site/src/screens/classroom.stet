@@ -1,5 +1,5 @@
 // The room stays in place from one stage to the next, and the teacher's notes lie below it.
-import ../art/room { Fit, Room }
+import ../art/room { Room }
 import ../game
 import ../rules/lesson { Lesson }
 import ../rules/roster { twin_of }
@@ -13,19 +13,21 @@ import ./welcome { WelcomeNote, WelcomeScene }
 pub view Classroom() {
   live is_enchanted = game.lesson is some(lesson) and lesson.stage is not :meeting(_)
   live is_floating = game.lesson is some(lesson) and is_spell_holding(lesson)
-  live fit: Fit = match game.lesson?.stage {
-    none => :shrinking
-    some(:meeting(_)) => :fitting
-    else => :roomy
-  }
 
-  <Room is_enchanted={@is_enchanted} is_floating={@is_floating} fit={@fit}>
-    if game.lesson is some(lesson) { <Scene lesson={lesson}/> } else { <WelcomeScene/> }
-  </Room>
-  <div class="floor" class.slim={@fit == :fitting}>
-    <Paper class="notes">
-      if game.lesson is some(lesson) { <Notes lesson={lesson}/> } else { <WelcomeNote/> }
-    </Paper>
+  // classroom.css fits these two to a small screen.
+  <div
+    class="classroom"
+    class.at-welcome={game.lesson is none}
+    class.at-introduction={game.lesson?.stage is some(:meeting(_))}
+  >
+    <Room is_enchanted={@is_enchanted} is_floating={@is_floating}>
+      if game.lesson is some(lesson) { <Scene lesson={lesson}/> } else { <WelcomeScene/> }
+    </Room>
+    <div class="floor">
+      <Paper class="notes">
+        if game.lesson is some(lesson) { <Notes lesson={lesson}/> } else { <WelcomeNote/> }
+      </Paper>
+    </div>
   </div>
 }
 

@@ -25,21 +25,14 @@
 .prompt { display: grid; grid-template-columns: 1fr auto; gap: 0.5rem 2rem; align-items: center; min-height: 5.5rem }
 .prompt h2 { font-size: clamp(1.4rem, 3.2vw, 2.2rem) }
 
+/* A narrow screen has the controls below the words. */
 @media (width < 44rem) {
   .prompt { grid-template-columns: 1fr; min-height: 0 }
 }
 
+/* A short screen has thinner padding and a smaller heading. */
 @media (height < 30rem) {
   .paper, .blackboard { padding-block: 0.4rem }
   .prompt { min-height: 0 }
   .prompt h2 { font-size: 1.3rem }
-  .tip { display: none }
-}
-
-@media (height < 30rem) and (orientation: landscape) {
-  .abridged { grid-template-columns: 1fr auto }
-}
-
-@media (height < 40rem) and (width < 44rem) {
-  .tip { display: none }
 }

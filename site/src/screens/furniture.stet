@@ -6,10 +6,10 @@ pub view Blackboard(children: view(), ...section) {
 
 pub view Paper(children: view(), ...section) {<section class="paper" ...>children()</section>}
 
-// Says what's going on, beside the controls for it. A prompt that has a `tip` makes do with less
-// room on a short screen, by leaving that out.
+// Says what's going on, beside the controls for it. A `tip` is the end of the advice, which
+// classroom.css may leave out to make room.
 pub view Prompt(heading: Str, advice: Str, tip: Str? = none, children: view()) {
-  <div class="prompt" class.abridged={tip is not none}>
+  <div class="prompt">
     <div role="status">
       <h2>{heading}</h2>
       <p>

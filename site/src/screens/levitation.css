@@ -24,7 +24,7 @@
   12%, 30% { translate: 0 -66cqh; scale: 1; opacity: 1 }
 }
 
-/* A narrow room has no space for one row, so every other pupil hangs lower. */
+/* A portrait screen has no space for one row, so every other pupil hangs lower. */
 @media (orientation: portrait) {
   .class { padding-inline: 8cqw }
   .reader { margin-inline: -6cqw }

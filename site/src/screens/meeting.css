@@ -22,6 +22,7 @@ p { font-style: italic; color: var(--gold) }
 @keyframes step-in { from { translate: -12cqw 0; rotate: -5deg; opacity: 0 } }
 @keyframes chalk-in { from { clip-path: inset(0 100% 0 0) } to { clip-path: inset(0) } }
 
+/* A portrait screen has the nameplate above the pupil. */
 @media (orientation: portrait) {
   .meeting { flex-direction: column-reverse; justify-content: space-between; align-items: center; gap: 0 }
   .pupil { width: min(48cqh, 80cqw) }
@@ -30,6 +31,7 @@ p { font-style: italic; color: var(--gold) }
   h1:has(+ .twin) { font-size: 2.3em }
   .twin { margin: 0; font-size: 1.15em; line-height: 1.1 }
 
+  /* In a room that has shrunk, the nameplate has a thinner frame. */
   @container (height < 20rem) {
     .nameplate { border-width: 0.3rem }
   }

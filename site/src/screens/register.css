@@ -7,7 +7,7 @@
 
 .entries :global(th) { vertical-align: bottom; white-space: normal }
 
-/* On a phone each pupil still has one row, with each mark's word under its sign. */
+/* On a compact screen each pupil still has one row, with each mark's word under its sign. */
 @media (width < 58rem) {
   .entries { font-size: clamp(0.62rem, 3vw, 0.9rem) }
   .entries :global(table) { table-layout: fixed; width: 100%; min-width: 0; font-size: inherit }

@@ -27,10 +27,12 @@ h1 { font-size: clamp(1.6rem, 4vw, 2.5rem); outline: none; scroll-margin-top: 8r
 .star { display: grid; flex: 1; place-content: center; justify-items: center; gap: 1rem; padding: 1rem; font: italic 1.3rem var(--font-heading) }
 .star svg { width: 11rem; rotate: -8deg; fill: var(--gold); stroke: var(--ink); stroke-width: 2; stroke-linejoin: round }
 
+/* A compact screen has one column. */
 @media (width < 58rem) {
   .report { grid-template-columns: minmax(0, 42rem) }
 }
 
+/* On an upright phone, the register needs nearly all of the width. */
 @media (width < 30rem) {
   .report .register { padding-inline: 0.4rem }
   .register > :is(h2, p) { padding-inline: 0.5rem }

@@ -70,7 +70,7 @@
 @keyframes rise { 0% { translate: 0 25%; opacity: 0 } 65%, 100% { translate: 0 0; opacity: 1 } 82% { translate: 0 3% } }
 @keyframes pop { from { scale: 0.4 } }
 
-/* A tall room has two rows, and a beam that is one row's floor and the other's ceiling. */
+/* A portrait screen has two rows, and a beam that is one row's floor and the other's ceiling. */
 @media (orientation: portrait) {
   .lineup {
     --width: min(28.5cqh, 46cqw);
@@ -82,6 +82,7 @@
   .member { gap: 0.3cqh }
 }
 
+/* A narrow screen has the ticks beside the call's number. */
 @media (width < 44rem) {
   .progress { grid-template-columns: auto 1fr; align-items: center }
   .ticks { grid-template-columns: repeat(16, min(3vw, 1.1rem)) }

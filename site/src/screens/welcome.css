@@ -35,6 +35,7 @@ h1 span { display: block }
 
 @keyframes topple { 0%, 10% { rotate: 0deg } 25%, 50% { rotate: 180deg } 65%, 100% { rotate: 360deg } }
 
+/* A portrait screen has three children on the ceiling, above the title. */
 @media (orientation: portrait) {
   .title { inset: 42% 5% 5%; padding-block: 0.3rem; font-size: min(3.3cqh, 4cqw) }
   .extra { width: min(27cqh, 32cqw) }
@@ -55,6 +56,7 @@ h1 span { display: block }
   }
 }
 
+/* A narrow screen has the choices below the letter. */
 @media (width < 44rem) {
   .welcome { grid-template-columns: 1fr }
 }
