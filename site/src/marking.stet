@@ -51,7 +51,7 @@ fn save() {
   read_marks_and_met_classes()
 }
 
-// It takes the met classes to tell another tab's clearing from damage to the record of clearings.
+// The met classes are needed to tell another tab's clearing from damage that looks like one.
 pub fn read_marks_and_met_classes() {
   @saved.read_again()
   met.read_again()

@@ -1,10 +1,8 @@
 // Damage to the record of cleared classes.
 import test_tabs { BrowserTab, css, open_tab, wait }
 import ../helpers/page { already_met, is_afresh, is_warned, lost_marks, question }
-import ../helpers/saves { saved_classes }
-import ../helpers/teacher {
-  all_right, answer_last_call, clear_marks, finish, go_to_welcome, teach_class,
-}
+import ../helpers/saves { answer_last_call, go_to_welcome, saved_classes }
+import ../helpers/teacher { all_right, clear_marks, finish, teach_class }
 
 with test_tabs
 

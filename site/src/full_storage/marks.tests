@@ -1,11 +1,8 @@
 // Marks that there's no room to save: the warning, and what happens once there's room.
 import test_tabs { BrowserTab, css, open_tab, wait }
 import ../helpers/page { already_met, bars, is_met, is_warned, question, spans }
-import ../helpers/saves { saved_classes }
-import ../helpers/teacher {
-  TabNumber, all_right, answer_last_call, clear_marks, finish, go_to_welcome, learn_class,
-  teach_class,
-}
+import ../helpers/saves { TabNumber, answer_last_call, go_to_welcome, saved_classes }
+import ../helpers/teacher { all_right, clear_marks, finish, learn_class, teach_class }
 
 with test_tabs
 

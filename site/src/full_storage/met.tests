@@ -1,8 +1,8 @@
 // Classes that there's no room to save as met.
 import test_tabs { BrowserTab, css, open_tab }
 import ../helpers/page { already_met, is_met, is_warned }
-import ../helpers/saves { saved_looks }
-import ../helpers/teacher { TabNumber, all_right, learn_class }
+import ../helpers/saves { TabNumber, saved_looks }
+import ../helpers/teacher { all_right, learn_class }
 import ../rules/invitation { code_for }
 
 with test_tabs

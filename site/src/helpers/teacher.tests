@@ -1,10 +1,6 @@
 // Plays on the page. A Teacher plays as a person does, by remembering what was drawn, and knows
 // nothing of the game's state.
-import json
 import test_tabs { BrowserTab, css, open_tab, wait }
-import ../rules/bookmark { Bookmark }
-import ../rules/playing { calls_of, place_of_pupil }
-import ../rules/roster { ClassId }
 import ./page { question }
 
 // A glance at a child, which is enough to play by: the shapes of the nose and the mouth, where the
@@ -162,29 +158,6 @@ pub fn clear_marks(tab: BrowserTab, classes: Str) {
   expect question(tab) == ["Clear the marks of {classes}?"]
   tab.click("Clear them")
 }
-
-// Gives a tab that's at the welcome screen a kept lesson with one call to go, and gets that right.
-pub fn answer_last_call(tab: BrowserTab, number: Int, is_full: Bool) {
-  id = ClassId { number, size: :small }
-  places = calls_of(id).map(place_of_pupil)
-  tab.store(:local, "lesson", json.encode(Bookmark { id, progress: :calling(places[..15]) }))
-  tab.click("Carry on")
-  wait(1s)
-  tab.set_storage_full(is_full)
-  tab.press("{places[15] + 1}")
-  tab.set_storage_full(false)
-}
-
-// There's no room meanwhile, as a tab that finds a report waiting would try its saves again.
-pub fn go_to_welcome(tab: BrowserTab) {
-  tab.set_storage_full(true)
-  if tab.is_visible("Staff room") { tab.click("Staff room") }
-  if tab.is_visible("Leave") { tab.click("Leave") }
-  tab.set_storage_full(false)
-}
-
-// One of the three tabs that drawn steps are taken in.
-pub type TabNumber = Int where 0 <= it < 3
 
 // Answers the call with this key, or moves on if there's no call.
 pub fn take_step(tab: BrowserTab, key: Int) {
