@@ -39,7 +39,7 @@ For every class, it's proved that a pupil's measurements never change, and that 
 The proofs are about the game's data, and they leave three gaps:
 
 - **The screen is only tested.** No proof says what's drawn or written there, or when the page moves on. Tests play the page as a person would, and compare its words, drawings, layout and pixels.
-- **The browser's storage is only tested.** No proof says that anything gets saved, stays saved or is read back, or that other tabs keep up. Tests interrupt lessons at every step, damage saves at every character, and fill the storage while three tabs play.
+- **The browser's storage is only tested.** No proof says that anything gets saved, stays saved or is read back, or that other tabs keep up. Tests interrupt lessons at every step, damage the saved marks at every character, and fill the storage while three tabs play.
 - **Crashes aren't covered.** The proofs say nothing of a step that stops with an error.
 
 ## The rules
@@ -117,7 +117,7 @@ These are proved:
 These are only tested:
 
 - The browser keeps one lesson, for both days and all tabs, and saves it at every step. The welcome screen says how far it had got, and offers "Carry on".
-- "Staff room" and beginning another class both ask before they give up an unfinished lesson.
+- "Staff room" and beginning another class both ask before they give up an unfinished lesson, and nothing else gives one up.
 - A tab that's behind takes no answer as it catches up. If its lesson has been given up, it returns to the welcome screen.
 - From the last answer, the report waits as "See your report". It goes, with no question, when you leave the report by "Staff room" or begin another class. "Staff room" during the last verdict doesn't ask, and leaves it waiting. A report that's open stays open, whatever other tabs do.
 
